@@ -1,0 +1,46 @@
+// The studio's settings, and the arithmetic that follows from them alone.
+import time
+
+// An amount of rendering, in whatever whole unit the studio meters, such as core-minutes.
+pub type Units = Int where it >= 0
+
+// Days are numbered as by `time.Date.day_number`.
+pub type Day = time.DayNumber
+
+// An allowance is up to 100 times the capacity, and has to fit in an Int.
+pub type Capacity = Int where 0 <= it <= 92_233_720_368_547_758
+
+// If nothing faded, nobody would ever recover.
+pub type FadePercent = Int where 1 <= it <= 100
+
+pub data Policy {
+  nightly_capacity: Capacity,      // What the whole studio can render in one night.
+  fade_percent: FadePercent = 10,  // How much of a total is forgotten each day.
+}
+
+// Rounds down, so that every total reaches 0 in the end.
+pub fn Policy.faded(self, units: Units) -> Units {
+  claim result == units * (100 - @fade_percent) / 100
+  claim units == 0 or result < units
+
+  percent_of(units, 100 - @fade_percent)
+}
+
+// The fading total at which rendering `nightly_share` every night levels off.
+pub fn Policy.allowance(self, nightly_share: Capacity) -> Units {
+  // Someone at or below the allowance can render their share again tomorrow, and still be.
+  claim every usage in 0..=result { @faded(usage) + nightly_share <= result }
+
+  // It is no more generous than that needs.
+  claim result * @fade_percent <= nightly_share * 100
+
+  nightly_share * 100 / @fade_percent
+}
+
+fn percent_of(units: Units, percent: Int) -> Units {
+  require 0 <= percent <= 100
+  claim result == units * percent / 100
+
+  // The hundreds are taken separately, since `units * percent` may not fit in an Int.
+  units / 100 * percent + units % 100 * percent / 100
+}
