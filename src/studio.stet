@@ -1,0 +1,104 @@
+// The tree of shows, departments and people, and each one's slice of the nightly capacity.
+import json { Json }
+import ./policy { Capacity, Policy }
+
+// A name can't hold a slash, since a path such as "aurora/lighting/ann" has to have one meaning.
+pub type Name = Text where not it.is_empty() and not it.contains("/"), "can't be empty or have a /"
+
+// A weight, which counts against those of its siblings.
+pub type Share = u32
+
+// What the studio has agreed on.
+pub data Plan { policy: Policy, shows: List<Show> }
+pub data Show { name: Name, share: Share, departments: List<Department> }
+pub data Department { name: Name, share: Share, people: List<Person> }
+pub data Person { name: Name, share: Share }
+
+pub Plan is Json
+
+// A position in `Studio.parties`.
+pub type PartyId = Size
+
+// A seat is one person's place in one department. Seats are numbered from 0.
+pub type SeatId = Size
+
+// A show, a department or a seat.
+pub data Party { path: Text, nightly_share: Capacity, role: Role }
+pub type Role = team(members: List<PartyId>) | seat(SeatId)
+
+pub type Studio {
+  pub readonly policy: Policy,
+  pub readonly parties: List<Party> = [],
+  pub readonly shows: List<PartyId> = [],
+  pub readonly seat_count: Size = 0,
+  by_path: Map<Text, PartyId> = Map(),
+}
+
+pub data ListedTwice { path: Text }
+
+ListedTwice is Shown {
+  fn text(self) -> LogLine { "{@path} is listed twice" }
+}
+
+pub fn Studio.new(plan: Plan) -> Studio {
+  var studio = Studio { policy: plan.policy }
+  all_shares = plan.shows.sum(show => Int(show.share))
+  for show in plan.shows {
+    id = studio.add_show(show, slice(plan.policy.nightly_capacity, show.share, all_shares))
+    studio.shows.push(id)
+  }
+
+  studio
+}
+
+pub fn Studio.find(self, path: Str) -> PartyId? { @by_path.get(path) }
+
+fn Studio.add_show(edit self, show: Show, nightly_share: Capacity) -> PartyId {
+  all_shares = show.departments.sum(department => Int(department.share))
+  var members = List<PartyId>()
+  for department in show.departments {
+    path = "{show.name}/{department.name}"
+    members.push(
+      @add_department(path, department, slice(nightly_share, department.share, all_shares))
+    )
+  }
+
+  @add(Party { path: show.name, nightly_share, role: :team(members) })
+}
+
+fn Studio.add_department(
+  edit self,
+  path: Str,
+  department: Department,
+  nightly_share: Capacity,
+) -> PartyId {
+  all_shares = department.people.sum(person => Int(person.share))
+  var members = List<PartyId>()
+  for person in department.people {
+    members.push(@add_seat("{path}/{person.name}", slice(nightly_share, person.share, all_shares)))
+  }
+
+  @add(Party { path, nightly_share, role: :team(members) })
+}
+
+fn Studio.add_seat(edit self, path: Str, nightly_share: Capacity) -> PartyId {
+  @seat_count += 1
+  @add(Party { path, nightly_share, role: :seat(@seat_count - 1) })
+}
+
+fn Studio.add(edit self, take party: Party) -> PartyId {
+  if @by_path.has(party.path) { fail ListedTwice { path: party.path } }
+  id = @parties.size
+  @by_path[party.path] = id
+  @parties.push(party)
+  id
+}
+
+// Rounds down, so that equal shares get equal slices, and the slices never exceed the whole.
+fn slice(whole: Capacity, share: Share, all_shares: Int) -> Capacity {
+  require share <= all_shares
+  claim result == if share == 0 { 0 } else { whole * share / all_shares }
+
+  if share == 0 { return 0 }
+  whole.mul_div(share, all_shares, :floor) else never
+}
