@@ -1,10 +1,15 @@
 // A small studio for the tests. Ann works in two departments.
+import ./ledger { Ledger }
 import ./policy { Policy }
-import ./studio { Department, Person, Plan, Show }
+import ./studio { Department, Person, Plan, Show, Studio }
+
+pub const ann = "aurora/lighting/ann"
+pub const bo = "aurora/lighting/bo"
+pub const lighting = "aurora/lighting"
 
 // Ann's seat in lighting gets 100 a night, and so has an allowance of 1,000.
 pub fn small_plan() -> Plan {
-  lighting = Department {
+  lighters = Department {
     name: "lighting",
     share: 2,
     people: [Person { name: "ann", share: 1 }, Person { name: "bo", share: 1 }],
@@ -15,8 +20,10 @@ pub fn small_plan() -> Plan {
   Plan {
     policy: Policy { nightly_capacity: 400, fade_percent: 10 },
     shows: [
-      Show { name: "aurora", share: 3, departments: [lighting, fx] },
+      Show { name: "aurora", share: 3, departments: [lighters, fx] },
       Show { name: "brine", share: 1, departments: [comp] },
     ],
   }
 }
+
+pub fn small_ledger() -> Ledger { Ledger.new(Studio.new(small_plan()), today: 0) }

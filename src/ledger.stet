@@ -1,0 +1,63 @@
+// The library's entry point. A Ledger is told what happens today, and is moved on to later days.
+import ./account { Account }
+import ./policy { Day, Units }
+import ./studio { PartyId, SeatId, Studio }
+
+pub type Ledger {
+  pub readonly studio: Studio,
+  pub readonly today: Day,
+  pub readonly accounts: List<Account>,  // One for each seat. A team has no total of its own.
+  ever_rendered: Units = 0,              // No usage total can exceed this, so none can overflow.
+}
+
+pub type Outcome = finished | killed_by_owner
+
+// Why a call was refused. A refused call changes nothing.
+pub type Refusal = unknown(Text) | not_a_person(Text) | too_many_units | outside_calendar
+
+Refusal is Shown {
+  fn text(self) -> LogLine {
+    match self {
+      :unknown(path) => "{path} isn't in the studio"
+      :not_a_person(path) => "{path} is a team, and a show/department/person is needed"
+      :too_many_units => "the studio's units add up to more than can be counted"
+      :outside_calendar => "the calendar ends with the year 9999"
+    }
+  }
+}
+
+// Starts with no usage.
+pub fn Ledger.new(take studio: Studio, today: Day) -> Ledger {
+  accounts = List.filled(studio.seat_count, Account.new())
+  Ledger { studio, today, accounts }
+}
+
+// Records a job that ended today. `submitter` is a path such as "aurora/lighting/ann".
+pub fn Ledger.record_job(edit self, submitter: Str, units: Units, outcome: Outcome) {
+  claim if outcome == :killed_by_owner { identical(self, old self) }
+  claim if fails { identical(self, old self) }
+
+  seat = @find_seat(submitter)
+  if outcome == :killed_by_owner { return }
+
+  @ever_rendered = @ever_rendered.checked_add(units) else fail Refusal.too_many_units
+  @accounts[seat].charge(units)
+}
+
+// Moves on by this many days.
+pub fn Ledger.advance(edit self, days: Size) {
+  claim if fails { identical(self, old self) } else { @today == old @today + days }
+
+  later = Day.of(@today + days) else fail Refusal.outside_calendar
+  for edit account in @accounts { account.advance(@studio.policy, @today, later) }
+  @today = later
+}
+
+pub fn Ledger.find(self, path: Str) -> PartyId {
+  @studio.find(path) else fail Refusal.unknown(path)
+}
+
+fn Ledger.find_seat(self, path: Str) -> SeatId {
+  :seat(seat) = @studio.parties[@find(path)].role else fail Refusal.not_a_person(path)
+  seat
+}

@@ -1,0 +1,42 @@
+import ./fixtures { ann, bo, small_ledger }
+
+test "a finished job is charged to its seat alone" {
+  var ledger = small_ledger()
+  ledger.record_job(ann, 300, :finished)
+  ledger.record_job(ann, 20, :finished)
+  expect ledger.accounts.map(account => account.usage) == [320, 0, 0, 0]
+}
+
+test "a job that the workstation's owner killed costs nothing" {
+  var ledger = small_ledger()
+  ledger.record_job(ann, Int.max_value(), :killed_by_owner)
+  expect ledger == small_ledger()
+}
+
+test "a week at once matches seven single days" (units: u32) {
+  var at_once = small_ledger()
+  at_once.record_job(ann, units, :finished)
+  var singly = copy at_once
+  at_once.advance(7)
+  for _ in 0..7 { singly.advance(1) }
+  expect at_once == singly
+}
+
+test "only a person in the studio can submit a job" {
+  var ledger = small_ledger()
+  outcome = each(Outcome.all)
+  expect ledger.record_job("aurora/fx/bo", 1, outcome) fails :unknown("aurora/fx/bo")
+  expect ledger.record_job("aurora/fx", 1, outcome) fails :not_a_person("aurora/fx")
+}
+
+test "a job that could overflow a team's total is refused" {
+  var ledger = small_ledger()
+  ledger.record_job(ann, Int.max_value(), :finished)
+  expect ledger.record_job(bo, 1, :finished) fails :too_many_units
+}
+
+test "the ledger stops at the end of the calendar" {
+  var ledger = small_ledger()
+  ledger.advance(2_932_896)
+  expect ledger.advance(1) fails :outside_calendar
+}
