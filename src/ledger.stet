@@ -8,6 +8,7 @@ pub type Ledger {
   pub readonly today: Day,
   pub readonly accounts: List<Account>,  // One for each seat. A team has no total of its own.
   ever_rendered: Units = 0,              // No usage total can exceed this, so none can overflow.
+  ever_credited: Units = 0,              // The same, for credit.
 }
 
 pub type Outcome = finished | killed_by_owner
@@ -42,6 +43,16 @@ pub fn Ledger.record_job(edit self, submitter: Str, units: Units, outcome: Outco
 
   @ever_rendered = @ever_rendered.checked_add(units) else fail Refusal.too_many_units
   @accounts[seat].charge(units)
+}
+
+// Records that others rendered this much on the lender's workstation today.
+pub fn Ledger.record_lending(edit self, lender: Str, units: Units) {
+  claim if fails { identical(self, old self) }
+
+  seat = @find_seat(lender)
+  credit = @studio.policy.reward(units)
+  @ever_credited = @ever_credited.checked_add(credit) else fail Refusal.too_many_units
+  @accounts[seat].reward(credit)
 }
 
 // Moves on by this many days.

@@ -40,3 +40,10 @@ test "the ledger stops at the end of the calendar" {
   ledger.advance(2_932_896)
   expect ledger.advance(1) fails :outside_calendar
 }
+
+test "lending is refused for a team, or if its credit could overflow" {
+  var ledger = small_ledger()
+  expect ledger.record_lending("aurora", 1) fails :not_a_person("aurora")
+  for _ in 0..2 { ledger.record_lending(ann, Int.max_value()) }
+  expect ledger.record_lending(bo, 4) fails :too_many_units
+}

@@ -13,9 +13,13 @@ pub type Capacity = Int where 0 <= it <= 92_233_720_368_547_758
 // If nothing faded, nobody would ever recover.
 pub type FadePercent = Int where 1 <= it <= 100
 
+// Above 100, two artists could gain credit just by rendering on each other's machines.
+pub type RewardPercent = Int where 0 <= it <= 100
+
 pub data Policy {
-  nightly_capacity: Capacity,      // What the whole studio can render in one night.
-  fade_percent: FadePercent = 10,  // How much of a total is forgotten each day.
+  nightly_capacity: Capacity,          // What the whole studio can render in one night.
+  fade_percent: FadePercent = 10,      // How much of a total is forgotten each day.
+  reward_percent: RewardPercent = 50,  // How much of what one lends is given as credit.
 }
 
 // Rounds down, so that every total reaches 0 in the end.
@@ -24,6 +28,13 @@ pub fn Policy.faded(self, units: Units) -> Units {
   claim units == 0 or result < units
 
   percent_of(units, 100 - @fade_percent)
+}
+
+// The credit for letting others render this much on one's workstation.
+pub fn Policy.reward(self, lent: Units) -> Units {
+  claim result == lent * @reward_percent / 100
+
+  percent_of(lent, @reward_percent)
 }
 
 // The fading total at which rendering `nightly_share` every night levels off.

@@ -1,19 +1,21 @@
 // Where each show, department and person stands today.
+import ./account { Totals }
 import ./ledger { Ledger }
 import ./policy { Units }
 import ./studio { PartyId }
 
-pub type Tier = normal | throttled
+pub type Tier = in_credit | normal | throttled
 
 pub type Standing {
   pub readonly path: Text,
   pub readonly tier: Tier,
-  pub readonly usage: Units,
+  pub readonly totals: Totals,
   pub readonly allowance: Units,
   pub readonly members: List<Standing>,  // A show's departments, or a department's people.
 }
-  // A team's total is the sum of its members'.
-  claim @members.is_empty() or @usage == @members.sum(member => member.usage)
+  // A team's totals are the sums of its members'.
+  claim @members.is_empty() or @totals.usage == @members.sum(member => member.totals.usage)
+  claim @members.is_empty() or @totals.credit == @members.sum(member => member.totals.credit)
 
 // The standing of every show, in the plan's order.
 pub fn all(ledger: Ledger) -> List<Standing> {
@@ -26,15 +28,19 @@ pub fn of(ledger: Ledger, path: Str) -> Standing { of_party(ledger, ledger.find(
 fn of_party(ledger: Ledger, id: PartyId) -> Standing {
   party = ledger.studio.parties[id]
   var members = List<Standing>()
-  usage = match party.role {
-    :seat(seat) => ledger.accounts[seat].usage
+  totals = match party.role {
+    :seat(seat) => ledger.accounts[seat].totals()
     :team(member_ids) => {
       for member in member_ids { members.push(of_party(ledger, member)) }
-      members.sum(member => member.usage)
+      Totals.sum(members.map(member => member.totals))
     }
   }
 
   allowance = ledger.studio.policy.allowance(party.nightly_share)
-  tier: Tier = if usage > allowance { :throttled } else { :normal }
-  Standing { path: party.path, tier, usage, allowance, members }
+  Standing { path: party.path, tier: tier_of(totals, allowance), totals, allowance, members }
+}
+
+fn tier_of(totals: Totals, allowance: Units) -> Tier {
+  if totals.is_over(allowance) { return :throttled }
+  if totals.credit > totals.usage { :in_credit } else { :normal }
 }

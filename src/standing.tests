@@ -5,11 +5,11 @@ test "a department counts only what its members used there" {
   ledger.record_job(ann, 15, :finished)
   ledger.record_job(bo, 15, :finished)
   ledger.record_job("aurora/fx/ann", 500, :finished)
-  expect of(ledger, lighting).usage == 30
-  expect all(ledger).map(show => show.usage) == [530, 0]
+  expect of(ledger, lighting).totals.usage == 30
+  expect all(ledger).map(show => show.totals.usage) == [530, 0]
 
   ledger.advance(1)
-  expect of(ledger, lighting).usage == 13 + 13  // Fading the 30 by itself would give 27.
+  expect of(ledger, lighting).totals.usage == 13 + 13  // Fading the 30 by itself would give 27.
 }
 
 test "throttling starts one unit above the allowance" {
@@ -35,4 +35,25 @@ test "rendering one's share every night is never throttled" {
     expect of(ledger, ann).tier == :normal
     ledger.advance(1)
   }
+}
+
+test "lending earns credit, which fades like usage" {
+  var ledger = small_ledger()
+  ledger.record_lending(bo, 201)
+  expect of(ledger, bo).totals.credit == 100
+  expect of(ledger, "aurora").tier == :in_credit
+  ledger.advance(2)
+  expect of(ledger, bo).totals.credit == 81
+  ledger.record_job(bo, 81, :finished)
+  expect of(ledger, bo).tier == :normal
+}
+
+test "one member's lending can lift a team's throttle, and leaves its usage alone" {
+  var ledger = small_ledger()
+  ledger.record_job(ann, 2100, :finished)
+  expect of(ledger, lighting).tier == :throttled
+  ledger.record_lending(bo, 200)
+  expect of(ledger, lighting).tier == :normal
+  expect of(ledger, lighting).totals.usage == 2100
+  expect of(ledger, ann).tier == :throttled
 }
