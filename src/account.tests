@@ -15,3 +15,34 @@ test "any usage fades to nothing" (policy: Policy, units: Units) {
   account.advance(policy, 0, 2_000_000)
   expect account.usage == 0
 }
+
+test "instalments become usage, and then fade" {
+  var account = Account.new()
+  account.borrow(Debt { units: 300, deadline: 1, repay_days: 2 })
+  var seen = List<(Int, Int, Bool)>()
+  for day in 1..=4 {
+    account.advance(tenth, day - 1, day)
+    seen.push((account.usage, account.totals(day).owed, account.is_repaying(day)))
+  }
+
+  expect seen == [(0, 300, false), (150, 150, true), (285, 0, true), (256, 0, false)]
+  expect account.debts.is_empty()
+}
+
+test "small debts with one deadline are repaid as one" {
+  var account = Account.new()
+  for _ in 0..70 {
+    account.borrow(Debt { units: 1, deadline: 0, repay_days: 7 })
+  }
+
+  account.advance(tenth, 0, 1)
+  expect account.usage == 10
+}
+
+test "a long quiet stretch doesn't skip an instalment" {
+  var account = Account.new()
+  account.borrow(Debt { units: 300, deadline: 2_000_000, repay_days: 2 })
+  account.borrow(Debt { units: 50, deadline: 5, repay_days: 2 })
+  account.advance(tenth, 0, 2_000_001)
+  expect account.totals(2_000_001) == Totals { usage: 150, credit: 0, owed: 150 }
+}

@@ -16,10 +16,14 @@ pub type FadePercent = Int where 1 <= it <= 100
 // Above 100, two artists could gain credit just by rendering on each other's machines.
 pub type RewardPercent = Int where 0 <= it <= 100
 
+// A forecast steps through each day of a repayment, so one can take at most ten years.
+pub type RepayDays = Int where 1 <= it <= 3650
+
 pub data Policy {
   nightly_capacity: Capacity,          // What the whole studio can render in one night.
   fade_percent: FadePercent = 10,      // How much of a total is forgotten each day.
   reward_percent: RewardPercent = 50,  // How much of what one lends is given as credit.
+  repay_days: RepayDays = 7,           // Over how many days a boost is collected back.
 }
 
 // Rounds down, so that every total reaches 0 in the end.

@@ -16,6 +16,7 @@ pub type Standing {
   // A team's totals are the sums of its members'.
   claim @members.is_empty() or @totals.usage == @members.sum(member => member.totals.usage)
   claim @members.is_empty() or @totals.credit == @members.sum(member => member.totals.credit)
+  claim @members.is_empty() or @totals.owed == @members.sum(member => member.totals.owed)
 
 // The standing of every show, in the plan's order.
 pub fn all(ledger: Ledger) -> List<Standing> {
@@ -29,7 +30,7 @@ fn of_party(ledger: Ledger, id: PartyId) -> Standing {
   party = ledger.studio.parties[id]
   var members = List<Standing>()
   totals = match party.role {
-    :seat(seat) => ledger.accounts[seat].totals()
+    :seat(seat) => ledger.accounts[seat].totals(ledger.today)
     :team(member_ids) => {
       for member in member_ids { members.push(of_party(ledger, member)) }
       Totals.sum(members.map(member => member.totals))

@@ -1,0 +1,25 @@
+// What someone used of a boost, and the daily instalments in which it is collected back.
+import ./policy { Day, RepayDays, Units }
+
+// A debt doesn't fade. Its instalments follow from the day alone, so no progress is stored.
+pub data Debt { units: Units, deadline: Day, repay_days: RepayDays }
+
+pub fn Debt.last_day(self) -> Int { @deadline + @repay_days }
+
+pub fn Debt.is_being_repaid(self, day: Int) -> Bool { @deadline < day <= @last_day() }
+
+// How much has been collected up to and including this day.
+pub fn Debt.collected_by(self, day: Int) -> Units {
+  claim result <= @units
+  claim if day <= @deadline { result == 0 }
+  claim if day >= @deadline + @repay_days { result == @units }
+  claim if @is_being_repaid(day) { result == @units * (day - @deadline) / @repay_days }
+
+  if day <= @deadline { return 0 }
+  if day >= @last_day() { return @units }
+  @units.mul_div(day - @deadline, @repay_days, :floor) else never
+}
+
+pub fn Debt.instalment(self, day: Int) -> Units { @collected_by(day) - @collected_by(day - 1) }
+
+pub fn Debt.owed(self, day: Int) -> Units { @units - @collected_by(day) }
