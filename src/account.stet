@@ -31,6 +31,14 @@ pub fn Account.is_repaying(self, today: Day) -> Bool {
   @debts.any(debt => debt.is_being_repaid(today))
 }
 
+// How much of a job of this size would be above the allowance.
+pub fn Account.excess(self, units: Units, allowance: Units) -> Units {
+  claim result == (@usage + units - @credit - allowance).clamp(0, units)
+
+  balance = @usage + units - @credit
+  if balance <= allowance { 0 } else { min(balance - allowance, units) }
+}
+
 pub fn Account.reward(edit self, credit: Units) { @credit += credit }
 
 pub fn Account.charge(edit self, units: Units) { @usage += units }

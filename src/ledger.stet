@@ -1,26 +1,34 @@
 // The library's entry point. A Ledger is told what happens today, and is moved on to later days.
 import ./account { Account }
+import ./boosts { Boost, Boosts }
 import ./policy { Day, Units }
-import ./studio { PartyId, SeatId, Studio }
+import ./studio { Party, PartyId, SeatId, Studio }
 
 pub type Ledger {
   pub readonly studio: Studio,
   pub readonly today: Day,
   pub readonly accounts: List<Account>,  // One for each seat. A team has no total of its own.
-  ever_rendered: Units = 0,              // No usage total can exceed this, so none can overflow.
-  ever_credited: Units = 0,              // The same, for credit.
+  pub readonly boosts: Boosts = Boosts.new(),
+  ever_rendered: Units = 0,  // No total of usage or debt can exceed this, so none can overflow.
+  ever_credited: Units = 0,  // The same, for credit.
 }
 
 pub type Outcome = finished | killed_by_owner
 
 // Why a call was refused. A refused call changes nothing.
-pub type Refusal = unknown(Text) | not_a_person(Text) | too_many_units | outside_calendar
+pub type Refusal =
+  | unknown(Text)
+  | not_a_person(Text)
+  | deadline_passed
+  | too_many_units
+  | outside_calendar
 
 Refusal is Shown {
   fn text(self) -> LogLine {
     match self {
       :unknown(path) => "{path} isn't in the studio"
       :not_a_person(path) => "{path} is a team, and a show/department/person is needed"
+      :deadline_passed => "a boost's deadline can't be before the day it's granted"
       :too_many_units => "the studio's units add up to more than can be counted"
       :outside_calendar => "the calendar ends with the year 9999"
     }
@@ -38,21 +46,37 @@ pub fn Ledger.record_job(edit self, submitter: Str, units: Units, outcome: Outco
   claim if outcome == :killed_by_owner { identical(self, old self) }
   claim if fails { identical(self, old self) }
 
-  seat = @find_seat(submitter)
+  party = @studio.parties[@find(submitter)]
+  seat = seat_of(party)
   if outcome == :killed_by_owner { return }
 
   @ever_rendered = @ever_rendered.checked_add(units) else fail Refusal.too_many_units
-  @accounts[seat].charge(units)
+  edit account = @accounts[seat]
+
+  // A boost covers only what's above the allowance, so a careful artist never runs up a debt.
+  excess = account.excess(units, @studio.policy.allowance(party.nightly_share))
+  debts = @boosts.draw(submitter, excess, @studio.policy.repay_days)
+  for debt in debts { account.borrow(debt) }
+  account.charge(units - debts.sum(debt => debt.units))
 }
 
 // Records that others rendered this much on the lender's workstation today.
 pub fn Ledger.record_lending(edit self, lender: Str, units: Units) {
   claim if fails { identical(self, old self) }
 
-  seat = @find_seat(lender)
+  seat = seat_of(@studio.parties[@find(lender)])
   credit = @studio.policy.reward(units)
   @ever_credited = @ever_credited.checked_add(credit) else fail Refusal.too_many_units
   @accounts[seat].reward(credit)
+}
+
+// Lets a show, a department or a person borrow up to this much, from now through the deadline.
+pub fn Ledger.grant_boost(edit self, holder: Str, units: Units, deadline: Day) {
+  claim if fails { identical(self, old self) }
+
+  _ = @find(holder)
+  if deadline < @today { fail Refusal.deadline_passed }
+  @boosts.grant(Boost { holder, left: units, deadline })
 }
 
 // Moves on by this many days.
@@ -61,6 +85,7 @@ pub fn Ledger.advance(edit self, days: Size) {
 
   later = Day.of(@today + days) else fail Refusal.outside_calendar
   for edit account in @accounts { account.advance(@studio.policy, @today, later) }
+  @boosts.expire(later)
   @today = later
 }
 
@@ -68,7 +93,7 @@ pub fn Ledger.find(self, path: Str) -> PartyId {
   @studio.find(path) else fail Refusal.unknown(path)
 }
 
-fn Ledger.find_seat(self, path: Str) -> SeatId {
-  :seat(seat) = @studio.parties[@find(path)].role else fail Refusal.not_a_person(path)
+fn seat_of(party: Party) -> SeatId {
+  :seat(seat) = party.role else fail Refusal.not_a_person(party.path)
   seat
 }

@@ -15,6 +15,8 @@ test "a job that the workstation's owner killed costs nothing" {
 
 test "a week at once matches seven single days" (units: u32) {
   var at_once = small_ledger()
+  at_once.grant_boost(ann, 5000, deadline: each(0..9))
+  at_once.record_lending(ann, 333)
   at_once.record_job(ann, units, :finished)
   var singly = copy at_once
   at_once.advance(7)
@@ -46,4 +48,51 @@ test "lending is refused for a team, or if its credit could overflow" {
   expect ledger.record_lending("aurora", 1) fails :not_a_person("aurora")
   for _ in 0..2 { ledger.record_lending(ann, Int.max_value()) }
   expect ledger.record_lending(bo, 4) fails :too_many_units
+}
+
+fn borrowed(ledger: Ledger, seat: Int) -> List<(Int, Int)> {
+  ledger.accounts[seat].debts.map(debt => (debt.units, debt.deadline))
+}
+
+test "a boost covers what's above the allowance, until it runs out" {
+  var ledger = small_ledger()
+  ledger.grant_boost("aurora/lighting", 500, deadline: 3)
+  ledger.record_job(ann, 1300, :finished)
+  ledger.record_job(bo, 1300, :finished)
+  ledger.record_job("aurora/fx/ann", 1300, :finished)
+  expect ledger.accounts.map(account => account.usage) == [1000, 1100, 1300, 0]
+  expect borrowed(ledger, 0) == [(300, 3)] and borrowed(ledger, 1) == [(200, 3)]
+}
+
+test "the boost with the earliest deadline is drawn on first" {
+  var ledger = small_ledger()
+  ledger.grant_boost(ann, 500, deadline: 9)
+  ledger.grant_boost("aurora", 100, deadline: 2)
+  ledger.record_job(ann, 1300, :finished)
+  expect borrowed(ledger, 0) == [(100, 2), (200, 9)]
+}
+
+test "a boost can be used on its deadline, and what's left then lapses for free" {
+  var ledger = small_ledger()
+  ledger.grant_boost(ann, 5000, deadline: 1)
+  ledger.advance(1)
+  ledger.record_job(ann, 1070, :finished)
+  ledger.advance(1)
+  ledger.record_job(ann, 2000, :finished)
+  expect borrowed(ledger, 0) == [(70, 1)]
+  expect ledger.accounts[0].usage == 900 + 10 + 2000
+}
+
+test "a killed job doesn't use up a boost" {
+  var ledger = small_ledger()
+  ledger.grant_boost(ann, 500, deadline: 1)
+  before = ledger
+  ledger.record_job(ann, 9000, :killed_by_owner)
+  expect ledger == before
+}
+
+test "a boost needs a holder in the studio, and a deadline that hasn't passed" {
+  var ledger = small_ledger()
+  expect ledger.grant_boost("auror", 1, deadline: 0) fails :unknown("auror")
+  expect ledger.grant_boost(ann, 1, deadline: -1) fails :deadline_passed
 }

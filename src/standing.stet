@@ -4,7 +4,13 @@ import ./ledger { Ledger }
 import ./policy { Units }
 import ./studio { PartyId }
 
-pub type Tier = in_credit | normal | throttled
+// The first of these that applies.
+pub type Tier =
+  | boosted    // A boost with units left covers it.
+  | throttled  // Its usage, less its credit, is above its allowance.
+  | repaying   // A boost is being collected back from it.
+  | in_credit  // Its credit is above its usage.
+  | normal
 
 pub type Standing {
   pub readonly path: Text,
@@ -38,10 +44,15 @@ fn of_party(ledger: Ledger, id: PartyId) -> Standing {
   }
 
   allowance = ledger.studio.policy.allowance(party.nightly_share)
-  Standing { path: party.path, tier: tier_of(totals, allowance), totals, allowance, members }
+  is_repaying =
+    ledger.studio.seats_in(id).any(seat => ledger.accounts[seat].is_repaying(ledger.today))
+  tier = tier_of(totals, allowance, ledger.boosts.covers(party.path), is_repaying)
+  Standing { path: party.path, tier, totals, allowance, members }
 }
 
-fn tier_of(totals: Totals, allowance: Units) -> Tier {
+fn tier_of(totals: Totals, allowance: Units, is_boosted: Bool, is_repaying: Bool) -> Tier {
+  if is_boosted { return :boosted }
   if totals.is_over(allowance) { return :throttled }
+  if is_repaying { return :repaying }
   if totals.credit > totals.usage { :in_credit } else { :normal }
 }

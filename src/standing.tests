@@ -57,3 +57,39 @@ test "one member's lending can lift a team's throttle, and leaves its usage alon
   expect of(ledger, lighting).totals.usage == 2100
   expect of(ledger, ann).tier == :throttled
 }
+
+test "a team is boosted through its deadline, repays for a week, and is then normal" {
+  var ledger = small_ledger()
+  ledger.grant_boost(lighting, 1000, deadline: 1)
+  ledger.record_job(ann, 1700, :finished)
+  expect [ann, bo, "aurora"].map(path => of(ledger, path).tier) == [:boosted, :boosted, :normal]
+
+  var tiers = List<Tier>()
+  for _ in 0..9 {
+    ledger.advance(1)
+    tiers.push(of(ledger, lighting).tier)
+    expect of(ledger, bo).tier != :repaying
+  }
+
+  expect tiers == [Tier.boosted] + List.filled(7, Tier.repaying) + [Tier.normal]
+}
+
+test "a boost lifts a throttle until it's used up" {
+  var ledger = small_ledger()
+  ledger.record_job(ann, 3000, :finished)
+  ledger.grant_boost(lighting, 100, deadline: 5)
+  expect of(ledger, lighting).tier == :boosted
+  ledger.record_job(ann, 100, :finished)
+  expect of(ledger, lighting).tier == :throttled
+  expect of(ledger, lighting).totals == Totals { usage: 3000, credit: 0, owed: 100 }
+}
+
+test "a team's boost leaves no debt with a member who keeps to their share" {
+  var ledger = small_ledger()
+  ledger.grant_boost(lighting, 1_000_000, deadline: 60)
+  for day in 0..90 {
+    ledger.record_job(bo, 100, :finished)
+    expect of(ledger, bo).tier == if day <= 60 { :boosted } else { :normal }
+    ledger.advance(1)
+  }
+}

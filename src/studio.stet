@@ -53,6 +53,19 @@ pub fn Studio.new(plan: Plan) -> Studio {
 
 pub fn Studio.find(self, path: Str) -> PartyId? { @by_path.get(path) }
 
+pub fn Studio.seats_in(self, id: PartyId) -> List<SeatId> {
+  match @parties[id].role {
+    :seat(seat) => [seat]
+    :team(members) => members.flat_map(member => @seats_in(member))
+  }
+}
+
+// Whether `path` names `outer` itself, or someone in it.
+pub fn is_within(path: Str, outer: Str) -> Bool {
+  rest = path.strip_prefix(outer) else return false
+  rest.is_empty() or rest.starts_with("/")
+}
+
 fn Studio.add_show(edit self, show: Show, nightly_share: Capacity) -> PartyId {
   all_shares = show.departments.sum(department => Int(department.share))
   var members = List<PartyId>()

@@ -47,3 +47,10 @@ test "a team's members never get more than the team has" (plan: Plan) {
     expect members.sum(member => studio.parties[member].nightly_share) <= party.nightly_share
   }
 }
+
+test is_within {
+  "aurora/fx", "aurora/fx"      => true
+  "aurora/fx/ann", "aurora"     => true
+  "aurora", "aurora/fx"         => false
+  "aurora/fx2/ann", "aurora/fx" => false
+}
