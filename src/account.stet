@@ -56,8 +56,8 @@ pub fn Account.borrow(edit self, loan: Debt) {
 
 // Moves the account from day `from` to day `to`. Each day is rounded by itself, so the result
 // doesn't depend on how the days are grouped into calls.
-pub fn Account.advance(edit self, policy: Policy, from: Day, to: Day) {
-  var day: Int = from
+pub fn Account.advance(edit self, policy: Policy, from: Int, to: Int) {
+  var day = from
   while day < to {
     // An empty account stays empty until its next instalment, however far off that is.
     day = if @usage == 0 and @credit == 0 { @next_instalment_day(day) else break } else { day + 1 }

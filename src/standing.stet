@@ -2,6 +2,7 @@
 import ./account { Totals }
 import ./ledger { Ledger }
 import ./policy { Units }
+import ./recovery { Recovery }
 import ./studio { PartyId }
 
 // The first of these that applies.
@@ -17,8 +18,12 @@ pub type Standing {
   pub readonly tier: Tier,
   pub readonly totals: Totals,
   pub readonly allowance: Units,
+  pub readonly recovery: Recovery?,      // When it would recover, if it stopped rendering.
   pub readonly members: List<Standing>,  // A show's departments, or a department's people.
 }
+  // Whoever is throttled is told when it would end.
+  claim (@tier == :throttled) == (@recovery is not none)
+
   // A team's totals are the sums of its members'.
   claim @members.is_empty() or @totals.usage == @members.sum(member => member.totals.usage)
   claim @members.is_empty() or @totals.credit == @members.sum(member => member.totals.credit)
@@ -44,10 +49,16 @@ fn of_party(ledger: Ledger, id: PartyId) -> Standing {
   }
 
   allowance = ledger.studio.policy.allowance(party.nightly_share)
-  is_repaying =
-    ledger.studio.seats_in(id).any(seat => ledger.accounts[seat].is_repaying(ledger.today))
+  accounts = ledger.studio.seats_in(id).map(seat => ledger.accounts[seat])
+  is_repaying = accounts.any(account => account.is_repaying(ledger.today))
   tier = tier_of(totals, allowance, ledger.boosts.covers(party.path), is_repaying)
-  Standing { path: party.path, tier, totals, allowance, members }
+  outlook = if tier == :throttled {
+    some(recovery.forecast(accounts, ledger.studio.policy, ledger.today, allowance))
+  } else {
+    none
+  }
+
+  Standing { path: party.path, tier, totals, allowance, recovery: outlook, members }
 }
 
 fn tier_of(totals: Totals, allowance: Units, is_boosted: Bool, is_repaying: Bool) -> Tier {

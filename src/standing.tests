@@ -93,3 +93,14 @@ test "a team's boost leaves no debt with a member who keeps to their share" {
     ledger.advance(1)
   }
 }
+
+test "a team that stops rendering recovers on the day it was told" {
+  var ledger = small_ledger()
+  ledger.record_job(ann, 2500, :finished)
+  ledger.record_job(bo, 1500, :finished)
+  expect of(ledger, lighting).recovery == Recovery { first_day: 7, lasting_day: 7 }
+  ledger.advance(6)
+  expect of(ledger, lighting).tier == :throttled
+  ledger.advance(1)
+  expect of(ledger, lighting).tier == :normal
+}
