@@ -9,6 +9,7 @@ pub data Event { line: Size, day: Day, who: Text, units: Units, action: Action }
 pub type Action = boost(deadline: Day) | lent | job(ledger.Outcome)
 
 pub type BadEvent =
+  | header_missing
   | deadline_missing(line: Size)
   | deadline_unexpected(line: Size)
   | refused(line: Size, refusal: Refusal)
@@ -16,6 +17,7 @@ pub type BadEvent =
 BadEvent is Shown {
   fn text(self) -> LogLine {
     match self {
+      :header_missing => "the first line has to name the columns date, event, who and units"
       :deadline_missing(line) => "line {line}: a boost needs a deadline"
       :deadline_unexpected(line) => "line {line}: only a boost has a deadline"
       :refused(line, refusal) => "line {line}: {refusal}"
@@ -29,6 +31,10 @@ Row is csv.Csv
 
 pub fn parse(text: Str) -> List<Event> {
   var reader = csv.named_reader(text, ','), events = List<Event>()
+  if not ["date", "event", "who", "units"].all(name => reader.names.has(name)) {
+    fail BadEvent.header_missing
+  }
+
   while reader.next() {
     row = reader.decode<Row>(csv.RecordOptions { allow_missing: ["deadline"] })
     line = reader.line

@@ -50,3 +50,7 @@ test "a bad event is refused, with its line" {
     :unknown("dee"),
   )
 }
+
+test "a log with no header isn't mistaken for an empty one" {
+  expect parse(each("", "1970-01-02,lent,a/b/c,5\n")) fails :header_missing
+}
