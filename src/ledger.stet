@@ -83,6 +83,9 @@ pub fn Ledger.grant_boost(edit self, holder: Str, units: Units, deadline: Day) {
 pub fn Ledger.advance(edit self, days: Size) {
   claim if fails { identical(self, old self) } else { @today == old @today + days }
 
+  // A caller may do this before each event, which mustn't cost a pass over every account.
+  if days == 0 { return }
+
   later = Day.of(@today + days) else fail Refusal.outside_calendar
   for edit account in @accounts { account.advance(@studio.policy, @today, later) }
   @boosts.expire(later)

@@ -1,0 +1,47 @@
+#!/bin/sh
+# Runs the built program on a large studio: 5,000 seats, and a million events over ten months.
+set -eu
+
+awk 'BEGIN {
+  printf "{\"policy\":{\"nightly_capacity\":2000000,\"fade_percent\":5},\"shows\":["
+  for (s = 0; s < 10; s++) {
+    printf "%s{\"name\":\"s%d\",\"share\":%d,\"departments\":[", s ? "," : "", s, s + 1
+    for (d = 0; d < 10; d++) {
+      printf "%s{\"name\":\"d%d\",\"share\":1,\"people\":[", d ? "," : "", d
+      for (p = 0; p < 50; p++) printf "%s{\"name\":\"p%d\",\"share\":1}", p ? "," : "", p
+      printf "]}"
+    }
+    printf "]}"
+  }
+  print "]}"
+}' > studio.json
+
+awk 'BEGIN {
+  srand(1)
+  print "date,event,who,units,deadline"
+  for (i = 0; i < 1000000; i++) {
+    month = 1 + int(rand() * 10); day = 1 + int(rand() * 28)
+    team = sprintf("s%d/d%d", rand() * 10, rand() * 10)
+    printf "2027-%02d-%02d,", month, day
+    if (i % 1000 == 0) printf "boost,%s,90000,2027-%02d-%02d\n", team, month + 1, day
+    else printf "%s,%s/p%d,%d,\n", i % 7 == 0 ? "killed" : i % 7 == 1 ? "lent" : "job", team, rand() * 50, rand() * 2000
+  }
+}' > events.csv
+
+"$PROGRAM" studio.json events.csv > report
+test "$(wc -l < report)" -eq 5113
+grep -q throttled report
+
+# Each printed team total is the sum of the rows printed below it.
+tail -n +4 report | sed 's/in credit/in_credit/; s/,//g' | awk '
+  /^s/ { show = $1; gap[show] += $3 }
+  /^  d/ { team = show "/" $1; gap[show] -= $3; gap[team] += $3 }
+  /^    p/ { gap[team] -= $3 }
+  END { for (name in gap) if (gap[name] != 0) { print name " is off by " gap[name]; exit 1 } }'
+
+# Killed jobs cost nothing.
+grep -v killed events.csv | "$PROGRAM" studio.json - | cmp - report
+
+# By the end of the calendar, everything has been repaid and has faded.
+"$PROGRAM" studio.json events.csv --on 9999-12-31 > last
+test "$(grep -cE ' normal +0 +0 +[0-9,]+ +0$' last)" -eq 5110
