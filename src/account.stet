@@ -1,4 +1,6 @@
 // One person's usage, credit and debts in one department.
+part proofs/account
+
 import ./debt { Debt }
 import ./policy { Day, Policy, Units }
 
@@ -54,14 +56,63 @@ pub fn Account.borrow(edit self, loan: Debt) {
   }
 }
 
+// The usage on `day`, if it was `usage` on day `from` and nothing was rendered since. Each day it
+// fades, and then that day's instalments are added.
+pub spec fn usage_on(day: Int, usage: Int, debts: [Debt], policy: Policy, from: Int) -> Int {
+  claim usage < 0 or result >= 0
+  decreases max(day - from, 0)
+
+  if day <= from { return usage }
+  kept = usage_on(day - 1, usage, debts, policy, from) * (100 - policy.fade_percent) / 100
+  kept + debts.sum(debt => debt.due_on(day))
+}
+
+pub spec fn credit_on(day: Int, credit: Int, policy: Policy, from: Int) -> Int {
+  claim credit < 0 or result >= 0
+  decreases max(day - from, 0)
+
+  if day <= from { return credit }
+  credit_on(day - 1, credit, policy, from) * (100 - policy.fade_percent) / 100
+}
+
+pub spec fn unsettled(debts: [Debt], day: Int) -> [Debt] {
+  debts.filter(debt => debt.deadline + debt.repay_days >= day)
+}
+
+// Whether `later` is this account on day `to`, if it has been left alone since day `from`.
+pub spec fn Account.becomes(self, later: Account, policy: Policy, from: Int, to: Int) -> Bool {
+  later.usage == usage_on(to, @usage, @debts, policy, from)
+    and later.credit == credit_on(to, @credit, policy, from)
+    and later.debts == unsettled(@debts, to)
+}
+
+// Whether none of the debts is being repaid on this day.
+pub spec fn is_quiet(debts: [Debt], day: Int) -> Bool {
+  every debt in debts { not debt.deadline < day <= debt.deadline + debt.repay_days }
+}
+
 // Moves the account from day `from` to day `to`. Each day is rounded by itself, so the result
 // doesn't depend on how the days are grouped into calls.
 pub fn Account.advance(edit self, policy: Policy, from: Int, to: Int) {
+  require from <= to
+  claim (old self).becomes(self, policy, from, to)
+
   var day = from
   while day < to {
+    invariant from <= day <= to and @debts == old @debts
+    invariant @usage == usage_on(day, old @usage, @debts, policy, from)
+    invariant @credit == credit_on(day, old @credit, policy, from)
+
     // An empty account stays empty until its next instalment, however far off that is.
-    day = if @usage == 0 and @credit == 0 { @next_instalment_day(day) else break } else { day + 1 }
-    if day > to { break }
+    if @usage == 0 and @credit == 0 {
+      next_day = min(@next_instalment_day(day) else to, to)
+      proof usage_falls(next_day - 1, day, old @usage, @debts, policy, from)
+      proof credit_falls(next_day - 1, day, old @credit, policy, from)
+      day = next_day
+    } else {
+      day += 1
+    }
+
     @usage = policy.faded(@usage) + @debts.sum(debt => debt.instalment(day))
     @credit = policy.faded(@credit)
   }
@@ -72,5 +123,10 @@ pub fn Account.advance(edit self, policy: Policy, from: Int, to: Int) {
 
 // The first day after this one on which a debt is being repaid.
 pub fn Account.next_instalment_day(self, day: Int) -> Int? {
+  claim if result is some(next) { next > day }
+  claim every later: Int {
+    if day < later < (result else later + 1) { is_quiet(@debts, later) }
+  }
+
   @debts.filter(debt => debt.last_day() > day).map(debt => max(debt.deadline, day) + 1).min()
 }

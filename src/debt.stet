@@ -8,18 +8,34 @@ pub fn Debt.last_day(self) -> Int { @deadline + @repay_days }
 
 pub fn Debt.is_being_repaid(self, day: Int) -> Bool { @deadline < day <= @last_day() }
 
-// How much has been collected up to and including this day.
-pub fn Debt.collected_by(self, day: Int) -> Units {
-  claim result <= @units
+// The schedule: nothing through the deadline, and then an even part each day until all is paid.
+pub spec fn Debt.due_by(self, day: Int) -> Int {
+  claim 0 <= result <= @units
   claim if day <= @deadline { result == 0 }
   claim if day >= @deadline + @repay_days { result == @units }
-  claim if @is_being_repaid(day) { result == @units * (day - @deadline) / @repay_days }
+
+  @units * (day - @deadline).clamp(0, @repay_days) / @repay_days
+}
+
+pub spec fn Debt.due_on(self, day: Int) -> Int {
+  claim result >= 0
+
+  @due_by(day) - @due_by(day - 1)
+}
+
+// How much has been collected up to and including this day.
+pub fn Debt.collected_by(self, day: Int) -> Units {
+  claim result == @due_by(day)
 
   if day <= @deadline { return 0 }
   if day >= @last_day() { return @units }
   @units.mul_div(day - @deadline, @repay_days, :floor) else never
 }
 
-pub fn Debt.instalment(self, day: Int) -> Units { @collected_by(day) - @collected_by(day - 1) }
+pub fn Debt.instalment(self, day: Int) -> Units {
+  claim result == @due_on(day)
+
+  @collected_by(day) - @collected_by(day - 1)
+}
 
 pub fn Debt.owed(self, day: Int) -> Units { @units - @collected_by(day) }

@@ -1,4 +1,6 @@
 // The library's entry point. A Ledger is told what happens today, and is moved on to later days.
+part proofs/ledger
+
 import ./account { Account }
 import ./boosts { Boost, Boosts }
 import ./policy { Day, Units }
@@ -81,7 +83,12 @@ pub fn Ledger.grant_boost(edit self, holder: Str, units: Units, deadline: Day) {
 
 // Moves on by this many days.
 pub fn Ledger.advance(edit self, days: Size) {
-  claim if fails { identical(self, old self) } else { @today == old @today + days }
+  claim fails == (Day.of(old @today + days) is none)
+  claim if fails or days == 0 {
+    identical(self, old self)
+  } else {
+    @today == old @today + days and (old self).becomes(self)
+  }
 
   // A caller may do this before each event, which mustn't cost a pass over every account.
   if days == 0 { return }
@@ -90,6 +97,21 @@ pub fn Ledger.advance(edit self, days: Size) {
   for edit account in @accounts { account.advance(@studio.policy, @today, later) }
   @boosts.expire(later)
   @today = later
+}
+
+// Whether `later` is what this ledger turns into, if nothing is recorded in between.
+pub spec fn Ledger.becomes(self, later: Ledger) -> Bool {
+  identical(later, Ledger {
+    ..self,
+    today: later.today,
+    accounts: later.accounts,
+    boosts: later.boosts,
+  })
+    and later.boosts.open == @boosts.open.filter(boost => boost.deadline >= later.today)
+    and later.accounts.size == @accounts.size
+    and every seat in 0..@accounts.size {
+      @accounts[seat].becomes(later.accounts[seat], @studio.policy, @today, later.today)
+    }
 }
 
 pub fn Ledger.find(self, path: Str) -> PartyId {
