@@ -1,5 +1,7 @@
 // When a throttled team would recover, if it neither rendered nor lent anything more.
-import ./account { Account, Totals }
+part proofs/recovery
+
+import ./account { Account, Totals, credit_on, usage_on }
 import ./policy { Policy, Units }
 
 // The two days differ if the team would go over its allowance again, as a later repayment can make
@@ -7,6 +9,32 @@ import ./policy { Policy, Units }
 pub data Recovery {
   first_day: Int,    // The first day on which it's within its allowance.
   lasting_day: Int,  // The day from which it stays so.
+}
+
+// The team's usage less its credit on `day`, if its accounts are left alone from `today` on.
+pub spec fn balance_on(day: Int, accounts: [Account], policy: Policy, today: Int) -> Int {
+  accounts.sum(account => {
+    usage_on(day, account.usage, account.debts, policy, today)
+      - credit_on(day, account.credit, policy, today)
+  })
+}
+
+// Whether the team is over its allowance until `first_day` but not on it, and is over it on the
+// day before `lasting_day` but never again.
+pub spec fn Recovery.is_exact(
+  self,
+  accounts: [Account],
+  policy: Policy,
+  today: Int,
+  allowance: Int,
+) -> Bool {
+  today <= @first_day <= @lasting_day
+    and (every day in today..@first_day { balance_on(day, accounts, policy, today) > allowance })
+    and balance_on(@first_day, accounts, policy, today) <= allowance
+    and (@lasting_day == today or balance_on(@lasting_day - 1, accounts, policy, today) > allowance)
+    and every day: Int {
+      day < @lasting_day or balance_on(day, accounts, policy, today) <= allowance
+    }
 }
 
 // Runs the team's accounts forward. Each one is rounded by itself, so no formula on the team's
@@ -17,9 +45,25 @@ pub fn forecast(
   today: Int,
   allowance: Units,
 ) -> Recovery {
+  claim result.is_exact(old accounts, policy, today, allowance)
+
+  spec start = accounts
   var day = today, first_day = today, lasting_day = today
   loop {
+    invariant today <= first_day <= lasting_day <= day
+    invariant every later: Int {
+      later < day
+        or balance_on(later, accounts, policy, day) == balance_on(later, start, policy, today)
+    }
+
+    invariant every past in today..first_day { balance_on(past, start, policy, today) > allowance }
+    invariant first_day == day or balance_on(first_day, start, policy, today) <= allowance
+    invariant lasting_day == today or balance_on(lasting_day - 1, start, policy, today) > allowance
+    invariant every past in lasting_day..day { balance_on(past, start, policy, today) <= allowance }
+
     totals = Totals.sum(accounts.map(account => account.totals(day)))
+    prove totals.usage == accounts.sum(account => account.usage)
+    prove totals.usage - totals.credit == balance_on(day, accounts, policy, day)
     if totals.is_over(allowance) {
       if first_day == day { first_day = day + 1 }
       lasting_day = day + 1
@@ -30,12 +74,46 @@ pub fn forecast(
     next_day = if totals.usage > allowance {
       day + 1
     } else {
-      accounts.filter_map(account => account.next_instalment_day(day)).min() else break
+      next_instalment_day(accounts, policy, day) else break
     }
 
-    for edit account in accounts { account.advance(policy, day, next_day) }
+    advance_all(edit accounts, policy, day, next_day)
     day = next_day
   }
 
   Recovery { first_day, lasting_day }
+}
+
+fn next_instalment_day(accounts: [Account], policy: Policy, today: Int) -> Int? {
+  claim if result is some(next) { next > today }
+  claim every day: Int {
+    if today <= day < (result else day + 1) {
+      balance_on(day, accounts, policy, today) <= accounts.sum(account => account.usage)
+    }
+  }
+
+  next = accounts.filter_map(account => account.next_instalment_day(today)).min()
+  prove every day: Int {
+    if today <= day < (next else day + 1) {
+      balance_on(day, accounts, policy, today) <= accounts.sum(account => account.usage)
+    }
+  } by {
+    if today <= day < (next else day + 1) { quiet_days_add_nothing(day, accounts, policy, today) }
+  }
+
+  next
+}
+
+fn advance_all(edit accounts: List<Account>, policy: Policy, from: Int, to: Int) {
+  require from <= to
+  claim every day: Int {
+    day < to or balance_on(day, accounts, policy, to) == balance_on(day, old accounts, policy, from)
+  }
+
+  for edit account in accounts { account.advance(policy, from, to) }
+  prove every day: Int {
+    day < to or balance_on(day, accounts, policy, to) == balance_on(day, old accounts, policy, from)
+  } by {
+    if day >= to { same_future(day, old accounts, accounts, policy, from, to) }
+  }
 }

@@ -34,7 +34,7 @@ proof fn credit_falls(late: Int, early: Int, credit: Int, policy: Policy, from: 
 
 // Stopping on the day `stop`, and dropping the debts that are settled by then, changes nothing
 // later.
-proof fn resumes(day: Int, stop: Int, account: Account, policy: Policy, from: Int) {
+pub proof fn resumes(day: Int, stop: Int, account: Account, policy: Policy, from: Int) {
   require from <= stop <= day
 
   spec usage = usage_on(stop, account.usage, account.debts, policy, from)
