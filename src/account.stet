@@ -43,17 +43,47 @@ pub fn Account.excess(self, units: Units, allowance: Units) -> Units {
 
 pub fn Account.reward(edit self, credit: Units) { @credit += credit }
 
-pub fn Account.charge(edit self, units: Units) { @usage += units }
+// Charges for a job. The part of it that's on loan becomes debt, and the rest becomes usage.
+pub fn Account.charge(edit self, units: Units, on_loan: [Debt] = []) {
+  require on_loan.sum(loan => loan.units) <= units
+  claim @credit == old @credit
+  claim if on_loan.is_empty() { @usage == old @usage + units and @debts == old @debts }
+  claim every day: Int {
+    on_loan.any(loan => loan.deadline < day) or @liability(day) == (old self).liability(day) + units
+  }
+
+  for at, loan in on_loan {
+    invariant @usage == old @usage and @credit == old @credit and (at > 0 or @debts == old @debts)
+    invariant every day: Int {
+      on_loan.any(other => other.deadline < day)
+        or @liability(day) == (old self).liability(day) + on_loan[..at].sum(other => other.units)
+    }
+
+    @borrow(loan)
+  }
+
+  @usage += units - on_loan.sum(loan => loan.units)
+}
 
 // Debts on the same terms are joined, so that many small jobs are repaid as evenly as one large
 // one.
 pub fn Account.borrow(edit self, loan: Debt) {
+  claim @usage == old @usage and @credit == old @credit
+  claim every day: Int {
+    day > loan.deadline or @liability(day) == (old self).liability(day) + loan.units
+  }
+
   match @debts.find_where(
     debt => debt.deadline == loan.deadline and debt.repay_days == loan.repay_days
   ) {
     some(at) => @debts[at].units += loan.units
     none => @debts.push(loan)
   }
+}
+
+// All that this account has to answer for: its usage, and what's still to be collected.
+pub spec fn Account.liability(self, today: Int) -> Int {
+  @usage + @debts.sum(debt => debt.units - debt.due_by(today))
 }
 
 // The usage on `day`, if it was `usage` on day `from` and nothing was rendered since. Each day it

@@ -21,6 +21,13 @@ pub fn Boosts.covers(self, path: Str) -> Bool { @open.any(boost => boost.covers(
 // Takes as much of `wanted` as the boosts that cover this path have left, and returns the debts.
 pub fn Boosts.draw(edit self, path: Str, wanted: Units, repay_days: RepayDays) -> List<Debt> {
   claim result.sum(debt => debt.units) <= wanted
+  claim if wanted == 0 { result.is_empty() }
+  claim every debt in result {
+    any boost in old @open { debt.deadline == boost.deadline }
+  }
+
+  claim @open.size == old @open.size
+  claim every at in 0..@open.size { @open[at].deadline == (old @open)[at].deadline }
 
   var debts = List<Debt>(), needed = wanted
   for edit boost in @open {

@@ -14,6 +14,7 @@ pub type Ledger {
   ever_rendered: Units = 0,  // No total of usage or debt can exceed this, so none can overflow.
   ever_credited: Units = 0,  // The same, for credit.
 }
+  claim every boost in @boosts.open { boost.deadline >= @today }
 
 pub type Outcome = finished | killed_by_owner
 
@@ -47,6 +48,18 @@ pub fn Ledger.new(take studio: Studio, today: Day) -> Ledger {
 pub fn Ledger.record_job(edit self, submitter: Str, units: Units, outcome: Outcome) {
   claim if outcome == :killed_by_owner { identical(self, old self) }
   claim if fails { identical(self, old self) }
+  claim @today == old @today and identical(@studio, old @studio)
+
+  // A finished job is charged in full, as usage or as debt, and to nobody else.
+  claim if succeeds and outcome == :finished {
+    @accounts.size == old @accounts.size and every seat in 0..@accounts.size {
+      if @studio.is_seat(submitter, seat) {
+        @accounts[seat].liability(@today) == (old @accounts)[seat].liability(@today) + units
+      } else {
+        @accounts[seat] == (old @accounts)[seat]
+      }
+    }
+  }
 
   party = @studio.parties[@find(submitter)]
   seat = seat_of(party)
@@ -58,13 +71,27 @@ pub fn Ledger.record_job(edit self, submitter: Str, units: Units, outcome: Outco
   // A boost covers only what's above the allowance, so a careful artist never runs up a debt.
   excess = account.excess(units, @studio.policy.allowance(party.nightly_share))
   debts = @boosts.draw(submitter, excess, @studio.policy.repay_days)
-  for debt in debts { account.borrow(debt) }
-  account.charge(units - debts.sum(debt => debt.units))
+  account.charge(units, on_loan: debts)
 }
 
 // Records that others rendered this much on the lender's workstation today.
 pub fn Ledger.record_lending(edit self, lender: Str, units: Units) {
   claim if fails { identical(self, old self) }
+
+  // Lending adds to the lender's credit, and to nobody's usage or debts.
+  claim if succeeds {
+    @accounts.size == old @accounts.size and every seat, before in old @accounts {
+      @accounts[seat].usage == before.usage
+        and @accounts[seat].debts == before.debts
+        and @accounts[seat].credit
+          == before.credit
+            + if @studio.is_seat(lender, seat) {
+              units * @studio.policy.reward_percent / 100
+            } else {
+              0
+            }
+    }
+  }
 
   seat = seat_of(@studio.parties[@find(lender)])
   credit = @studio.policy.reward(units)

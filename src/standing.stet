@@ -21,6 +21,9 @@ pub type Standing {
   pub readonly recovery: Recovery?,      // When it would recover, if it stopped rendering.
   pub readonly members: List<Standing>,  // A show's departments, or a department's people.
 }
+  // Exactly those above their allowance are throttled, unless they're boosted.
+  claim @tier == :boosted or (@tier == :throttled) == (@totals.usage - @totals.credit > @allowance)
+
   // Whoever is throttled is told when it would end.
   claim (@tier == :throttled) == (@recovery is not none)
 
@@ -38,12 +41,23 @@ pub fn all(ledger: Ledger) -> List<Standing> {
 pub fn of(ledger: Ledger, path: Str) -> Standing { of_party(ledger, ledger.find(path)) }
 
 fn of_party(ledger: Ledger, id: PartyId) -> Standing {
+  // A person's figures are their account's, and a team lists all its members and no others.
+  claim result.path == ledger.studio.parties[id].path
+  claim match ledger.studio.parties[id].role {
+    :seat(seat) => result.totals == ledger.accounts[seat].totals(ledger.today)
+    :team(member_ids) => result.members.size == member_ids.size
+      and result.totals.usage == result.members.sum(member => member.totals.usage)
+      and every at, member in member_ids {
+        ledger.studio.parties.get(member)?.path == result.members[at].path
+      }
+  }
+
   party = ledger.studio.parties[id]
   var members = List<Standing>()
   totals = match party.role {
     :seat(seat) => ledger.accounts[seat].totals(ledger.today)
     :team(member_ids) => {
-      for member in member_ids { members.push(of_party(ledger, member)) }
+      members = member_ids.map(member => of_party(ledger, member))
       Totals.sum(members.map(member => member.totals))
     }
   }

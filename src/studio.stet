@@ -53,6 +53,10 @@ pub fn Studio.new(plan: Plan) -> Studio {
 
 pub fn Studio.find(self, path: Str) -> PartyId? { @by_path.get(path) }
 
+pub spec fn Studio.is_seat(self, path: Str, seat: Int) -> Bool {
+  @by_path.get(path) is some(id) and @parties.get(id)?.role is some(:seat(found)) and found == seat
+}
+
 pub fn Studio.seats_in(self, id: PartyId) -> List<SeatId> {
   match @parties[id].role {
     :seat(seat) => [seat]

@@ -51,3 +51,26 @@ proof fn stretches_join(first: Ledger, second: Ledger, third: Ledger) {
     )
   }
 }
+
+// Someone within their allowance and free of debt stays so through a day on which they render at
+// most their nightly share, whatever boosts are open. Everyone starts out that way.
+pub fn a_nightly_share_is_safe(
+  start: Ledger,
+  path: Str,
+  id: PartyId,
+  seat: SeatId,
+  allowance: Units,
+  units: Units,
+) -> ProofOnly<Bool> {
+  require start.studio.find(path) == id and id < start.studio.parties.size
+  require start.studio.parties[id].role == :seat(seat) and seat < start.accounts.size
+  require units <= start.studio.parties[id].nightly_share
+  require allowance == start.studio.policy.allowance(start.studio.parties[id].nightly_share)
+  require start.accounts[seat].usage <= allowance and start.accounts[seat].debts.is_empty()
+  claim if succeeds { result }
+
+  var next = copy start
+  next.advance(1)
+  next.record_job(path, units, :finished)
+  proof_only(next.accounts[seat].usage <= allowance and next.accounts[seat].debts.is_empty())
+}
