@@ -53,7 +53,6 @@ pub fn Account.charge(edit self, units: Units, on_loan: [Debt] = []) {
   }
 
   for at, loan in on_loan {
-    invariant @usage == old @usage and @credit == old @credit and (at > 0 or @debts == old @debts)
     invariant every day: Int {
       on_loan.any(other => other.deadline < day)
         or @liability(day) == (old self).liability(day) + on_loan[..at].sum(other => other.units)

@@ -17,11 +17,7 @@ pub proof fn usage_falls(
   claim usage_on(late, usage, debts, policy, from) <= usage_on(early, usage, debts, policy, from)
   decreases late - early
 
-  if early < late {
-    usage_falls(late - 1, early, usage, debts, policy, from)
-    prove is_quiet(debts, late)
-    sum_bounds(debts, debt => debt.due_on(late), 0, 0)
-  }
+  if early < late { usage_falls(late - 1, early, usage, debts, policy, from) }
 }
 
 proof fn credit_falls(late: Int, early: Int, credit: Int, policy: Policy, from: Int) {
@@ -46,15 +42,7 @@ pub proof fn resumes(day: Int, stop: Int, account: Account, policy: Policy, from
 
   decreases day - stop
 
-  if stop < day {
-    resumes(day - 1, stop, account, policy, from)
-    settled_debts_are_idle(account.debts, stop, day)
-  }
-}
-
-proof fn settled_debts_are_idle(debts: [Debt], stop: Int, day: Int) {
-  require stop < day
-  claim unsettled(debts, stop).sum(debt => debt.due_on(day)) == debts.sum(debt => debt.due_on(day))
+  if stop < day { resumes(day - 1, stop, account, policy, from) }
 }
 
 // Two stretches of days, one after the other, have the same effect as one.

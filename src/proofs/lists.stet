@@ -7,10 +7,6 @@ pub proof fn filter_twice<T: Exact>(items: [T], loose: fn(T) -> Bool, strict: fn
 
   if items.size > 0 {
     spec front = items[..items.size - 1]
-    spec last = items[items.size - 1..]
     filter_twice(front, loose, strict)
-    filter_join(front, last, loose)
-    filter_join(front, last, strict)
-    filter_join(front.filter(loose), last.filter(loose), strict)
   }
 }
