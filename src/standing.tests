@@ -1,4 +1,5 @@
-import ./fixtures { ann, bo, lighting, small_ledger }
+import ./fixtures { ann, bo, lighting, small_ledger, small_plan }
+import ./studio { Studio }
 
 test "a department counts only what its members used there" {
   var ledger = small_ledger()
@@ -103,4 +104,31 @@ test "a team that stops rendering recovers on the day it was told" {
   expect of(ledger, lighting).tier == :throttled
   ledger.advance(1)
   expect of(ledger, lighting).tier == :normal
+}
+
+test "a team with no members has no usage, and no share in its neighbor's boost" {
+  var plan = small_plan()
+  plan.shows[0].departments[1].people = []
+  var ledger = Ledger.new(Studio.new(plan), today: 0)
+  ledger.grant_boost(lighting, 10, deadline: 0)
+  expect of(ledger, "aurora/fx").totals == Totals { usage: 0, credit: 0, owed: 0 }
+  expect of(ledger, "aurora/fx").tier == :normal
+}
+
+test "the largest numbers are repaid and forecast without overflow" {
+  var plan = small_plan()
+  plan.policy.nightly_capacity = each(0, 92_233_720_368_547_758)
+  plan.policy.fade_percent = 1
+  plan.policy.reward_percent = 100
+  plan.policy.repay_days = each(1, 3650)
+  var ledger = Ledger.new(Studio.new(plan), today: 0)
+  ledger.grant_boost(ann, each(1, Int.max_value()), deadline: 0)
+  ledger.record_lending(each(ann, bo), Int.max_value())
+  ledger.record_job(ann, Int.max_value(), :finished)
+  totals = of(ledger, "aurora").totals
+  expect totals.usage + totals.owed == Int.max_value()
+
+  ledger.advance(1)
+  if of(ledger, ann).recovery is some(days) { ledger.advance(days.lasting_day - 1) }
+  expect of(ledger, ann).tier != :throttled
 }
