@@ -26,6 +26,9 @@ pub fn Totals.sum(parts: [Totals]) -> Totals {
 pub fn Account.new() -> Account { Account {} }
 
 pub fn Account.totals(self, today: Int) -> Totals {
+  claim result.usage == @usage and result.credit == @credit
+  claim result.usage + result.owed == @liability(today)
+
   Totals { usage: @usage, credit: @credit, owed: @debts.sum(debt => debt.owed(today)) }
 }
 

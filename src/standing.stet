@@ -43,6 +43,7 @@ pub fn of(ledger: Ledger, path: Str) -> Standing { of_party(ledger, ledger.find(
 fn of_party(ledger: Ledger, id: PartyId) -> Standing {
   // A person's figures are their account's, and a team lists all its members and no others.
   claim result.path == ledger.studio.parties[id].path
+  claim result.allowance == ledger.studio.policy.allowance(ledger.studio.parties[id].nightly_share)
   claim match ledger.studio.parties[id].role {
     :seat(seat) => result.totals == ledger.accounts[seat].totals(ledger.today)
     :team(member_ids) => result.members.size == member_ids.size
