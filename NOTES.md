@@ -12,8 +12,8 @@ SPEC.md is a short brief. These are the choices that its owner is likeliest to w
 - **Which tier has a team that is both repaying and over its allowance?** Throttled.
 - **When has a team recovered, if a repayment will throttle it again?** Both days are reported: the
   first day it isn't throttled, and the day from which it stays that way.
-- **Is lending checked against jobs?** No. The studio's figures are taken as given, and a job or a
-  loan that is listed twice counts twice.
+- **Is lending checked against jobs?** No. The studio's figures are taken as given, and an event
+  that is listed twice counts twice.
 
 ## Rules that must always hold
 1. My department's total is exactly the sum of its members' usage there, and my show's total is the
@@ -24,3 +24,20 @@ SPEC.md is a short brief. These are the choices that its owner is likeliest to w
    before its deadline has passed.
 5. If I keep to my nightly share, I am never throttled. Lending my machine never counts against me.
 6. If my team stops rendering, it recovers on the very day that it was told.
+
+## Other rules
+- A share may be 0, which gives an allowance of 0. Keep someone who has left in the tree that way,
+  for as long as the log names them.
+- The tree and the policy apply to the whole log. Changing a share rejudges the past.
+- Names are compared exactly. They can't be empty or hold a `/`, and siblings can't have the same one.
+- `fade_percent` is 1 to 100, `reward_percent` is 0 to 100, and `repay_days` is 1 to 3,650.
+- A day's events count in full on that day, and first fade on the next.
+- The command applies a day's boosts and lending before its jobs. Jobs go in the log's order, which
+  decides who gets the last of a boost. The library applies each call as it's made.
+- Of several boosts, the one with the earliest deadline is drawn on first, and then the oldest.
+- A boost doesn't lower usage that's already there, so a throttle comes back once it's used up.
+- The day of a debt's last instalment still counts as repaying.
+- A forecast assumes no more lending either, and includes the repayments that are still to come.
+- One bad event stops the report. Events after the `--on` day have to be well formed, but aren't
+  checked against the studio.
+- A log with no events needs `--on`.
