@@ -14,6 +14,7 @@ pub type Ledger {
   ever_rendered: Units = 0,  // No total of usage or debt can exceed this, so none can overflow.
   ever_credited: Units = 0,  // The same, for credit.
 }
+  claim @accounts.size == @studio.seat_count
   claim every boost in @boosts.open { boost.deadline >= @today }
 
 pub type Outcome = finished | killed_by_owner

@@ -33,6 +33,25 @@ pub type Studio {
   pub readonly seat_count: Size = 0,
   by_path: Map<Text, PartyId> = Map(),
 }
+  // A path finds the party that has it, and no other.
+  claim every id, party in @parties { @by_path.get(party.path) == id }
+  claim every path, id in @by_path { @parties.get(id)?.path == path }
+
+  // Nobody shares a seat.
+  claim every id, party in @parties {
+    if party.role is :seat(seat) {
+      seat < @seat_count and every other in 0..id { @parties[other].role != :seat(seat) }
+    }
+  }
+
+  // Members come before their team, so no team is inside itself.
+  claim every id, party in @parties {
+    if party.role is :team(members) {
+      every member in members { member < id }
+    }
+  }
+
+  claim every show in @shows { show < @parties.size }
 
 pub data ListedTwice { path: Text }
 
@@ -104,6 +123,11 @@ fn Studio.add_seat(edit self, path: Str, nightly_share: Capacity) -> PartyId {
 }
 
 fn Studio.add(edit self, take party: Party) -> PartyId {
+  proved require match party.role {
+    :seat(seat) => seat < @seat_count and every other in @parties { other.role != :seat(seat) }
+    :team(members) => every member in members { member < @parties.size }
+  }
+
   if @by_path.has(party.path) { fail ListedTwice { path: party.path } }
   id = @parties.size
   @by_path[party.path] = id
