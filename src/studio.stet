@@ -1,4 +1,6 @@
 // The tree of shows, departments and people, and each one's slice of the nightly capacity.
+part proofs/plan
+
 import json { Json }
 import ./policy { Capacity, Policy }
 
@@ -60,9 +62,16 @@ ListedTwice is Shown {
 }
 
 pub fn Studio.new(plan: Plan) -> Studio {
+  claim if succeeds { result.follows(plan) }
+
   var studio = Studio { policy: plan.policy }
   all_shares = plan.shows.sum(show => Int(show.share))
-  for show in plan.shows {
+  for done, show in plan.shows {
+    invariant studio.policy == plan.policy and studio.shows.size == done
+    invariant studio.seat_count == headcount(plan.shows[..done])
+    invariant studio.parties.size == party_count(plan.shows[..done])
+    invariant every at in 0..done { has_show_at(studio.parties, studio.shows[at], plan, at) }
+
     id = studio.add_show(show, slice(plan.policy.nightly_capacity, show.share, all_shares))
     studio.shows.push(id)
   }
@@ -90,9 +99,27 @@ pub fn is_within(path: Str, outer: Str) -> Bool {
 }
 
 fn Studio.add_show(edit self, show: Show, nightly_share: Capacity) -> PartyId {
+  claim @policy == old @policy and @shows == old @shows and (old @parties).is_prefix_of(@parties)
+  claim if succeeds {
+    is_show(@parties, result, show, nightly_share, old @seat_count)
+      and @seat_count == old @seat_count + people_in(show.departments)
+      and @parties.size
+        == old @parties.size + 1 + show.departments.size + people_in(show.departments)
+  }
+
   all_shares = show.departments.sum(department => Int(department.share))
   var members = List<PartyId>()
-  for department in show.departments {
+  for done, department in show.departments {
+    invariant @policy == old @policy
+      and @shows == old @shows
+      and (old @parties).is_prefix_of(@parties)
+    invariant members.size == done
+      and @seat_count == old @seat_count + people_in(show.departments[..done])
+    invariant @parties.size == old @parties.size + done + people_in(show.departments[..done])
+    invariant every at in 0..done {
+      has_department_at(@parties, members[at], show, at, nightly_share, old @seat_count)
+    }
+
     path = "{show.name}/{department.name}"
     members.push(
       @add_department(path, department, slice(nightly_share, department.share, all_shares))
@@ -108,9 +135,24 @@ fn Studio.add_department(
   department: Department,
   nightly_share: Capacity,
 ) -> PartyId {
+  claim @policy == old @policy and @shows == old @shows and (old @parties).is_prefix_of(@parties)
+  claim if succeeds {
+    is_department(@parties, result, path, department, nightly_share, old @seat_count)
+      and @seat_count == old @seat_count + department.people.size
+      and @parties.size == old @parties.size + 1 + department.people.size
+  }
+
   all_shares = department.people.sum(person => Int(person.share))
   var members = List<PartyId>()
-  for person in department.people {
+  for done, person in department.people {
+    // These spare the prover a long search.
+    invariant @policy == old @policy and @shows == old @shows
+    invariant (old @parties).is_prefix_of(@parties) and @parties.size == old @parties.size + done
+    invariant members.size == done and @seat_count == old @seat_count + done
+    invariant every at in 0..done {
+      has_person_at(@parties, members[at], path, department, at, nightly_share, old @seat_count)
+    }
+
     members.push(@add_seat("{path}/{person.name}", slice(nightly_share, person.share, all_shares)))
   }
 
