@@ -41,15 +41,27 @@ Refusal is Shown {
 
 // Starts with no usage.
 pub fn Ledger.new(take studio: Studio, today: Day) -> Ledger {
+  claim identical(result.studio, old studio) and result.today == today
+  claim result.ever_rendered == 0 and result.ever_credited == 0 and result.boosts.open.is_empty()
+  claim every account in result.accounts {
+    account.usage == 0 and account.credit == 0 and account.debts.is_empty()
+  }
+
   accounts = List.filled(studio.seat_count, Account.new())
   Ledger { studio, today, accounts }
 }
 
 // Records a job that ended today. `submitter` is a path such as "aurora/lighting/ann".
 pub fn Ledger.record_job(edit self, submitter: Str, units: Units, outcome: Outcome) {
+  // Anyone in the studio can submit any job, as long as the studio's lifetime usage can be counted.
+  spec charged = if outcome == :finished { units } else { 0 }
+  claim succeeds == (@studio.has_person(submitter) and old @ever_rendered + charged < 1 << 63)
+  claim if succeeds { @ever_rendered == old @ever_rendered + charged }
+
   claim if outcome == :killed_by_owner { identical(self, old self) }
   claim if fails { identical(self, old self) }
   claim @today == old @today and identical(@studio, old @studio)
+  claim @ever_credited == old @ever_credited
 
   // A finished job is charged in full, as usage or as debt, and to nobody else.
   claim if succeeds and outcome == :finished {
@@ -77,7 +89,14 @@ pub fn Ledger.record_job(edit self, submitter: Str, units: Units, outcome: Outco
 
 // Records that others rendered this much on the lender's workstation today.
 pub fn Ledger.record_lending(edit self, lender: Str, units: Units) {
+  // Anyone in the studio can lend, as long as the studio's lifetime credit can be counted.
+  spec reward = units * (old @studio).policy.reward_percent / 100
+  claim succeeds == (@studio.has_person(lender) and old @ever_credited + reward < 1 << 63)
+  claim if succeeds { @ever_credited == old @ever_credited + reward }
+
   claim if fails { identical(self, old self) }
+  claim @today == old @today and identical(@studio, old @studio)
+  claim @boosts == old @boosts and @ever_rendered == old @ever_rendered
 
   // Lending adds to the lender's credit, and to nobody's usage or debts.
   claim if succeeds {
@@ -85,12 +104,7 @@ pub fn Ledger.record_lending(edit self, lender: Str, units: Units) {
       @accounts[seat].usage == before.usage
         and @accounts[seat].debts == before.debts
         and @accounts[seat].credit
-          == before.credit
-            + if @studio.is_seat(lender, seat) {
-              units * @studio.policy.reward_percent / 100
-            } else {
-              0
-            }
+          == before.credit + if @studio.is_seat(lender, seat) { reward } else { 0 }
     }
   }
 
@@ -102,6 +116,7 @@ pub fn Ledger.record_lending(edit self, lender: Str, units: Units) {
 
 // Lets a show, a department or a person borrow up to this much, from now through the deadline.
 pub fn Ledger.grant_boost(edit self, holder: Str, units: Units, deadline: Day) {
+  claim succeeds == (@studio.has_party(holder) and deadline >= @today)
   claim if fails { identical(self, old self) }
 
   _ = @find(holder)

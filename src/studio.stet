@@ -85,6 +85,14 @@ pub spec fn Studio.is_seat(self, path: Str, seat: Int) -> Bool {
   @by_path.get(path) is some(id) and @parties.get(id)?.role is some(:seat(found)) and found == seat
 }
 
+pub spec fn Studio.has_party(self, path: Str) -> Bool {
+  any party in @parties { party.path == path }
+}
+
+pub spec fn Studio.has_person(self, path: Str) -> Bool {
+  any party in @parties { party.path == path and party.role is :seat(_) }
+}
+
 pub fn Studio.seats_in(self, id: PartyId) -> List<SeatId> {
   match @parties[id].role {
     :seat(seat) => [seat]
