@@ -128,6 +128,7 @@ pub spec fn is_quiet(debts: [Debt], day: Int) -> Bool {
 pub fn Account.advance(edit self, policy: Policy, from: Int, to: Int) {
   require from <= to
   claim (old self).becomes(self, policy, from, to)
+  claim @liability(to) <= (old self).liability(from) and @credit <= old @credit
 
   var day = from
   while day < to {
@@ -151,6 +152,7 @@ pub fn Account.advance(edit self, policy: Policy, from: Int, to: Int) {
 
   // A debt is kept through the day of its last instalment, which still counts as repaying.
   @debts.retain(debt => debt.last_day() >= to)
+  proof waiting_adds_nothing(to, old self, policy, from)
 }
 
 // The first day after this one on which a debt is being repaid.

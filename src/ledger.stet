@@ -16,6 +16,9 @@ pub type Ledger {
 }
   claim @accounts.size == @studio.seat_count
   claim every boost in @boosts.open { boost.deadline >= @today }
+  claim every account in @accounts {
+    account.liability(@today) <= @ever_rendered and account.credit <= @ever_credited
+  }
 
 pub type Outcome = finished | killed_by_owner
 
@@ -56,6 +59,7 @@ pub fn Ledger.record_job(edit self, submitter: Str, units: Units, outcome: Outco
   // Anyone in the studio can submit any job, as long as the studio's lifetime usage can be counted.
   spec charged = if outcome == :finished { units } else { 0 }
   claim succeeds == (@studio.has_person(submitter) and old @ever_rendered + charged < 1 << 63)
+  claim never panics
   claim if succeeds { @ever_rendered == old @ever_rendered + charged }
 
   claim if outcome == :killed_by_owner { identical(self, old self) }
@@ -92,6 +96,7 @@ pub fn Ledger.record_lending(edit self, lender: Str, units: Units) {
   // Anyone in the studio can lend, as long as the studio's lifetime credit can be counted.
   spec reward = units * (old @studio).policy.reward_percent / 100
   claim succeeds == (@studio.has_person(lender) and old @ever_credited + reward < 1 << 63)
+  claim never panics
   claim if succeeds { @ever_credited == old @ever_credited + reward }
 
   claim if fails { identical(self, old self) }
@@ -117,6 +122,7 @@ pub fn Ledger.record_lending(edit self, lender: Str, units: Units) {
 // Lets a show, a department or a person borrow up to this much, from now through the deadline.
 pub fn Ledger.grant_boost(edit self, holder: Str, units: Units, deadline: Day) {
   claim succeeds == (@studio.has_party(holder) and deadline >= @today)
+  claim never panics
   claim if fails { identical(self, old self) }
 
   _ = @find(holder)

@@ -66,3 +66,15 @@ pub proof fn stretches_join(
     debt => debt.deadline + debt.repay_days >= to,
   )
 }
+
+// Instalments only move units from debt to usage, so waiting never adds to what's answered for.
+proof fn waiting_adds_nothing(day: Int, account: Account, policy: Policy, from: Int) {
+  require from <= day
+  claim usage_on(day, account.usage, account.debts, policy, from)
+      + account.debts.sum(debt => debt.units - debt.due_by(day))
+    <= account.liability(from)
+  claim credit_on(day, account.credit, policy, from) <= account.credit
+  decreases day - from
+
+  if from < day { waiting_adds_nothing(day - 1, account, policy, from) }
+}
