@@ -1,5 +1,5 @@
 // The tree of shows, departments and people, and each one's slice of the nightly capacity.
-part proofs/plan
+part proofs/paths, proofs/plan
 
 import json { Json }
 import ./policy { Capacity, Policy }
@@ -100,8 +100,14 @@ pub fn Studio.seats_in(self, id: PartyId) -> List<SeatId> {
   }
 }
 
+pub spec fn lies_in(path: [u8], outer: [u8]) -> Bool {
+  path == outer or (outer + ['/']).is_prefix_of(path)
+}
+
 // Whether `path` names `outer` itself, or someone in it.
 pub fn is_within(path: Str, outer: Str) -> Bool {
+  claim result == lies_in(path, outer)
+
   rest = path.strip_prefix(outer) else return false
   rest.is_empty() or rest.starts_with("/")
 }
