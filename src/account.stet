@@ -1,7 +1,7 @@
 // One person's usage, credit and debts in one department.
 part proofs/account
 
-import ./debt { Debt }
+import ./debt { Debt, lent_until }
 import ./policy { Day, Policy, Units }
 
 pub type Account {
@@ -50,12 +50,25 @@ pub fn Account.reward(edit self, credit: Units) { @credit += credit }
 pub fn Account.charge(edit self, units: Units, on_loan: [Debt] = []) {
   require on_loan.sum(loan => loan.units) <= units
   claim @credit == old @credit
-  claim if on_loan.is_empty() { @usage == old @usage + units and @debts == old @debts }
+  claim @usage == old @usage + units - on_loan.sum(loan => loan.units)
+  claim if on_loan.is_empty() { @debts == old @debts }
+  claim every day: Int {
+    lent_until(@debts, day) == lent_until(old @debts, day) + lent_until(on_loan, day)
+  }
+
+  claim every debt in @debts {
+    any other in old @debts + on_loan { other.repay_days == debt.repay_days }
+  }
+
   claim every day: Int {
     on_loan.any(loan => loan.deadline < day) or @liability(day) == (old self).liability(day) + units
   }
 
   for at, loan in on_loan {
+    invariant every day: Int {
+      lent_until(@debts, day) == lent_until(old @debts, day) + lent_until(on_loan[..at], day)
+    }
+
     invariant every day: Int {
       on_loan.any(other => other.deadline < day)
         or @liability(day) == (old self).liability(day) + on_loan[..at].sum(other => other.units)
@@ -71,6 +84,10 @@ pub fn Account.charge(edit self, units: Units, on_loan: [Debt] = []) {
 // one.
 pub fn Account.borrow(edit self, loan: Debt) {
   claim @usage == old @usage and @credit == old @credit
+  claim every day: Int {
+    lent_until(@debts, day) == lent_until(old @debts, day) + lent_until([loan], day)
+  }
+
   claim every day: Int {
     day > loan.deadline or @liability(day) == (old self).liability(day) + loan.units
   }

@@ -1,36 +1,84 @@
 // The emergency boosts that can still be drawn on.
-import ./debt { Debt }
+import ./debt { Debt, lent_until }
 import ./policy { Day, RepayDays, Units }
-import ./studio { is_within }
+import ./studio { is_within, lies_in }
 
 // `holder` is the path of a show, a department or a person. The deadline is its last usable day.
 pub data Boost { holder: Text, left: Units, deadline: Day }
 
 // The earliest deadline comes first, so that as little as possible lapses unused.
 pub type Boosts { pub readonly open: List<Boost> = [] }
+  claim every at, boost in @open {
+    every earlier in 0..at { @open[earlier].deadline <= boost.deadline }
+  }
 
 pub fn Boosts.new() -> Boosts { Boosts {} }
 
 pub fn Boosts.grant(edit self, take boost: Boost) {
+  // It goes behind those that are due no later, and the others are left as they were.
+  spec place = (old @open).count(other => other.deadline <= (old boost).deadline)
+  claim @open == (old @open)[..place] + [old boost] + (old @open)[place..]
+
   at = @open.find_where(other => other.deadline > boost.deadline) else @open.size
   @open.insert(at, boost)
 }
 
-pub fn Boosts.covers(self, path: Str) -> Bool { @open.any(boost => boost.covers(path)) }
+// How much can still be borrowed by whoever has this path.
+pub spec fn available(open: [Boost], path: Str) -> Int {
+  claim result >= 0
+
+  open.sum(boost => if lies_in(path, boost.holder) { boost.left } else { 0 })
+}
+
+// How much is left of the boosts that have this deadline.
+pub spec fn Boosts.left_until(self, deadline: Int) -> Int {
+  @open.sum(boost => if boost.deadline == deadline { boost.left } else { 0 })
+}
+
+// Whether `later` differs only by what was lent to `path`. A boost lends only to those under its
+// holder, never more than it has left, and only once those ahead of it are used up.
+pub spec fn Boosts.lends_to(self, path: Str, later: Boosts) -> Bool {
+  later.open.size == @open.size and every at, boost in @open {
+    later.open[at].holder == boost.holder
+      and later.open[at].deadline == boost.deadline
+      and 0 <= later.open[at].left <= boost.left
+      and (later.open[at].left == boost.left
+        or lies_in(path, boost.holder) and every ahead in 0..at {
+          later.open[ahead].left == 0 or not lies_in(path, @open[ahead].holder)
+        })
+  }
+}
+
+pub fn Boosts.covers(self, path: Str) -> Bool {
+  claim result == (available(@open, path) > 0)
+
+  @open.any(boost => boost.covers(path))
+}
 
 // Takes as much of `wanted` as the boosts that cover this path have left, and returns the debts.
 pub fn Boosts.draw(edit self, path: Str, wanted: Units, repay_days: RepayDays) -> List<Debt> {
-  claim result.sum(debt => debt.units) <= wanted
-  claim if wanted == 0 { result.is_empty() }
+  claim result.sum(debt => debt.units) == min(wanted, available(old @open, path))
   claim every debt in result {
-    any boost in old @open { debt.deadline == boost.deadline }
+    debt.units > 0 and any boost in old @open { debt.deadline == boost.deadline }
   }
 
-  claim @open.size == old @open.size
-  claim every at in 0..@open.size { @open[at].deadline == (old @open)[at].deadline }
+  claim (old self).lends_to(path, self)
+
+  // What a boost loses is what's owed for it.
+  claim every debt in result { debt.repay_days == repay_days }
+  claim every day: Int {
+    lent_until(result, day) == (old self).left_until(day) - @left_until(day)
+  }
 
   var debts = List<Debt>(), needed = wanted
-  for edit boost in @open {
+  for done, edit boost in @open {
+    invariant needed == max(wanted - available((old @open)[..done], path), 0)
+    invariant debts.sum(debt => debt.units) == wanted - needed
+    invariant (old self).lends_to(path, self)
+    invariant every at in done..@open.size { @open[at] == (old @open)[at] }
+    invariant needed == 0
+      or every at in 0..done { @open[at].left == 0 or not lies_in(path, @open[at].holder) }
+
     if needed == 0 { break }
     if not boost.covers(path) { continue }
     units = min(needed, boost.left)

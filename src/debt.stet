@@ -39,3 +39,8 @@ pub fn Debt.instalment(self, day: Int) -> Units {
 }
 
 pub fn Debt.owed(self, day: Int) -> Units { @units - @collected_by(day) }
+
+// How much was borrowed against this deadline.
+pub spec fn lent_until(debts: [Debt], deadline: Int) -> Int {
+  debts.sum(debt => if debt.deadline == deadline { debt.units } else { 0 })
+}

@@ -2,7 +2,8 @@
 part proofs/ledger
 
 import ./account { Account }
-import ./boosts { Boost, Boosts }
+import ./boosts { Boost, Boosts, available }
+import ./debt { lent_until }
 import ./policy { Day, Units }
 import ./studio { Party, PartyId, SeatId, Studio }
 
@@ -18,6 +19,9 @@ pub type Ledger {
   claim every boost in @boosts.open { boost.deadline >= @today }
   claim every account in @accounts {
     account.liability(@today) <= @ever_rendered and account.credit <= @ever_credited
+  }
+  claim every account in @accounts {
+    every debt in account.debts { debt.repay_days == @studio.policy.repay_days }
   }
 
 pub type Outcome = finished | killed_by_owner
@@ -78,6 +82,30 @@ pub fn Ledger.record_job(edit self, submitter: Str, units: Units, outcome: Outco
     }
   }
 
+  // Boosts cover all they can of the part above the allowance, and none of the rest. What they
+  // lose is owed by the submitter, with the same deadlines.
+  claim (old @boosts).lends_to(submitter, @boosts)
+  claim if succeeds and outcome == :finished {
+    every party in @studio.parties {
+      if party.path == submitter and party.role is :seat(seat) {
+        before = (old @accounts)[seat]
+        after = @accounts[seat]
+        above = before.usage
+          + units
+          - before.credit
+          - party.nightly_share * 100 / @studio.policy.fade_percent
+        lent = min(above.clamp(0, units), available(old @boosts.open, submitter))
+        after.usage == before.usage + units - lent
+          and after.credit == before.credit
+          and (lent > 0 or after.debts == before.debts)
+          and every day: Int {
+            lent_until(after.debts, day) - lent_until(before.debts, day)
+              == (old @boosts).left_until(day) - @boosts.left_until(day)
+          }
+      }
+    }
+  }
+
   party = @studio.parties[@find(submitter)]
   seat = seat_of(party)
   if outcome == :killed_by_owner { return }
@@ -124,6 +152,17 @@ pub fn Ledger.grant_boost(edit self, holder: Str, units: Units, deadline: Day) {
   claim succeeds == (@studio.has_party(holder) and deadline >= @today)
   claim never panics
   claim if fails { identical(self, old self) }
+
+  // It adds this one boost, and leaves everyone's usage, credit and debts alone.
+  spec place = (old @boosts).open.count(other => other.deadline <= deadline)
+  claim identical(self, Ledger { ..old self, boosts: @boosts })
+  claim if succeeds {
+    @boosts.open.get(place) is some(boost)
+      and boost.holder == holder
+      and boost.left == units
+      and boost.deadline == deadline
+      and @boosts.open.without(place) == old @boosts.open
+  }
 
   _ = @find(holder)
   if deadline < @today { fail Refusal.deadline_passed }
