@@ -202,6 +202,11 @@ pub spec fn Ledger.becomes(self, later: Ledger) -> Bool {
     }
 }
 
+// A person's account, or those of everyone in a team.
+pub spec fn Ledger.accounts_below(self, id: Int) -> [Account] {
+  @studio.seats_below(id).map(seat => @accounts[seat])
+}
+
 pub fn Ledger.find(self, path: Str) -> PartyId {
   @studio.find(path) else fail Refusal.unknown(path)
 }

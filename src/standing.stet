@@ -1,5 +1,8 @@
 // Where each show, department and person stands today.
-import ./account { Totals }
+part proofs/standing
+
+import ./account { Account, Totals, is_quiet }
+import ./boosts { available }
 import ./ledger { Ledger }
 import ./policy { Units }
 import ./recovery { Recovery }
@@ -32,15 +35,62 @@ pub type Standing {
   claim @members.is_empty() or @totals.credit == @members.sum(member => member.totals.credit)
   claim @members.is_empty() or @totals.owed == @members.sum(member => member.totals.owed)
 
+// The tier that the rules give a party, worked out from the ledger alone.
+pub spec fn due_tier(ledger: Ledger, id: Int) -> Tier {
+  party = ledger.studio.parties.get(id) else return :normal
+  accounts = ledger.accounts_below(id)
+  balance = accounts.sum(account => account.usage) - accounts.sum(account => account.credit)
+  if available(ledger.boosts.open, party.path) > 0 { return :boosted }
+  if balance > party.nightly_share * 100 / ledger.studio.policy.fade_percent { return :throttled }
+  if accounts.any(account => not is_quiet(account.debts, ledger.today)) { return :repaying }
+  if balance < 0 { :in_credit } else { :normal }
+}
+
+// Whether this is where the party stands, by the accounts of the people in it and no others.
+pub spec fn Standing.is_of(self, ledger: Ledger, id: Int) -> Bool {
+  party = ledger.studio.parties.get(id) else return false
+  policy = ledger.studio.policy
+  accounts = ledger.accounts_below(id)
+  @path == party.path
+    and @allowance == party.nightly_share * 100 / policy.fade_percent
+    and @totals.usage == accounts.sum(account => account.usage)
+    and @totals.credit == accounts.sum(account => account.credit)
+    and @totals.owed == accounts.sum(account => account.liability(ledger.today) - account.usage)
+    and @tier == due_tier(ledger, id)
+    and (@recovery is not some(days) or days.is_exact(accounts, policy, ledger.today, @allowance))
+}
+
+// The same, of this standing and all that it lists. A team lists each of its members, in order.
+pub spec fn Standing.is_wholly_of(self, ledger: Ledger, id: Int) -> Bool {
+  party = ledger.studio.parties.get(id) else return false
+  @is_of(ledger, id) and match party.role {
+    :seat(_) => @members.is_empty()
+    :team(member_ids) => @members.size == member_ids.size
+      and every at, member in @members { member.is_wholly_of(ledger, member_ids[at]) }
+  }
+}
+
 // The standing of every show, in the plan's order.
 pub fn all(ledger: Ledger) -> List<Standing> {
+  claim result.size == ledger.studio.shows.size
+  claim every at, show in result { show.is_wholly_of(ledger, ledger.studio.shows[at]) }
+
   ledger.studio.shows.map(show => of_party(ledger, show))
 }
 
 // The standing of one show, department or person, such as "aurora/lighting".
-pub fn of(ledger: Ledger, path: Str) -> Standing { of_party(ledger, ledger.find(path)) }
+pub fn of(ledger: Ledger, path: Str) -> Standing {
+  claim succeeds == ledger.studio.has_party(path)
+  claim if succeeds {
+    ledger.studio.find(path) is some(id) and result.is_wholly_of(ledger, id)
+  }
+
+  of_party(ledger, ledger.find(path))
+}
 
 fn of_party(ledger: Ledger, id: PartyId) -> Standing {
+  claim result.is_wholly_of(ledger, id)
+
   // A person's figures are their account's, and a team lists all its members and no others.
   claim result.path == ledger.studio.parties[id].path
   claim result.allowance == ledger.studio.policy.allowance(ledger.studio.parties[id].nightly_share)
@@ -59,14 +109,32 @@ fn of_party(ledger: Ledger, id: PartyId) -> Standing {
     :seat(seat) => ledger.accounts[seat].totals(ledger.today)
     :team(member_ids) => {
       members = member_ids.map(member => of_party(ledger, member))
+      prove every at, member in members { member.is_of(ledger, member_ids[at]) }
+      prove members.map(member => member.totals.usage)
+        == member_ids.map(member => ledger.accounts_below(member).sum(account => account.usage))
+      prove members.map(member => member.totals.credit)
+        == member_ids.map(member => ledger.accounts_below(member).sum(account => account.credit))
+      prove members.map(member => member.totals.owed) == member_ids.map(
+        member => ledger.accounts_below(member)
+          .sum(account => account.liability(ledger.today) - account.usage)
+      )
       Totals.sum(members.map(member => member.totals))
     }
   }
 
+  proof team_sums(ledger, id, account => account.usage)
+  proof team_sums(ledger, id, account => account.credit)
+  proof team_sums(ledger, id, account => account.liability(ledger.today) - account.usage)
+
   allowance = ledger.studio.policy.allowance(party.nightly_share)
   accounts = ledger.studio.seats_in(id).map(seat => ledger.accounts[seat])
+  prove accounts == ledger.accounts_below(id)
+  prove totals.usage == accounts.sum(account => account.usage)
+  prove totals.credit == accounts.sum(account => account.credit)
+  prove totals.owed == accounts.sum(account => account.liability(ledger.today) - account.usage)
   is_repaying = accounts.any(account => account.is_repaying(ledger.today))
   tier = tier_of(totals, allowance, ledger.boosts.covers(party.path), is_repaying)
+  prove tier == due_tier(ledger, id)
   outlook = if tier == :throttled {
     some(recovery.forecast(accounts, ledger.studio.policy, ledger.today, allowance))
   } else {

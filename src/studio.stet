@@ -1,5 +1,5 @@
 // The tree of shows, departments and people, and each one's slice of the nightly capacity.
-part proofs/paths, proofs/plan
+part proofs/paths, proofs/plan, proofs/seats
 
 import json { Json }
 import ./policy { Capacity, Policy }
@@ -93,7 +93,32 @@ pub spec fn Studio.has_person(self, path: Str) -> Bool {
   any party in @parties { party.path == path and party.role is :seat(_) }
 }
 
+// The seats at or below a party. A member always comes before its team.
+pub spec fn Studio.seats_below(self, id: Int) -> [SeatId] {
+  claim every seat in result { seat < @seat_count }
+  decreases (max(id, 0), 1, 0)
+
+  party = @parties.get(id) else return []
+  match party.role {
+    :seat(seat) => [seat]
+    :team(members) => @seats_among(members, id)
+  }
+}
+
+// This is a `flat_map`, spelled out so that the prover can see the recursion end.
+spec fn Studio.seats_among(self, members: [PartyId], team: Int) -> [SeatId] {
+  claim every seat in result { seat < @seat_count }
+  decreases (max(team, 0), 0, members.size)
+
+  last = members.last() else return []
+  @seats_among(members[..members.size - 1], team)
+    + if last < team { @seats_below(last) } else { [] }
+}
+
 pub fn Studio.seats_in(self, id: PartyId) -> List<SeatId> {
+  claim result == @seats_below(id)
+
+  proof team_seats(self, id)
   match @parties[id].role {
     :seat(seat) => [seat]
     :team(members) => members.flat_map(member => @seats_in(member))
