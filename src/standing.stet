@@ -1,5 +1,5 @@
 // Where each show, department and person stands today.
-part proofs/standing
+part proofs/calls, proofs/standing, proofs/told
 
 import ./account { Account, Totals, is_quiet }
 import ./boosts { available }

@@ -2,7 +2,7 @@
 part of recovery
 
 // Advancing the accounts doesn't change where they are heading.
-proof fn same_future(
+pub proof fn same_future(
   day: Int,
   before: [Account],
   after: [Account],
