@@ -53,7 +53,16 @@ pub type Studio {
     }
   }
 
+  // A team's members never get more than the team has.
+  claim every party in @parties {
+    if party.role is :team(members) { shared_out(@parties, members) <= party.nightly_share }
+  }
+
   claim every show in @shows { show < @parties.size }
+
+pub spec fn shared_out(parties: [Party], members: [PartyId]) -> Int {
+  members.sum(member => parties.get(member)?.nightly_share else 0)
+}
 
 pub data ListedTwice { path: Text }
 
@@ -165,6 +174,13 @@ fn Studio.add_show(edit self, show: Show, nightly_share: Capacity) -> PartyId {
     )
   }
 
+  proof portions_fit(
+    @parties,
+    members,
+    show.departments.map(department => Int(department.share)),
+    nightly_share,
+    all_shares,
+  )
   @add(Party { path: show.name, nightly_share, role: :team(members) })
 }
 
@@ -195,6 +211,13 @@ fn Studio.add_department(
     members.push(@add_seat("{path}/{person.name}", slice(nightly_share, person.share, all_shares)))
   }
 
+  proof portions_fit(
+    @parties,
+    members,
+    department.people.map(person => Int(person.share)),
+    nightly_share,
+    all_shares,
+  )
   @add(Party { path, nightly_share, role: :team(members) })
 }
 
@@ -206,7 +229,8 @@ fn Studio.add_seat(edit self, path: Str, nightly_share: Capacity) -> PartyId {
 fn Studio.add(edit self, take party: Party) -> PartyId {
   proved require match party.role {
     :seat(seat) => seat < @seat_count and every other in @parties { other.role != :seat(seat) }
-    :team(members) => every member in members { member < @parties.size }
+    :team(members) => (every member in members { member < @parties.size })
+      and shared_out(@parties, members) <= party.nightly_share
   }
 
   if @by_path.has(party.path) { fail ListedTwice { path: party.path } }

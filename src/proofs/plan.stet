@@ -108,3 +108,27 @@ spec fn has_person_at(
     and party.role is :seat(seat)
     and seat == first_seat + at
 }
+
+// Portions are rounded down, so together they're at most their part of the whole.
+proof fn portions_fit(
+  parties: [Party],
+  members: [PartyId],
+  shares: [Int],
+  whole: Int,
+  all_shares: Int,
+) {
+  require whole >= 0 and shares.size == members.size and shares.sum() <= all_shares
+  require every at, member in members {
+    shares[at] >= 0
+      and parties.get(member) is some(party)
+      and party.nightly_share == portion(whole, shares[at], all_shares)
+  }
+
+  claim shared_out(parties, members) * all_shares <= whole * shares.sum()
+  claim shared_out(parties, members) <= whole
+
+  if members.size > 0 {
+    spec last = members.size - 1
+    portions_fit(parties, members[..last], shares[..last], whole, all_shares)
+  }
+}
