@@ -1,58 +1,148 @@
 // Compares the library with a slow, plain model of its rules, which calls none of its code.
 import ./fixtures { small_plan }
 import ./ledger { Ledger, Outcome }
-import ./policy { FadePercent, RewardPercent }
-import ./standing { Tier }
-import ./studio { Studio }
+import ./policy { FadePercent, Policy, RewardPercent }
+import ./standing { Standing, Tier }
+import ./studio { Department, Person, Plan, Show, Studio }
 
-// The small plan, written out. A lineage is the rows of a party and of the teams that it is in.
-table Who  | path: Str             | nightly_share: Int | seats: [Int] | lineage: [Int] {
-  ann      | "aurora/lighting/ann" | 100                | [0]          | [0, 4, 7]
-  bo       | "aurora/lighting/bo"  | 100                | [1]          | [1, 4, 7]
-  ann_fx   | "aurora/fx/ann"       | 100                | [2]          | [2, 5, 7]
-  cy       | "brine/comp/cy"       | 100                | [3]          | [3, 6, 8]
-  lighting | "aurora/lighting"     | 200                | [0, 1]       | [4, 7]
-  fx       | "aurora/fx"           | 100                | [2]          | [5, 7]
-  comp     | "brine/comp"          | 100                | [3]          | [6, 8]
-  aurora   | "aurora"              | 300                | [0, 1, 2]    | [7]
-  brine    | "brine"               | 100                | [3]          | [8]
+// The shape of a generated studio. Any share may be 0, and any team may be empty.
+type Weight = u32 where it <= 5
+type People = List<Weight> where it.size <= 3
+type Departments = List<(Weight, People)> where it.size <= 3
+type Shows = List<(Weight, Departments)> where 1 <= it.size <= 3
+type Nightly = Int where 0 <= it <= 900
+pub data Shape { capacity: Nightly, fade: Fade, reward: RewardPercent, repay: Repay, shows: Shows }
+
+// Every level uses the same names. They aren't in order, one starts with another, and one has to be
+// quoted in a log.
+const names: List<Text> = ["ab", "a", "é,b"]
+
+pub fn Shape.plan(self) -> Plan {
+  var shows = List<Show>()
+  for at, (share, teams) in @shows {
+    var departments = List<Department>()
+    for (team_share, shares) in teams {
+      people = List.filled_by(shares.size, n => Person { name: names[n], share: shares[n] })
+      departments.push(Department { name: names[departments.size], share: team_share, people })
+    }
+
+    shows.push(Show { name: names[at], share, departments })
+  }
+
+  policy = Policy {
+    nightly_capacity: @capacity,
+    fade_percent: @fade,
+    reward_percent: @reward,
+    repay_days: @repay,
+  }
+
+  Plan { policy, shows }
 }
 
-type Seat = Int where 0 <= it <= 3
-type Amount = Int where 0 <= it <= 4000
-type Days = Int where 0 <= it <= 9
+// A show, a department or a person. Its lineage is the names that lead down to it.
+pub data Who { lineage: List<Text>, nightly_share: Int }
+
+pub fn Who.path(self) -> Text { @lineage.join("/") }
+fn Who.is_in(self, team: Who) -> Bool { @lineage.first_items(team.lineage.size) == team.lineage }
+
+// Everyone, in the order of the report.
+fn everyone_in(plan: Plan) -> List<Who> {
+  var everyone = List<Who>()
+  for show in plan.shows {
+    of_show = part(plan.policy.nightly_capacity, show.share, plan.shows.map(other => other.share))
+    everyone.push(Who { lineage: [show.name], nightly_share: of_show })
+    for team in show.departments {
+      of_team = part(of_show, team.share, show.departments.map(other => other.share))
+      everyone.push(Who { lineage: [show.name, team.name], nightly_share: of_team })
+      for person in team.people {
+        nightly_share = part(of_team, person.share, team.people.map(other => other.share))
+        everyone.push(Who { lineage: [show.name, team.name, person.name], nightly_share })
+      }
+    }
+  }
+
+  everyone
+}
+
+fn part(whole: Int, share: u32, shares: [u32]) -> Int {
+  if share == 0 { 0 } else { whole * Int(share) / shares.sum(other => Int(other)) }
+}
+
+// A step picks its person or holder by counting around the studio's, however many it has.
+pub type Pick = Int where 0 <= it <= 38
+pub type Amount = Int where 0 <= it <= 4000
+pub type Days = Int where 0 <= it <= 9
 type Fade = FadePercent where it >= 8
 type Repay = Int where 1 <= it <= 5
-type Step = job(Seat, Amount, Outcome) | lend(Seat, Amount) | boost(Who, Amount, Days) | wait(Days)
+type Step = job(Pick, Amount, Outcome) | lend(Pick, Amount) | boost(Pick, Amount, Days) | wait(Days)
 type Steps = List<Step> where it.size <= 24
 
 data Grant { holder: Who, left: Int, deadline: Int }
 data Loan { seat: Int, units: Int, deadline: Int, paid: Int = 0 }
 
-data Model {
+// A seat is a position in `people`.
+pub type Model {
   fade: Int,
   reward: Int,
   repay: Int,
-  today: Int = 0,
-  usage: List<Int> = [0, 0, 0, 0],
-  credit: List<Int> = [0, 0, 0, 0],
+  pub readonly everyone: List<Who>,
+  pub readonly people: List<Who>,
+  pub readonly today: Int,
+  usage: List<Int>,
+  credit: List<Int>,
   grants: List<Grant> = [],
   loans: List<Loan> = [],
 }
 
+pub fn Model.new(plan: Plan, today: Int) -> Model {
+  everyone = everyone_in(plan)
+  people = everyone.filter(who => who.lineage.size == 3)
+  Model {
+    fade: plan.policy.fade_percent,
+    reward: plan.policy.reward_percent,
+    repay: plan.policy.repay_days,
+    everyone,
+    people,
+    today,
+    usage: List.filled(people.size, 0),
+    credit: List.filled(people.size, 0),
+  }
+}
+
+pub fn Model.seat(self, pick: Pick) -> Int? {
+  if @people.is_empty() { none } else { pick % @people.size }
+}
+
+pub fn Model.holder(self, pick: Pick) -> Who { @everyone[pick % @everyone.size] }
+
+fn Model.seats(self, who: Who) -> List<Int> {
+  List.filled_by(@people.size, seat => seat).filter(seat => @people[seat].is_in(who))
+}
+
 fn Model.allowance(self, who: Who) -> Int { who.nightly_share * 100 / @fade }
-fn Model.balance(self, who: Who) -> Int { who.seats.sum(seat => @usage[seat] - @credit[seat]) }
+fn Model.balance(self, seats: [Int]) -> Int { seats.sum(seat => @usage[seat] - @credit[seat]) }
 
 fn Model.can_use(self, grant: Grant, who: Who) -> Bool {
-  grant.left > 0 and @today <= grant.deadline and who.lineage.has(Int(grant.holder))
+  grant.left > 0 and @today <= grant.deadline and who.is_in(grant.holder)
+}
+
+pub fn Model.lend(edit self, seat: Int, units: Int) { @credit[seat] += units * @reward / 100 }
+
+pub fn Model.boost(edit self, holder: Who, units: Int, days: Int) {
+  @grants.push(Grant { holder, left: units, deadline: @today + days })
 }
 
 // Takes the job one unit at a time.
-fn Model.render(edit self, seat: Int, units: Int) {
-  who = Who.all[seat]
+pub fn Model.render(edit self, seat: Int, units: Int) {
+  who = @people[seat]
   for _ in 0..units {
-    best = @grants.find_min_by(grant => if @can_use(grant, who) { grant.deadline } else { 9999 })
-    if @balance(who) >= @allowance(who) and best is some(at) and @can_use(@grants[at], who) {
+    best = @grants.find_min_by(grant => if @can_use(grant, who) {
+      grant.deadline
+    } else {
+      Int.max_value()
+    })
+
+    if @balance([seat]) >= @allowance(who) and best is some(at) and @can_use(@grants[at], who) {
       @grants[at].left -= 1
       deadline = @grants[at].deadline
       match @loans.find_where(loan => loan.seat == seat and loan.deadline == deadline) {
@@ -65,7 +155,7 @@ fn Model.render(edit self, seat: Int, units: Int) {
   }
 }
 
-fn Model.next_day(edit self) {
+pub fn Model.next_day(edit self) {
   @today += 1
   for edit units in @usage { units = units * (100 - @fade) / 100 }
   for edit units in @credit { units = units * (100 - @fade) / 100 }
@@ -77,22 +167,22 @@ fn Model.next_day(edit self) {
   }
 }
 
-fn Model.tier(self, who: Who) -> Tier {
+fn Model.tier(self, who: Who, seats: [Int]) -> Tier {
   if @grants.any(grant => @can_use(grant, who)) { return :boosted }
-  if @balance(who) > @allowance(who) { return :throttled }
-  if @loans.any(loan => who.seats.has(loan.seat) and 1 <= @today - loan.deadline <= @repay) {
+  if @balance(seats) > @allowance(who) { return :throttled }
+  if @loans.any(loan => seats.has(loan.seat) and 1 <= @today - loan.deadline <= @repay) {
     return :repaying
   }
 
-  if @balance(who) < 0 { :in_credit } else { :normal }
+  if @balance(seats) < 0 { :in_credit } else { :normal }
 }
 
 // Waits until all has been repaid and has faded, and looks back at which days were throttled.
-fn Model.recovery(self, who: Who) -> (Int, Int)? {
-  if @tier(who) != :throttled { return none }
+fn Model.recovery(self, who: Who, seats: [Int]) -> (Int, Int)? {
+  if @tier(who, seats) != :throttled { return none }
   var idle = copy self, throttled = List<Bool>()
   while idle.usage.sum() > 0 or idle.loans.any(loan => loan.paid < loan.units) {
-    throttled.push(idle.tier(who) == :throttled)
+    throttled.push(idle.tier(who, seats) == :throttled)
     idle.next_day()
   }
 
@@ -100,16 +190,77 @@ fn Model.recovery(self, who: Who) -> (Int, Int)? {
   (@today + try throttled.find(false), @today + 1 + try throttled.find_last_where(was => was))
 }
 
+pub data Row {
+  path: Text,
+  tier: Tier,
+  usage: Int,
+  credit: Int,
+  allowance: Int,
+  owed: Int,
+  recovery: (Int, Int)?,
+}
+
+pub fn Model.row(self, who: Who) -> Row {
+  seats = @seats(who)
+  Row {
+    path: who.path(),
+    tier: @tier(who, seats),
+    usage: seats.sum(seat => @usage[seat]),
+    credit: seats.sum(seat => @credit[seat]),
+    allowance: @allowance(who),
+    owed: @loans.filter(loan => seats.has(loan.seat)).sum(loan => loan.units - loan.paid),
+    recovery: @recovery(who, seats),
+  }
+}
+
+fn row_of(found: Standing) -> Row {
+  Row {
+    path: found.path,
+    tier: found.tier,
+    usage: found.totals.usage,
+    credit: found.totals.credit,
+    allowance: found.allowance,
+    owed: found.totals.owed,
+    recovery: found.recovery.map(days => (days.first_day, days.lasting_day)),
+  }
+}
+
+fn rows_of(standings: [Standing]) -> List<Row> {
+  standings.flat_map(found => [row_of(found)] + rows_of(found.members))
+}
+
 fn expect_same(ledger: Ledger, model: Model) {
-  for who in Who.all {
-    found = standing.of(ledger, who.path)
-    expect found.totals.usage == who.seats.sum(seat => model.usage[seat])
-    expect found.totals.credit == who.seats.sum(seat => model.credit[seat])
-    loans = model.loans.filter(loan => who.seats.has(loan.seat))
-    expect found.totals.owed == loans.sum(loan => loan.units - loan.paid)
-    expect found.allowance == model.allowance(who)
-    expect found.tier == model.tier(who)
-    expect found.recovery.map(days => (days.first_day, days.lasting_day)) == model.recovery(who)
+  rows = model.everyone.map(who => model.row(who))
+  expect rows_of(standing.all(ledger)) == rows
+  for row in rows { expect row_of(standing.of(ledger, row.path)) == row }
+}
+
+fn expect_agreement(plan: Plan, steps: [Step]) {
+  var ledger = Ledger.new(Studio.new(plan), today: 0), model = Model.new(plan, today: 0)
+  expect_same(ledger, model)
+  for step in steps {
+    match step {
+      :job(pick, units, outcome) => {
+        seat = model.seat(pick) else continue
+        ledger.record_job(model.people[seat].path(), units, outcome)
+        if outcome == :finished { model.render(seat, units) }
+      }
+      :lend(pick, units) => {
+        seat = model.seat(pick) else continue
+        ledger.record_lending(model.people[seat].path(), units)
+        model.lend(seat, units)
+      }
+      :boost(pick, units, days) => {
+        ledger.grant_boost(model.holder(pick).path(), units, deadline: model.today + days)
+        model.boost(model.holder(pick), units, days)
+      }
+      :wait(days) => {
+        ledger.advance(days)
+        for _ in 0..days { model.next_day() }
+      }
+    }
+
+    expect_same(ledger, model)
   }
 }
 
@@ -123,27 +274,22 @@ test "the library agrees with a plain model" (
   plan.policy.fade_percent = fade
   plan.policy.reward_percent = reward
   plan.policy.repay_days = repay
-  var ledger = Ledger.new(Studio.new(plan), today: 0), model = Model { fade, reward, repay }
-  for step in steps {
-    match step {
-      :job(seat, units, outcome) => {
-        ledger.record_job(Who.all[seat].path, units, outcome)
-        if outcome == :finished { model.render(seat, units) }
-      }
-      :lend(seat, units) => {
-        ledger.record_lending(Who.all[seat].path, units)
-        model.credit[seat] += units * reward / 100
-      }
-      :boost(holder, units, days) => {
-        ledger.grant_boost(holder.path, units, deadline: model.today + days)
-        model.grants.push(Grant { holder, left: units, deadline: model.today + days })
-      }
-      :wait(days) => {
-        ledger.advance(days)
-        for _ in 0..days { model.next_day() }
-      }
-    }
+  expect_agreement(plan, steps)
+}
 
-    expect_same(ledger, model)
-  }
+test "the library agrees with the model on any tree of shares" (shape: Shape, steps: Steps) {
+  expect_agreement(shape.plan(), steps)
+}
+
+// Generated shapes lean toward small trees, so this one has every place filled.
+pub fn Shape.filled(self) -> Shape {
+  departments: Departments = [(2, [1, 2, 4]), (1, [3, 0, 1]), (4, [5, 1, 1])]
+  Shape { ..self, shows: [(3, departments), (1, departments), (5, departments)] }
+}
+
+test "the library agrees with the model on a full tree of uneven shares" (
+  shape: Shape,
+  steps: Steps,
+) {
+  expect_agreement(shape.filled().plan(), steps)
 }
