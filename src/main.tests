@@ -1,5 +1,6 @@
 // These tests run the real main on a simulated machine.
 import server/scenarios { CommandResult, run_command, write_file }
+import ./model { Amount, Days, Model, Pick, Shape, Who }
 
 const example_studio: Str = embed "../example/studio.json"
 const example_events: Str = embed "../example/events.csv"
@@ -72,4 +73,99 @@ test "a missing file or a wrong option exits with 2" with scenarios {
     expect run_command("studio x") == refusal(2, `"x": no such file or folder`)
     expect run_command("studio log --on soon").exit_code == 2
   })
+}
+
+// An entry of a generated log. Its day counts from `first_day`.
+type Deed = job | killed | lent | boost(Days)
+data Entry { day: Days, deed: Deed, pick: Pick, units: Amount }
+type Entries = List<Entry> where it.size <= 24
+type ReportDay = Int where 0 <= it <= 20
+
+const first_day = 21_239  // 2028-02-25, so that a log runs over a leap day.
+
+fn date(day: Int) -> Text { "{time.Date.from_day_number(day)}" }
+
+// None for a person's entry, if the studio has no people.
+fn Entry.line(self, model: Model) -> Text? {
+  (event, who, deadline) = match @deed {
+    :boost(days) => ("boost", model.holder(@pick), date(first_day + @day + days))
+    :job => ("job", model.people[try model.seat(@pick)], "")
+    :killed => ("killed", model.people[try model.seat(@pick)], "")
+    :lent => ("lent", model.people[try model.seat(@pick)], "")
+  }
+
+  "{date(first_day + @day)},{event},\"{who.path()}\",{@units},{deadline}\n"
+}
+
+// A day's boosts and lending come first, and then its jobs in the log's order.
+fn play_day(edit model: Model, entries: [Entry]) {
+  for entry in entries {
+    if entry.deed is :boost(days) { model.boost(model.holder(entry.pick), entry.units, days) }
+    if entry.deed == :lent and model.seat(entry.pick) is some(seat) {
+      model.lend(seat, entry.units)
+    }
+  }
+
+  for entry in entries {
+    if entry.deed == :job and model.seat(entry.pick) is some(seat) {
+      model.render(seat, entry.units)
+    }
+  }
+}
+
+fn expected_line(model: Model, who: Who) -> Text {
+  row = model.row(who)
+  name = "  ".repeat(who.lineage.size - 1) + who.lineage[who.lineage.size - 1]
+  tier = if row.tier == :in_credit { "in credit" } else { row.tier.name }
+  figures = [row.usage, row.credit, row.allowance, row.owed].map(units => units.with_commas())
+  recovers = match row.recovery {
+    none => ""
+    some((first, lasting)) if first == lasting => " {date(first)}"
+    some((first, lasting)) => " {date(first)}, for good {date(lasting)}"
+  }
+
+  "{name} {tier} {figures.join(" ")}{recovers}"
+}
+
+// Keeps the indent, and drops the padding between the columns.
+fn unpadded(line: Str) -> Text {
+  " ".repeat(line.size - line.trim_start().size) + line.words().list().join(" ")
+}
+
+fn expect_model_report(plan: Plan, entries: [Entry], on: ReportDay?) {
+  var model = Model.new(plan, today: first_day)
+  logged = entries.filter(entry => entry.line(model) is not none)
+  log = header + logged.filter_map(entry => entry.line(model)).join("")
+  last = on else logged.map(entry => entry.day).max() else 0
+  for day in 0..=last {
+    if day > 0 { model.next_day() }
+    play_day(edit model, logged.filter(entry => entry.day == day))
+  }
+
+  option = if on is none and not logged.is_empty() { "" } else { " --on {date(model.today)}" }
+  heading: List<Text> = [
+    "Standings on {date(model.today)}",
+    "",
+    "who tier usage credit allowance owed recovers",
+  ]
+  scenarios.run(
+    main,
+    autostart: false,
+    files: [("studio", json.encode(plan)), ("log", log)],
+    () => {
+      found = run_command("studio log{option}")
+      expect found.exit_code == 0 and found.stderr == ""
+      expect found.stdout.lines().map(line => unpadded(line))
+        == heading + model.everyone.map(who => expected_line(model, who))
+    },
+  )
+}
+
+test "the report agrees with the model, for any studio and a log in any order" (
+  shape: Shape,
+  is_full: Bool,
+  entries: Entries,
+  on: ReportDay?,
+) with scenarios {
+  expect_model_report((if is_full { shape.filled() } else { shape }).plan(), entries, on)
 }
