@@ -68,6 +68,40 @@ test "a mistake in a file exits with 1, and names the file" with scenarios {
   })
 }
 
+test "each kind of bad event is explained, with its line" with scenarios {
+  (rows, message) = each(
+    ("2027-01-02,boost,aurora,1,", "a boost needs a deadline"),
+    ("2027-01-02,lent,aurora/fx/cy,1,2027-01-02", "only a boost has a deadline"),
+    (
+      "2027-01-02,boost,aurora,1,2027-01-01",
+      "a boost's deadline can't be before the day it's granted",
+    ),
+    (
+      "2027-01-02,killed,aurora/fx,1,",
+      `"aurora/fx" is a team, and a show/department/person is needed`,
+    ),
+    (
+      "2027-01-02,job,brine/comp/dee,{Int.max_value()},",
+      "the studio's units add up to more than can be counted",
+    ),
+  )
+
+  with_example(() => {
+    log = header + "2027-01-01,job,aurora/fx/cy,1,\n{rows}\n"
+    expect run_command("studio -", input: log) == refusal(1, "-: line 3: {message}")
+  })
+}
+
+test "an event after the --on day has to be well formed, but may name anyone" with scenarios {
+  with_example(() => {
+    arguments = "studio - --on 2027-01-01"
+    expect aurora_row(arguments, input: header + "2027-01-02,job,x,1,")
+      == "aurora normal 0 0 20,000 0"
+    expect run_command(arguments, input: header + "2027-01-02,boost,x,1,")
+      == refusal(1, "-: line 2: a boost needs a deadline")
+  })
+}
+
 test "a missing file or a wrong option exits with 2" with scenarios {
   with_example(() => {
     expect run_command("studio x") == refusal(2, `"x": no such file or folder`)

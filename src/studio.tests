@@ -38,6 +38,51 @@ test "two siblings can't have one name" {
   expect Studio.new(plan) fails ListedTwice { path: "aurora" }
 }
 
+// With only three names, siblings often clash, and cousins often share one.
+type Label = a | ab | b
+type Labels = List<Label> where it.size <= 3
+type Teams = List<(Label, Labels)> where it.size <= 3
+type Tree = List<(Label, Teams)> where it.size <= 3
+
+fn has_repeat(labels: [Label]) -> Bool { Set.of(labels).size < labels.size }
+
+test "a plan is refused only if two siblings have one name" (tree: Tree) {
+  var plan = Plan { ..small_plan(), shows: [] }, has_twins = has_repeat(tree.map(show => show.0))
+  for (show, teams) in tree {
+    var departments = List<Department>()
+    for (team, labels) in teams {
+      people = labels.map(label => Person { name: label.name, share: 1 })
+      departments.push(Department { name: team.name, share: 1, people })
+      if has_repeat(labels) { has_twins = true }
+    }
+
+    plan.shows.push(Show { name: show.name, share: 1, departments })
+    if has_repeat(teams.map(team => team.0)) { has_twins = true }
+  }
+
+  if has_twins {
+    expect Studio.new(plan) fails ListedTwice { .. }
+  } else {
+    expect Studio.new(plan) succeeds
+  }
+}
+
+fn read_policy(settings: Str) -> Policy {
+  json.decode_strict<Plan>(`{"shows":[],"policy":{"nightly_capacity":5` + settings + "}}").policy
+}
+
+test "a policy that gives only a capacity gets the documented defaults" {
+  expect read_policy("")
+    == Policy { nightly_capacity: 5, fade_percent: 10, reward_percent: 50, repay_days: 7 }
+}
+
+test "each setting is accepted to the ends of its range, and no further" {
+  (name, low, high) =
+    each(("fade_percent", 1, 100), ("reward_percent", 0, 100), ("repay_days", 1, 3650))
+  expect read_policy(",\"{name}\":{each(low, high)}") succeeds
+  expect read_policy(",\"{name}\":{each(low - 1, high + 1)}") fails _
+}
+
 test "a team's members never get more than the team has" (plan: Plan) {
   studio = Studio.new(plan) catch _ { return }
   given = studio.shows.sum(show => studio.parties[show].nightly_share)
