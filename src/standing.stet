@@ -1,5 +1,5 @@
 // Where each show, department and person stands today.
-part proofs/calls, proofs/careful, proofs/standing, proofs/told
+part proofs/calls, proofs/careful, proofs/lending, proofs/standing, proofs/told
 
 import ./account { Account, Totals, is_quiet }
 import ./boosts { available }

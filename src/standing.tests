@@ -132,3 +132,24 @@ test "the largest numbers are repaid and forecast without overflow" {
   if of(ledger, ann).recovery is some(days) { ledger.advance(days.lasting_day - 1) }
   expect of(ledger, ann).tier != :throttled
 }
+
+// Ann lends this much, and renders 4 units above her allowance under a boost that Bo then uses up.
+// Four days later she renders up to her allowance again.
+fn ann_after_lending(lent: Units) -> Standing {
+  var ledger = small_ledger()
+  ledger.record_lending(ann, lent)
+  ledger.grant_boost(lighting, 10, deadline: 30)
+  ledger.record_job(ann, 1004, :finished)
+  ledger.record_job(bo, 1010, :finished)
+  ledger.advance(4)
+  ledger.record_job(ann, 344, :finished)
+  of(ledger, ann)
+}
+
+// This is the first open question in NOTES.md. Usage and credit are each rounded down as they fade.
+test "credit that takes the place of a loan can lose a unit to rounding" {
+  without = ann_after_lending(0)
+  expect without.totals == Totals { usage: 1000, credit: 0, owed: 4 } and without.tier == :normal
+  lender = ann_after_lending(8)
+  expect lender.totals == Totals { usage: 1001, credit: 0, owed: 0 } and lender.tier == :throttled
+}
