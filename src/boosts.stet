@@ -74,8 +74,6 @@ pub fn Boosts.draw(edit self, path: Str, wanted: Units, repay_days: RepayDays) -
   for done, edit boost in @open {
     invariant needed == max(wanted - available((old @open)[..done], path), 0)
     invariant debts.sum(debt => debt.units) == wanted - needed
-    invariant (old self).lends_to(path, self)
-    invariant every at in done..@open.size { @open[at] == (old @open)[at] }
     invariant needed == 0
       or every at in 0..done { @open[at].left == 0 or not lies_in(path, @open[at].holder) }
 

@@ -127,7 +127,6 @@ spec fn Studio.seats_among(self, members: [PartyId], team: Int) -> [SeatId] {
 pub fn Studio.seats_in(self, id: PartyId) -> List<SeatId> {
   claim result == @seats_below(id)
 
-  proof team_seats(self, id)
   match @parties[id].role {
     :seat(seat) => [seat]
     :team(members) => members.flat_map(member => @seats_in(member))
@@ -200,13 +199,8 @@ fn Studio.add_department(
   all_shares = department.people.sum(person => Int(person.share))
   var members = List<PartyId>()
   for done, person in department.people {
-    // These spare the prover a long search.
-    invariant @policy == old @policy and @shows == old @shows
-    invariant (old @parties).is_prefix_of(@parties) and @parties.size == old @parties.size + done
+    // Each person takes the next seat.
     invariant members.size == done and @seat_count == old @seat_count + done
-    invariant every at in 0..done {
-      has_person_at(@parties, members[at], path, department, at, nightly_share, old @seat_count)
-    }
 
     members.push(@add_seat("{path}/{person.name}", slice(nightly_share, person.share, all_shares)))
   }

@@ -22,17 +22,14 @@ pub fn nightly_shares_are_safe(
 
   var later = copy start
   for made, call in calls {
-    invariant identical(later.studio, start.studio) and all_have_room(later, id, calls[..made])
+    // This is the heart of the proof: no call takes anyone's room away.
+    invariant all_have_room(later, id, calls[..made])
 
-    prove calls[..made + 1] == calls[..made] + [call]
-    prove all_keep_to_their_shares(start.studio, id, calls[..made + 1])
     keep_room(edit later, call, id, proof_only(calls[..made]))
   }
 
-  prove all_keep_to_their_shares(start.studio, id, calls)
   proof team_is_clear(later, id, calls)
   found = of(later, path)
-  prove found.is_of(later, id)
   proof clear_is_untroubled(found, later, id)
   proof_only(found.tier != :throttled and found.tier != :repaying and found.totals.owed == 0)
 }
@@ -92,7 +89,6 @@ fn keep_room(edit ledger: Ledger, call: Call, id: PartyId, earlier: ProofOnly<[C
 
   spec before = ledger
   call.make(edit ledger)
-  prove calls[..calls.size - 1] == earlier
   prove every person in ledger.studio.parties {
     if person.role is :seat(seat) and ledger.studio.seats_below(id).has(seat) {
       has_room(
@@ -103,23 +99,15 @@ fn keep_room(edit ledger: Ledger, call: Call, id: PartyId, earlier: ProofOnly<[C
       )
     }
   } by {
-    if person.role is :seat(seat) {
-      prove has_room(
+    if person.role is :seat(seat) and ledger.today > before.today {
+      a_night_makes_room(
         before.accounts[seat],
+        ledger.accounts[seat],
         person.nightly_share,
-        rendered_today(earlier, person.path),
         ledger.studio.policy,
+        before.today,
+        ledger.today,
       )
-      if ledger.today > before.today {
-        a_night_makes_room(
-          before.accounts[seat],
-          ledger.accounts[seat],
-          person.nightly_share,
-          ledger.studio.policy,
-          before.today,
-          ledger.today,
-        )
-      }
     }
   }
 }

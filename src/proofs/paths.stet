@@ -10,12 +10,4 @@ pub proof fn paths_nest_like_the_tree(show: Name, department: Name, person: Name
   claim lies_in(department_path, outer) == (outer == department_path or outer == show.bytes)
   claim lies_in(person_path, outer)
     == (outer == person_path or outer == department_path or outer == show.bytes)
-
-  last_name_adds_one_level(show, department, outer)
-  last_name_adds_one_level(department_path, person, outer)
-}
-
-proof fn last_name_adds_one_level(team: [u8], name: Name, outer: [u8]) {
-  spec path = team + ['/'] + name.bytes
-  claim lies_in(path, outer) == (outer == path or lies_in(team, outer))
 }

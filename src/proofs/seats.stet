@@ -55,9 +55,6 @@ pub proof fn department_seats(
   claim studio.seats_below(id) == range_list(first_seat, first_seat + department.people.size)
 
   team_seats(studio, id)
-  if studio.parties[id].role is :team(members) {
-    runs_join(studio, members, range_list(first_seat, first_seat + members.size + 1))
-  }
 }
 
 proof fn show_seats(studio: Studio, plan: Plan, at: Int) {
