@@ -28,8 +28,10 @@ SPEC.md is a short brief. These are the choices that its owner is likeliest to w
 3. Advancing a week, or any number of days, at once gives the same as advancing one day at a time.
 4. I pay for each finished job exactly once. What a boost covered is collected in full, and never
    before its deadline has passed.
-5. If I keep to my nightly share, I am never throttled. Lending my machine never counts against me.
+5. If I keep to my nightly share, I am never throttled, and nor is my team if we all do. Lending my
+   machine never counts against me.
 6. If my team stops rendering, it recovers on the very day that it was told.
+7. A boost lends no more than was granted, and only to those under its holder.
 
 ## Other rules
 - A share may be 0, which gives an allowance of 0. Keep someone who has left in the tree that way,

@@ -98,25 +98,44 @@ test "a team is told when it would recover" {
 
 Proved of the library, for every call that returns:
 
-- A team's usage, credit and debt are the sums of those of the members in its standing.
-- A killed job changes nothing in the ledger, and nor does a refused call.
-- Advancing any number of days at once gives the same ledger as advancing them one by one.
-- A finished job adds exactly its units to its submitter's usage and debt together, and changes
-  nobody else's. None of a debt is collected through its deadline, and all of it has been by the
-  end of its repayment days.
-- Someone who is free of debt and within their allowance stays so through any day with one job of at
-  most their nightly share, whatever boosts are open. Nobody within their allowance is throttled.
-- Lending adds its reward to the lender's credit, and changes nobody's usage or debt.
-- Whoever is throttled gets a forecast, and its two days are exact for the accounts that it was
-  given. Picking out a team's accounts is only tested.
+- **The tree.** A studio has exactly its plan's shows, departments and people, each with its slice of
+  the capacity. Everyone has an account of their own in each of their departments, which is counted
+  once there and once in its show. That a plan is refused only if two siblings have one name is only
+  tested.
+- **Standings.** Every show, department and person has one, which lists its members in the plan's
+  order. Its usage, credit and debt are the sums over its own people's accounts, and over those
+  members. Its allowance and its tier are the ones described above.
+- **What's accepted.** A job or lending is accepted exactly when it names a person in the studio, and
+  the studio's lifetime usage or credit stays within 2^63 − 1. A boost is accepted exactly when its
+  holder is in the studio and its deadline hasn't passed. None of the three calls can panic. A
+  refused call changes nothing, and nor does a killed job. Which reason a refusal gives is only
+  tested.
+- **Jobs.** A finished job adds exactly its units to its submitter's usage and debt together, and
+  changes nobody else's.
+- **Boosts.** Granting one changes nobody's usage, credit or debt. It lends only to those under its
+  holder, only through its deadline, and in all no more than was granted. Boosts cover as much as
+  they can of the part of a job that's above the allowance, earliest deadline first and then oldest.
+  What they lend is owed by the submitter. None of it is collected through that boost's deadline,
+  and all of it has been `repay_days` later.
+- **Days.** Advancing any number of days at once gives the same ledger as advancing them one by one.
+- **Nightly shares.** A person whose finished jobs add up to at most their nightly share each day is
+  never throttled and never owes anything, whatever anyone else does. So it is for a team whose people
+  all do that. They have to start free of debt and with room for that day's share, as everyone does in a
+  new ledger.
+- **Lending** adds its reward to the lender's credit, and changes nobody's usage or debt. It can't
+  throttle anyone or put off their recovery. That stops at the lender's next job: if a boost is open
+  then, rounding can later cost them a few units (see NOTES.md).
+- **Recovery.** Whoever is throttled is given a day. If none of their people finishes a job or lends,
+  and no new boost covers them, they're throttled until that day and not on it, whatever anyone else
+  does. They're throttled on the eve of the `for good` day, and never from then on.
 
-Only tested, by examples and, for the library, against a plain model on generated histories:
-building the tree and dividing the shares, which jobs, lending and boosts are refused, which boost a
-job draws on and on what terms, the tiers other than throttled, reading the files, and printing the
-report.
+The command is only tested: reading the files, putting the log in order and printing the report.
+Besides examples, the library and the whole command are each compared with a plain model
+(src/model.tests), on generated trees with uneven shares, and on generated histories and unsorted
+logs. Those have up to 27 people and 24 events. test/large.sh runs a million events.
 
-Checked at run time: indexes and overflow. A job or lending is refused if the studio's lifetime usage
-or credit would pass 2^63 − 1.
+Checked at run time: indexes and overflow, in building a studio, advancing days and working out
+standings. That those calls come to an end is only tested.
 
 A million events for 5,000 people take about a second and 130 MB. With the slowest policy (1% fading
 and ten years to repay) and everyone throttled, they take about 15 seconds.
