@@ -116,12 +116,12 @@ Proved of the library, for every call that returns:
   holder, only through its deadline, and in all no more than was granted. Boosts cover as much as
   they can of the part of a job that's above the allowance, earliest deadline first and then oldest.
   What they lend is owed by the submitter. None of it is collected through that boost's deadline,
-  and all of it has been `repay_days` later.
+  and all of it is within the `repay_days` that follow.
 - **Days.** Advancing any number of days at once gives the same ledger as advancing them one by one.
 - **Nightly shares.** A person whose finished jobs add up to at most their nightly share each day is
-  never throttled and never owes anything, whatever anyone else does. So it is for a team whose people
-  all do that. They have to start free of debt and with room for that day's share, as everyone does in a
-  new ledger.
+  never throttled and never owes anything, whatever anyone else does. The same goes for a team whose
+  people all do that. They have to start free of debt and with room for that day's share, as
+  everyone does in a new ledger.
 - **Lending** adds its reward to the lender's credit, and changes nobody's usage or debt. It can't
   throttle anyone or put off their recovery. That stops at the lender's next job: if a boost is open
   then, rounding can later cost them a few units (see NOTES.md).
