@@ -7,8 +7,8 @@ stopped rendering.
 
 ## The command
 
-    stet build
-    tmp/main example/studio.json example/events.csv
+    stet build src/render-usage/main.stet -o tmp/render-usage
+    tmp/render-usage example/studio.json example/events.csv
 
 prints
 
@@ -70,15 +70,15 @@ report adds the day it recovers `for good`.
 
 ## The library
 
+Another project adds it with `stet add DIR studio/render_usage`, and then imports
+`studio/render_usage`. render_usage.stet lists all that it offers.
+
 It reads no files and no clock. Build a `Studio` from a `Plan` (src/studio.stet), tell a `Ledger`
-what happens (src/ledger.stet), and ask for standings (src/standing.stet). Days are numbered as by
-`time.Date.day_number`.
+what happens (src/ledger.stet), and ask for all the `standings` or the `standing_of` one path
+(src/standing.stet). Days are numbered as by `time.Date.day_number`.
 
 ```stet
-import ./ledger { Ledger }
-import ./policy { Policy }
-import ./standing
-import ./studio { Department, Person, Plan, Show, Studio }
+import render_usage { Department, Ledger, Person, Plan, Policy, Show, Studio, standing_of }
 
 test "a team is told when it would recover" {
   fx = Department { name: "fx", share: 1, people: [Person { name: "ann", share: 1 }] }
@@ -87,10 +87,10 @@ test "a team is told when it would recover" {
 
   var ledger = Ledger.new(Studio.new(plan), today: 0)
   ledger.record_job("aurora/fx/ann", 2000, :finished)
-  expect standing.of(ledger, "aurora/fx").recovery?.first_day == 7
+  expect standing_of(ledger, "aurora/fx").recovery?.first_day == 7
 
   ledger.advance(7)
-  expect standing.of(ledger, "aurora/fx").tier == :normal
+  expect standing_of(ledger, "aurora/fx").tier == :normal
 }
 ```
 

@@ -10,8 +10,8 @@ import ./studio { Party, PartyId, SeatId, Studio }
 pub type Ledger {
   pub readonly studio: Studio,
   pub readonly today: Day,
-  pub readonly accounts: List<Account>,  // One for each seat. A team has no total of its own.
-  pub readonly boosts: Boosts = Boosts.new(),
+  internal readonly accounts: List<Account>,  // One for each seat. A team has no total of its own.
+  internal readonly boosts: Boosts = Boosts.new(),
   ever_rendered: Units = 0,  // No total of usage or debt can exceed this, so none can overflow.
   ever_credited: Units = 0,  // The same, for credit.
 }
@@ -59,7 +59,7 @@ pub fn Ledger.new(take studio: Studio, today: Day) -> Ledger {
 }
 
 // Records a job that ended today. `submitter` is a path such as "aurora/lighting/ann".
-pub fn Ledger.record_job(edit self, submitter: Str, units: Units, outcome: Outcome) {
+pub fn Ledger.record_job(edit self, submitter: Str, units: Units, outcome: Outcome) fails Refusal {
   // Anyone in the studio can submit any job, as long as the studio's lifetime usage can be counted.
   spec charged = if outcome == :finished { units } else { 0 }
   claim succeeds == (@studio.has_person(submitter) and old @ever_rendered + charged < 1 << 63)
@@ -120,7 +120,7 @@ pub fn Ledger.record_job(edit self, submitter: Str, units: Units, outcome: Outco
 }
 
 // Records that others rendered this much on the lender's workstation today.
-pub fn Ledger.record_lending(edit self, lender: Str, units: Units) {
+pub fn Ledger.record_lending(edit self, lender: Str, units: Units) fails Refusal {
   // Anyone in the studio can lend, as long as the studio's lifetime credit can be counted.
   spec reward = units * (old @studio).policy.reward_percent / 100
   claim succeeds == (@studio.has_person(lender) and old @ever_credited + reward < 1 << 63)
@@ -148,7 +148,7 @@ pub fn Ledger.record_lending(edit self, lender: Str, units: Units) {
 }
 
 // Lets a show, a department or a person borrow up to this much, from now through the deadline.
-pub fn Ledger.grant_boost(edit self, holder: Str, units: Units, deadline: Day) {
+pub fn Ledger.grant_boost(edit self, holder: Str, units: Units, deadline: Day) fails Refusal {
   claim succeeds == (@studio.has_party(holder) and deadline >= @today)
   claim never panics
   claim if fails { identical(self, old self) }
@@ -170,7 +170,7 @@ pub fn Ledger.grant_boost(edit self, holder: Str, units: Units, deadline: Day) {
 }
 
 // Moves on by this many days.
-pub fn Ledger.advance(edit self, days: Size) {
+pub fn Ledger.advance(edit self, days: Size) fails Refusal {
   claim fails == (Day.of(old @today + days) is none)
   claim if fails or days == 0 {
     identical(self, old self)
@@ -188,7 +188,7 @@ pub fn Ledger.advance(edit self, days: Size) {
 }
 
 // Whether `later` is what this ledger turns into, if nothing is recorded in between.
-pub spec fn Ledger.becomes(self, later: Ledger) -> Bool {
+internal spec fn Ledger.becomes(self, later: Ledger) -> Bool {
   identical(later, Ledger {
     ..self,
     today: later.today,
@@ -203,11 +203,11 @@ pub spec fn Ledger.becomes(self, later: Ledger) -> Bool {
 }
 
 // A person's account, or those of everyone in a team.
-pub spec fn Ledger.accounts_below(self, id: Int) -> [Account] {
+internal spec fn Ledger.accounts_below(self, id: Int) -> [Account] {
   @studio.seats_below(id).map(seat => @accounts[seat])
 }
 
-pub fn Ledger.find(self, path: Str) -> PartyId {
+internal fn Ledger.find(self, path: Str) -> PartyId {
   @studio.find(path) else fail Refusal.unknown(path)
 }
 

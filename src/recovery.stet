@@ -21,7 +21,7 @@ pub spec fn balance_on(day: Int, accounts: [Account], policy: Policy, today: Int
 
 // Whether the team is over its allowance until `first_day` but not on it, and is over it on the
 // day before `lasting_day` but never again.
-pub spec fn Recovery.is_exact(
+internal spec fn Recovery.is_exact(
   self,
   accounts: [Account],
   policy: Policy,

@@ -30,9 +30,9 @@ pub type Role = team(members: List<PartyId>) | seat(SeatId)
 
 pub type Studio {
   pub readonly policy: Policy,
-  pub readonly parties: List<Party> = [],
-  pub readonly shows: List<PartyId> = [],
-  pub readonly seat_count: Size = 0,
+  internal readonly parties: List<Party> = [],
+  internal readonly shows: List<PartyId> = [],
+  internal readonly seat_count: Size = 0,
   by_path: Map<Text, PartyId> = Map(),
 }
   // A path finds the party that has it, and no other.
@@ -70,7 +70,7 @@ ListedTwice is Shown {
   fn text(self) -> LogLine { "{@path} is listed twice" }
 }
 
-pub fn Studio.new(plan: Plan) -> Studio {
+pub fn Studio.new(plan: Plan) -> Studio fails ListedTwice {
   claim if succeeds { result.follows(plan) }
 
   var studio = Studio { policy: plan.policy }
@@ -88,22 +88,22 @@ pub fn Studio.new(plan: Plan) -> Studio {
   studio
 }
 
-pub fn Studio.find(self, path: Str) -> PartyId? { @by_path.get(path) }
+internal fn Studio.find(self, path: Str) -> PartyId? { @by_path.get(path) }
 
-pub spec fn Studio.is_seat(self, path: Str, seat: Int) -> Bool {
+internal spec fn Studio.is_seat(self, path: Str, seat: Int) -> Bool {
   @by_path.get(path) is some(id) and @parties.get(id)?.role is some(:seat(found)) and found == seat
 }
 
-pub spec fn Studio.has_party(self, path: Str) -> Bool {
+internal spec fn Studio.has_party(self, path: Str) -> Bool {
   any party in @parties { party.path == path }
 }
 
-pub spec fn Studio.has_person(self, path: Str) -> Bool {
+internal spec fn Studio.has_person(self, path: Str) -> Bool {
   any party in @parties { party.path == path and party.role is :seat(_) }
 }
 
 // The seats at or below a party. A member always comes before its team.
-pub spec fn Studio.seats_below(self, id: Int) -> [SeatId] {
+internal spec fn Studio.seats_below(self, id: Int) -> [SeatId] {
   claim every seat in result { seat < @seat_count }
   decreases (max(id, 0), 1, 0)
 
@@ -124,7 +124,7 @@ spec fn Studio.seats_among(self, members: [PartyId], team: Int) -> [SeatId] {
     + if last < team { @seats_below(last) } else { [] }
 }
 
-pub fn Studio.seats_in(self, id: PartyId) -> List<SeatId> {
+internal fn Studio.seats_in(self, id: PartyId) -> List<SeatId> {
   claim result == @seats_below(id)
 
   match @parties[id].role {

@@ -11,8 +11,8 @@ cd "$scratch/scheduler"
 stet add "$library" studio/render_usage
 
 # The command is built here too, so whatever it can do is open to any user of the package.
-for module in main events report; do
-  sed 's|^import render_usage|import studio/render_usage|' "$library/src/$module.stet" > "src/$module.stet"
+for module in "$library"/src/render-usage/*.stet; do
+  sed 's|^import render_usage|import studio/render_usage|' "$module" > "src/${module##*/}"
 done
 
 stet needs --fix > /dev/null

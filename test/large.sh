@@ -2,6 +2,10 @@
 # Runs the built program on a large studio: 5,000 seats, and a million events over ten months.
 set -eu
 
+scratch=$(mktemp -d)
+trap 'rm -rf "$scratch"' EXIT
+cd "$scratch"
+
 awk 'BEGIN {
   printf "{\"policy\":{\"nightly_capacity\":2000000,\"fade_percent\":5},\"shows\":["
   for (s = 0; s < 10; s++) {

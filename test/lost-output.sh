@@ -2,6 +2,10 @@
 # A report that can't be written must not look like a success.
 set -eu
 
+scratch=$(mktemp -d)
+trap 'rm -rf "$scratch"' EXIT
+cd "$scratch"
+
 if [ ! -w /dev/full ]; then
   echo "there is no /dev/full to write to" > "$SKIP_FILE"
   exit 0

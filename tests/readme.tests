@@ -1,8 +1,5 @@
 // The library example in README.md.
-import ./ledger { Ledger }
-import ./policy { Policy }
-import ./standing
-import ./studio { Department, Person, Plan, Show, Studio }
+import render_usage { Department, Ledger, Person, Plan, Policy, Show, Studio, standing_of }
 
 test "a team is told when it would recover" {
   fx = Department { name: "fx", share: 1, people: [Person { name: "ann", share: 1 }] }
@@ -11,8 +8,8 @@ test "a team is told when it would recover" {
 
   var ledger = Ledger.new(Studio.new(plan), today: 0)
   ledger.record_job("aurora/fx/ann", 2000, :finished)
-  expect standing.of(ledger, "aurora/fx").recovery?.first_day == 7
+  expect standing_of(ledger, "aurora/fx").recovery?.first_day == 7
 
   ledger.advance(7)
-  expect standing.of(ledger, "aurora/fx").tier == :normal
+  expect standing_of(ledger, "aurora/fx").tier == :normal
 }

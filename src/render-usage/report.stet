@@ -1,17 +1,14 @@
 // Lays the standings out as a table for people to read.
+import render_usage { Day, Ledger, Recovery, Standing, standings }
 import time
 import unicode
-import ./ledger { Ledger }
-import ./policy { Day }
-import ./recovery { Recovery }
-import ./standing { Standing }
 
 const headings: List<Text> = ["who", "tier", "usage", "credit", "allowance", "owed", "recovers"]
 const alignments: List<unicode.Align> = [:left, :left, :right, :right, :right, :right, :left]
 
 pub fn text(ledger: Ledger) -> Text {
   var rows: List<List<Text>> = [headings]
-  for show in standing.all(ledger) { add_rows(edit rows, show, depth: 0) }
+  for show in standings(ledger) { add_rows(edit rows, show, depth: 0) }
   "Standings on {date_text(ledger.today)}\n\n{unicode.format_table(rows, alignments)}"
 }
 

@@ -1,12 +1,10 @@
 // Reads a CSV log of jobs, lending and boosts, and plays it into a Ledger.
 import csv
+import render_usage { Day, Ledger, Outcome, Refusal, Studio, Units }
 import time
-import ./ledger { Ledger, Refusal }
-import ./policy { Day, Units }
-import ./studio { Studio }
 
 pub data Event { line: Size, day: Day, who: Text, units: Units, action: Action }
-pub type Action = boost(deadline: Day) | lent | job(ledger.Outcome)
+pub type Action = boost(deadline: Day) | lent | job(Outcome)
 
 pub type BadEvent =
   | header_missing

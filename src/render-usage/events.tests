@@ -1,5 +1,5 @@
-import ./account { Totals }
-import ./fixtures { ann, small_ledger, small_plan }
+import ../account { Totals }
+import ../fixtures { ann, small_ledger, small_plan }
 
 // Day 0 is 1970-01-01.
 fn play(rows: [Text], through: Day) -> Ledger {

@@ -1,10 +1,10 @@
 // These tests run the real main on a simulated machine.
 import server/scenarios { CommandResult, run_command, write_file }
-import ./model { Amount, Days, Model, Pick, Shape, Who }
+import ../model { Amount, Days, Model, Pick, Shape, Who }
 
-const example_studio: Str = embed "../example/studio.json"
-const example_events: Str = embed "../example/events.csv"
-const example_report: Str = embed "../example/report.txt"
+const example_studio: Str = embed "../../example/studio.json"
+const example_events: Str = embed "../../example/events.csv"
+const example_report: Str = embed "../../example/report.txt"
 const header = "date,event,who,units,deadline\n"
 
 fn with_example(scene: fn()) {

@@ -5,11 +5,11 @@
 import cli
 import io
 import json
+import render_usage { Plan, Studio }
 import system
 import time
 import ./events
 import ./report
-import ./studio { Plan, Studio }
 
 // Reports the service tier of each show, department and person.
 data Options {
