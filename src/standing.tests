@@ -146,10 +146,21 @@ fn ann_after_lending(lent: Units) -> Standing {
   of(ledger, ann)
 }
 
-// This is the first open question in NOTES.md. Usage and credit are each rounded down as they fade.
-test "credit that takes the place of a loan can lose a unit to rounding" {
+test "credit that takes the place of a loan loses nothing to rounding" {
   without = ann_after_lending(0)
   expect without.totals == Totals { usage: 1000, credit: 0, owed: 4 } and without.tier == :normal
   lender = ann_after_lending(8)
-  expect lender.totals == Totals { usage: 1001, credit: 0, owed: 0 } and lender.tier == :throttled
+  expect lender.totals == Totals { usage: 1001, credit: 1, owed: 0 } and lender.tier == :normal
+}
+
+test "a lender's smaller loan has no larger instalment" {
+  var plan = small_plan()
+  plan.policy.fade_percent = 100  // So Ann's allowance is 100, and each day starts afresh.
+  var ledger = Ledger.new(Studio.new(plan), today: 0)
+  ledger.record_lending(ann, each(0, 2))
+  ledger.grant_boost(ann, 4, deadline: 0)
+  ledger.record_job(ann, 104, :finished)
+  ledger.advance(3)
+  ledger.record_job(ann, 100, :finished)
+  expect of(ledger, ann).tier == :repaying
 }
