@@ -164,3 +164,62 @@ test "a lender's smaller loan has no larger instalment" {
   ledger.record_job(ann, 100, :finished)
   expect of(ledger, ann).tier == :repaying
 }
+
+// Only Ann renders, since colleagues who share her boosts change which of them she draws on (see
+// NOTES.md). `extra_lending` is what one Ann does and the other doesn't.
+type Amount = Int where 0 <= it <= 60
+type Days = Int where 0 <= it <= 4
+type Repay = Int where 1 <= it <= 9
+type Level = Int where 0 <= it <= 2
+
+type Deed =
+  | job(Amount)
+  | lending(Amount)
+  | extra_lending(Amount)
+  | boost(Level, Amount, Days)
+  | night
+
+type Deeds = List<Deed> where it.size <= 24
+
+const ann_and_her_teams: List<Text> = [ann, lighting, "aurora"]
+
+fn Deed.play(self, edit ledger: Ledger, is_generous: Bool) {
+  match self {
+    :job(units) => ledger.record_job(ann, units, :finished)
+    :lending(units) => ledger.record_lending(ann, units)
+    :extra_lending(units) => if is_generous { ledger.record_lending(ann, units) }
+    :boost(level, units, days) =>
+      ledger.grant_boost(ann_and_her_teams[level], units, ledger.today + days)
+    :night => ledger.advance(1)
+  }
+}
+
+fn expect_no_worse(found: Standing, other: Standing) {
+  expect found.totals.usage - found.totals.credit <= other.totals.usage - other.totals.credit
+  expect found.totals.owed <= other.totals.owed
+  if found.recovery is some(days) {
+    expect other.recovery is some(others)
+      and days.first_day <= others.first_day
+      and days.lasting_day <= others.lasting_day
+  }
+}
+
+test "lending more never leaves an artist or her teams worse off" (
+  fade: policy.FadePercent,
+  repay: Repay,
+  lent: Amount,
+  deeds: Deeds,
+) {
+  var plan = small_plan()
+  plan.policy = Policy { nightly_capacity: 8, fade_percent: fade, repay_days: repay }
+  var generous = Ledger.new(Studio.new(plan), today: 0)
+  var other = copy generous
+
+  // Every history starts with some credit and a boost, and runs until all is repaid.
+  opening: List<Deed> = [:extra_lending(lent), :boost(0, 60, 1)]
+  for deed in opening + deeds + List.filled(14, Deed.night) {
+    deed.play(edit generous, is_generous: true)
+    deed.play(edit other, is_generous: false)
+    for path in ann_and_her_teams { expect_no_worse(of(generous, path), of(other, path)) }
+  }
+}

@@ -1,7 +1,8 @@
-// Lending does no harm. Nothing runs this function: it makes the call for a proof.
+// Lending does no harm. Nothing runs these functions: they make the calls for a proof.
 part of standing
 
 import ../account { credit_on }
+import ../debt { Debt }
 
 // Lending raises no show's, department's or person's balance, today or on any later day that their
 // forecast covers. So it can't throttle anyone, or put off their recovery.
@@ -28,6 +29,33 @@ pub fn lending_raises_no_balance(
     balance_on(day, next.accounts_below(id), policy, next.today)
       <= balance_on(day, start.accounts_below(id), policy, start.today)
   )
+}
+
+// Under a boost, credit makes a loan smaller. That raises no day's instalment.
+pub proof fn a_smaller_loan_is_never_dearer(loan: Debt, fewer: Units, day: Day) {
+  require fewer <= loan.units
+  claim Debt { ..loan, units: fewer }.instalment(day) <= loan.instalment(day)
+}
+
+// Whoever has the lower balance and no larger instalments keeps the lower balance, however it's
+// split into usage and credit.
+pub fn fading_keeps_a_lender_ahead(
+  take lender: Account,
+  take other: Account,
+  policy: Policy,
+  from: Day,
+  to: Day,
+) -> ProofOnly<Bool> {
+  proved require from <= to and lender.usage - lender.credit <= other.usage - other.credit
+  proved require every day: Int {
+    lender.debts.sum(debt => debt.due_on(day)) <= other.debts.sum(debt => debt.due_on(day))
+  }
+
+  claim result
+
+  lender.advance(policy, from, to)
+  other.advance(policy, from, to)
+  proof_only(lender.usage - lender.credit <= other.usage - other.credit)
 }
 
 proof fn credit_lowers_balance(
