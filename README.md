@@ -53,7 +53,7 @@ All amounts are whole units, such as core-minutes, and every division rounds dow
 - **Lending** earns `reward_percent` (50 by default) of the units lent, as credit.
 - **A boost** covers the part of a job that would take its submitter above their allowance. That
   part is *owed*, and doesn't fade. From the day after the deadline it's added to their usage, in
-  even instalments over `repay_days` (7 by default).
+  even instalments over `repay_days` (7 by default). Any odd units go one each to the last days.
 
 Each show, department and person has the first tier that applies to it:
 

@@ -9,12 +9,15 @@ pub fn Debt.last_day(self) -> Int { @deadline + @repay_days }
 pub fn Debt.is_being_repaid(self, day: Int) -> Bool { @deadline < day <= @last_day() }
 
 // The schedule: nothing through the deadline, and then an even part each day until all is paid.
+// The odd units go one each to the last days. If they were spread out, their days would depend on
+// how many there are, and a smaller loan could cost more on some day.
 pub spec fn Debt.due_by(self, day: Int) -> Int {
   claim 0 <= result <= @units
   claim if day <= @deadline { result == 0 }
   claim if day >= @deadline + @repay_days { result == @units }
 
-  @units * (day - @deadline).clamp(0, @repay_days) / @repay_days
+  days = (day - @deadline).clamp(0, @repay_days)
+  @units / @repay_days * days + max(@units % @repay_days - (@repay_days - days), 0)
 }
 
 pub spec fn Debt.due_on(self, day: Int) -> Int {
@@ -29,7 +32,8 @@ pub fn Debt.collected_by(self, day: Int) -> Units {
 
   if day <= @deadline { return 0 }
   if day >= @last_day() { return @units }
-  @units.mul_div(day - @deadline, @repay_days, :floor) else never
+  odd_units = max(@units % @repay_days - (@last_day() - day), 0)
+  @units / @repay_days * (day - @deadline) + odd_units
 }
 
 pub fn Debt.instalment(self, day: Int) -> Units {

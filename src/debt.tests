@@ -1,6 +1,6 @@
 test "a debt is collected evenly, from the day after its deadline" {
   debt = Debt { units: 10, deadline: 2, repay_days: 4 }
-  expect [1, 2, 3, 4, 5, 6, 7].map(day => debt.instalment(day)) == [0, 0, 2, 3, 2, 3, 0]
+  expect [1, 2, 3, 4, 5, 6, 7].map(day => debt.instalment(day)) == [0, 0, 2, 2, 3, 3, 0]
   expect [2, 3, 6].map(day => debt.owed(day)) == [10, 8, 0]
 }
 

@@ -161,7 +161,7 @@ pub fn Model.next_day(edit self) {
   for edit units in @credit { units = units * (100 - @fade) / 100 }
   for edit loan in @loans {
     if not 1 <= @today - loan.deadline <= @repay { continue }
-    due = loan.units * (@today - loan.deadline) / @repay - loan.paid
+    due = (loan.units + @today - loan.deadline - 1) / @repay
     loan.paid += due
     @usage[loan.seat] += due
   }
