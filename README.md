@@ -48,6 +48,8 @@ All amounts are whole units, such as core-minutes, and every division rounds dow
 - **Shares** divide `nightly_capacity` among the shows, then their departments, then their people.
   Someone in two departments has a separate share and total in each.
 - **Fading** takes `fade_percent` (10 by default) off each person's usage and credit every day.
+  Their usage and their *balance* (usage less credit) are rounded toward 0, and their credit is the
+  difference.
 - **The allowance** is where rendering one's share every night levels off: the nightly share × 100
   ÷ `fade_percent`.
 - **Lending** earns `reward_percent` (50 by default) of the units lent, as credit.

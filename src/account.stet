@@ -105,23 +105,15 @@ pub spec fn Account.liability(self, today: Int) -> Int {
   @usage + @debts.sum(debt => debt.units - debt.due_by(today))
 }
 
-// The usage on `day`, if it was `usage` on day `from` and nothing was rendered since. Each day it
-// fades, and then that day's instalments are added.
-pub spec fn usage_on(day: Int, usage: Int, debts: [Debt], policy: Policy, from: Int) -> Int {
-  claim usage < 0 or result >= 0
+// A usage or a balance on `day`, if it was `total` on day `from` and nothing was recorded since.
+// Each day it fades, and then that day's instalments are added.
+pub spec fn total_on(day: Int, total: Int, debts: [Debt], policy: Policy, from: Int) -> Int {
+  claim total < 0 or result >= 0
   decreases max(day - from, 0)
 
-  if day <= from { return usage }
-  kept = usage_on(day - 1, usage, debts, policy, from) * (100 - policy.fade_percent) / 100
+  if day <= from { return total }
+  kept = total_on(day - 1, total, debts, policy, from) * (100 - policy.fade_percent) / 100
   kept + debts.sum(debt => debt.due_on(day))
-}
-
-pub spec fn credit_on(day: Int, credit: Int, policy: Policy, from: Int) -> Int {
-  claim credit < 0 or result >= 0
-  decreases max(day - from, 0)
-
-  if day <= from { return credit }
-  credit_on(day - 1, credit, policy, from) * (100 - policy.fade_percent) / 100
 }
 
 pub spec fn unsettled(debts: [Debt], day: Int) -> [Debt] {
@@ -130,8 +122,8 @@ pub spec fn unsettled(debts: [Debt], day: Int) -> [Debt] {
 
 // Whether `later` is this account on day `to`, if it has been left alone since day `from`.
 pub spec fn Account.becomes(self, later: Account, policy: Policy, from: Int, to: Int) -> Bool {
-  later.usage == usage_on(to, @usage, @debts, policy, from)
-    and later.credit == credit_on(to, @credit, policy, from)
+  later.usage == total_on(to, @usage, @debts, policy, from)
+    and later.usage - later.credit == total_on(to, @usage - @credit, @debts, policy, from)
     and later.debts == unsettled(@debts, to)
 }
 
@@ -150,21 +142,24 @@ pub fn Account.advance(edit self, policy: Policy, from: Int, to: Int) {
   var day = from
   while day < to {
     invariant from <= day <= to and @debts == old @debts
-    invariant @usage == usage_on(day, old @usage, @debts, policy, from)
-    invariant @credit == credit_on(day, old @credit, policy, from)
+    invariant @usage == total_on(day, old @usage, @debts, policy, from)
+    invariant @usage - @credit == total_on(day, old @usage - old @credit, @debts, policy, from)
 
     // An empty account stays empty until its next instalment, however far off that is.
     if @usage == 0 and @credit == 0 {
       next_day = min(@next_instalment_day(day) else to, to)
-      proof usage_falls(next_day - 1, day, old @usage, @debts, policy, from)
-      proof credit_falls(next_day - 1, day, old @credit, policy, from)
+      proof zero_stays_zero(next_day - 1, day, old @usage, @debts, policy, from)
+      proof zero_stays_zero(next_day - 1, day, old @usage - old @credit, @debts, policy, from)
       day = next_day
     } else {
       day += 1
     }
 
-    @usage = policy.faded(@usage) + @debts.sum(debt => debt.instalment(day))
-    @credit = policy.faded(@credit)
+    // The balance is rounded as one number, and credit makes up the difference. Rounding credit by
+    // itself could leave a lender above someone who had the same balance without lending.
+    kept = policy.faded(@usage)
+    @credit = kept - policy.faded_balance(@usage, @credit)
+    @usage = kept + @debts.sum(debt => debt.instalment(day))
   }
 
   // A debt is kept through the day of its last instalment, which still counts as repaying.

@@ -16,6 +16,20 @@ test "any usage fades to nothing" (policy: Policy, units: Units) {
   expect account.usage == 0
 }
 
+test "credit fades at the policy's rate to within a unit, and ends at nothing" (
+  policy: Policy,
+  usage: Units,
+  credit: Units,
+) {
+  var account = Account.new()
+  account.charge(usage)
+  account.reward(credit)
+  account.advance(policy, 0, 1)
+  expect (account.credit - policy.faded(credit)).abs() <= 1
+  account.advance(policy, 1, 2_000_000)
+  expect account == Account.new()
+}
+
 test "instalments become usage, and then fade" {
   var account = Account.new()
   account.borrow(Debt { units: 300, deadline: 1, repay_days: 2 })

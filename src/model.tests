@@ -157,8 +157,12 @@ pub fn Model.render(edit self, seat: Int, units: Int) {
 
 pub fn Model.next_day(edit self) {
   @today += 1
-  for edit units in @usage { units = units * (100 - @fade) / 100 }
-  for edit units in @credit { units = units * (100 - @fade) / 100 }
+  for seat in 0..@people.size {
+    balance = @balance([seat]) * (100 - @fade) / 100
+    @usage[seat] = @usage[seat] * (100 - @fade) / 100
+    @credit[seat] = @usage[seat] - balance
+  }
+
   for edit loan in @loans {
     if not 1 <= @today - loan.deadline <= @repay { continue }
     due = (loan.units + @today - loan.deadline - 1) / @repay

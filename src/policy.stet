@@ -34,6 +34,13 @@ pub fn Policy.faded(self, units: Units) -> Units {
   percent_of(units, 100 - @fade_percent)
 }
 
+// A balance is usage less credit. One that's below 0 rounds toward 0 too.
+internal fn Policy.faded_balance(self, usage: Units, credit: Units) -> Int {
+  claim result == (usage - credit) * (100 - @fade_percent) / 100
+
+  if usage >= credit { @faded(usage - credit) } else { -@faded(credit - usage) }
+}
+
 // The credit for letting others render this much on one's workstation.
 pub fn Policy.reward(self, lent: Units) -> Units {
   claim result == lent * @reward_percent / 100

@@ -1,7 +1,7 @@
 // When a throttled team would recover, if it neither rendered nor lent anything more.
 part proofs/recovery
 
-import ./account { Account, Totals, credit_on, usage_on }
+import ./account { Account, Totals, total_on }
 import ./policy { Policy, Units }
 
 // The two days differ if the team would go over its allowance again, as a later repayment can make
@@ -13,10 +13,9 @@ pub data Recovery {
 
 // The team's usage less its credit on `day`, if its accounts are left alone from `today` on.
 pub spec fn balance_on(day: Int, accounts: [Account], policy: Policy, today: Int) -> Int {
-  accounts.sum(account => {
-    usage_on(day, account.usage, account.debts, policy, today)
-      - credit_on(day, account.credit, policy, today)
-  })
+  accounts.sum(
+    account => total_on(day, account.usage - account.credit, account.debts, policy, today)
+  )
 }
 
 // Whether the team is over its allowance until `first_day` but not on it, and is over it on the

@@ -14,35 +14,63 @@ pub proof fn usage_falls(
 ) {
   require usage >= 0 and from <= early <= late
   require every day in early + 1..late + 1 { is_quiet(debts, day) }
-  claim usage_on(late, usage, debts, policy, from) <= usage_on(early, usage, debts, policy, from)
+  claim total_on(late, usage, debts, policy, from) <= total_on(early, usage, debts, policy, from)
   decreases late - early
 
   if early < late { usage_falls(late - 1, early, usage, debts, policy, from) }
 }
 
-proof fn credit_falls(late: Int, early: Int, credit: Int, policy: Policy, from: Int) {
-  require credit >= 0 and from <= early <= late
-  claim credit_on(late, credit, policy, from) <= credit_on(early, credit, policy, from)
+proof fn zero_stays_zero(
+  late: Int,
+  early: Int,
+  total: Int,
+  debts: [Debt],
+  policy: Policy,
+  from: Int,
+) {
+  require from <= early <= late and total_on(early, total, debts, policy, from) == 0
+  require every day in early + 1..late + 1 { is_quiet(debts, day) }
+  claim total_on(late, total, debts, policy, from) == 0
   decreases late - early
 
-  if early < late { credit_falls(late - 1, early, credit, policy, from) }
+  if early < late { zero_stays_zero(late - 1, early, total, debts, policy, from) }
+}
+
+// A total that starts no higher, and has no larger instalments, never gets higher.
+pub proof fn lower_stays_lower(
+  day: Int,
+  low: Int,
+  low_debts: [Debt],
+  high: Int,
+  high_debts: [Debt],
+  policy: Policy,
+  from: Int,
+) {
+  require low <= high
+  require every later: Int {
+    low_debts.sum(debt => debt.due_on(later)) <= high_debts.sum(debt => debt.due_on(later))
+  }
+
+  claim total_on(day, low, low_debts, policy, from) <= total_on(day, high, high_debts, policy, from)
+  decreases max(day - from, 0)
+
+  if from < day {
+    lower_stays_lower(day - 1, low, low_debts, high, high_debts, policy, from)
+  }
 }
 
 // Stopping on the day `stop`, and dropping the debts that are settled by then, changes nothing
 // later.
-pub proof fn resumes(day: Int, stop: Int, account: Account, policy: Policy, from: Int) {
+pub proof fn resumes(day: Int, stop: Int, total: Int, debts: [Debt], policy: Policy, from: Int) {
   require from <= stop <= day
 
-  spec usage = usage_on(stop, account.usage, account.debts, policy, from)
-  spec credit = credit_on(stop, account.credit, policy, from)
-  spec debts = unsettled(account.debts, stop)
-  claim usage_on(day, usage, debts, policy, stop)
-    == usage_on(day, account.usage, account.debts, policy, from)
-  claim credit_on(day, credit, policy, stop) == credit_on(day, account.credit, policy, from)
+  spec at_stop = total_on(stop, total, debts, policy, from)
+  claim total_on(day, at_stop, unsettled(debts, stop), policy, stop)
+    == total_on(day, total, debts, policy, from)
 
   decreases day - stop
 
-  if stop < day { resumes(day - 1, stop, account, policy, from) }
+  if stop < day { resumes(day - 1, stop, total, debts, policy, from) }
 }
 
 // Two stretches of days, one after the other, have the same effect as one.
@@ -59,7 +87,8 @@ pub proof fn stretches_join(
   require first.becomes(second, policy, from, stop), second.becomes(third, policy, stop, to)
   claim first.becomes(third, policy, from, to)
 
-  resumes(to, stop, first, policy, from)
+  resumes(to, stop, first.usage, first.debts, policy, from)
+  resumes(to, stop, first.usage - first.credit, first.debts, policy, from)
   filter_twice(
     first.debts,
     debt => debt.deadline + debt.repay_days >= stop,
@@ -70,10 +99,12 @@ pub proof fn stretches_join(
 // Instalments only move units from debt to usage, so waiting never adds to what's answered for.
 proof fn waiting_adds_nothing(day: Int, account: Account, policy: Policy, from: Int) {
   require from <= day
-  claim usage_on(day, account.usage, account.debts, policy, from)
+  claim total_on(day, account.usage, account.debts, policy, from)
       + account.debts.sum(debt => debt.units - debt.due_by(day))
     <= account.liability(from)
-  claim credit_on(day, account.credit, policy, from) <= account.credit
+  claim total_on(day, account.usage, account.debts, policy, from)
+      - total_on(day, account.usage - account.credit, account.debts, policy, from)
+    <= account.credit
   decreases day - from
 
   if from < day { waiting_adds_nothing(day - 1, account, policy, from) }

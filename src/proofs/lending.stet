@@ -1,7 +1,7 @@
 // Lending does no harm. Nothing runs these functions: they make the calls for a proof.
 part of standing
 
-import ../account { credit_on }
+import ../account { lower_stays_lower }
 import ../debt { Debt }
 
 // Lending raises no show's, department's or person's balance, today or on any later day that their
@@ -53,6 +53,15 @@ pub fn fading_keeps_a_lender_ahead(
 
   claim result
 
+  proof lower_stays_lower(
+    to,
+    lender.usage - lender.credit,
+    lender.debts,
+    other.usage - other.credit,
+    other.debts,
+    policy,
+    from,
+  )
   lender.advance(policy, from, to)
   other.advance(policy, from, to)
   proof_only(lender.usage - lender.credit <= other.usage - other.credit)
@@ -75,14 +84,15 @@ proof fn credit_lowers_balance(
   if before.size > 0 {
     spec last = before.size - 1
     credit_lowers_balance(day, before[..last], after[..last], policy, today)
-    more_credit_stays_more(day, before[last].credit, after[last].credit, policy, today)
+    spec was = before[last]
+    lower_stays_lower(
+      day,
+      was.usage - after[last].credit,
+      was.debts,
+      was.usage - was.credit,
+      was.debts,
+      policy,
+      today,
+    )
   }
-}
-
-proof fn more_credit_stays_more(day: Int, less: Int, more: Int, policy: Policy, from: Int) {
-  require 0 <= less <= more
-  claim credit_on(day, less, policy, from) <= credit_on(day, more, policy, from)
-  decreases max(day - from, 0)
-
-  if from < day { more_credit_stays_more(day - 1, less, more, policy, from) }
 }

@@ -17,7 +17,14 @@ pub proof fn same_future(
   if before.size > 0 {
     spec last = before.size - 1
     same_future(day, before[..last], after[..last], policy, from, to)
-    account.resumes(day, to, before[last], policy, from)
+    account.resumes(
+      day,
+      to,
+      before[last].usage - before[last].credit,
+      before[last].debts,
+      policy,
+      from,
+    )
   }
 }
 
@@ -33,6 +40,15 @@ proof fn quiet_days_add_nothing(day: Int, accounts: [Account], policy: Policy, t
   if accounts.size > 0 {
     spec last = accounts[accounts.size - 1]
     quiet_days_add_nothing(day, accounts[..accounts.size - 1], policy, today)
+    account.lower_stays_lower(
+      day,
+      last.usage - last.credit,
+      last.debts,
+      last.usage,
+      last.debts,
+      policy,
+      today,
+    )
     account.usage_falls(day, today, last.usage, last.debts, policy, today)
   }
 }
