@@ -3,12 +3,12 @@
 ## Open questions
 SPEC.md is a short brief. These are the choices that its owner is likeliest to want changed.
 
-- **Should rounding be able to count against a lender who is under a boost?** It can today, which
-  falls short of rule 5. Credit lets more of a job be usage instead of a loan, and usage and credit
-  are each rounded down as they fade. So the lender's balance can end up a few units higher than if
-  they hadn't lent (up to about 100 ÷ `fade_percent`), which at the very edge throttles them.
-  The cure is for boosts to ignore credit, but lenders would then borrow and repay far more than
-  those few units, so it's left as it is.
+- **Should credit be spent before a shared boost?** It is today, so a lender borrows less. But if
+  colleagues draw on the same boosts, and those have different deadlines, that can move the lender's
+  loan to another boost. They then repay on other days, and can be throttled on one of those where
+  they otherwise wouldn't be, which falls short of rule 5. The difference can be as large as the
+  loan. The alternative is for boosts to ignore credit. Rule 5 would then have no exception, but
+  lenders would run up debt, and use up their team's boost, while they still had credit.
 - **Is a share a slice of a fixed capacity, or of what everyone used?** Of a fixed nightly capacity.
   Otherwise a team could never recover by waiting, since everyone's usage fades alike.
 - **Does a throttled team drag its members down?** No. Each show, department and person is judged by

@@ -125,8 +125,10 @@ Proved of the library, for every call that returns:
   people all do that. They have to start free of debt and with room for that day's share, as
   everyone does in a new ledger.
 - **Lending** adds its reward to the lender's credit, and changes nobody's usage or debt. It can't
-  throttle anyone or put off their recovery. That stops at the lender's next job: if a boost is open
-  then, rounding can later cost them a few units (see NOTES.md).
+  throttle anyone or put off their recovery, as long as no more jobs follow. A smaller loan never has
+  a larger instalment, and of two accounts, the one with no higher a balance and no larger
+  instalments never gets the higher balance by waiting. That a lender stays no worse off through
+  their later jobs is only tested, and can be false if colleagues share their boosts (see NOTES.md).
 - **Recovery.** Whoever is throttled is given a day. If none of their people finishes a job or lends,
   and no new boost covers them, they're throttled until that day and not on it, whatever anyone else
   does. They're throttled on the eve of the `for good` day, and never from then on.

@@ -165,6 +165,29 @@ test "a lender's smaller loan has no larger instalment" {
   expect of(ledger, ann).tier == :repaying
 }
 
+// Ann and Bo share three boosts. If her credit covers her first job, he takes the earliest boost,
+// and she takes the second. If not, she takes the first and the last, and he takes the second.
+fn ann_after_sharing_boosts(lent: Units) -> Standing {
+  var ledger = small_ledger()
+  ledger.record_lending(ann, lent)
+  for deadline in [0, 30, 60] { ledger.grant_boost(lighting, 1000, deadline) }
+  ledger.record_job(ann, 2000, :finished)
+  ledger.record_job(bo, 2000, :finished)
+  ledger.record_job(ann, 1000, :finished)
+  ledger.record_job(bo, 1000, :finished)  // This uses up whatever is left.
+  ledger.advance(37)
+  ledger.record_job(ann, 500, :finished)
+  of(ledger, ann)
+}
+
+// This is the first open question in NOTES.md.
+test "with several shared boosts, a lender may repay on other days" {
+  without = ann_after_sharing_boosts(0)
+  expect without.totals == Totals { usage: 548, credit: 0, owed: 1000 } and without.tier == :normal
+  lender = ann_after_sharing_boosts(2000)
+  expect lender.totals == Totals { usage: 1282, credit: 21, owed: 0 } and lender.tier == :throttled
+}
+
 // Only Ann renders, since colleagues who share her boosts change which of them she draws on (see
 // NOTES.md). `extra_lending` is what one Ann does and the other doesn't.
 type Amount = Int where 0 <= it <= 60
