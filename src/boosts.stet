@@ -19,7 +19,7 @@ pub fn Boosts.grant(edit self, take boost: Boost) {
   spec place = (old @open).count(other => other.deadline <= (old boost).deadline)
   claim @open == (old @open)[..place] + [old boost] + (old @open)[place..]
 
-  at = @open.find_where(other => other.deadline > boost.deadline) else @open.size
+  at = @open.partition_point(other => other.deadline <= boost.deadline)
   @open.insert(at, boost)
 }
 
