@@ -110,15 +110,16 @@ Proved of the library, for every call that returns:
 - **What's accepted.** A job or lending is accepted exactly when it names a person in the studio, and
   the studio's lifetime usage or credit stays within 2^63 − 1. A boost is accepted exactly when its
   holder is in the studio and its deadline hasn't passed. None of the three calls can panic. A
-  refused call changes nothing, and nor does a killed job. Which reason a refusal gives is only
-  tested.
+  refused call changes nothing, and nor does a killed job. A refusal gives the right reason,
+  though the name that it quotes is only tested.
 - **Jobs.** A finished job adds exactly its units to its submitter's usage and debt together, and
   changes nobody else's.
 - **Boosts.** Granting one changes nobody's usage, credit or debt. It lends only to those under its
   holder, only through its deadline, and in all no more than was granted. Boosts cover as much as
   they can of the part of a job that's above the allowance, earliest deadline first and then oldest.
   What they lend is owed by the submitter. None of it is collected through that boost's deadline,
-  and all of it is within the `repay_days` that follow.
+  and all of it is within the `repay_days` that follow. That loans with one deadline are joined, and
+  so repaid evenly, is only tested.
 - **Days.** Advancing any number of days at once gives the same ledger as advancing them one by one.
 - **Nightly shares.** A person whose finished jobs add up to at most their nightly share each day is
   never throttled and never owes anything, whatever anyone else does. The same goes for a team whose
@@ -139,7 +140,7 @@ Besides examples, the library and the whole command are each compared with a pla
 logs. Those have up to 27 people and 24 events. test/large.sh runs a million events.
 
 Checked at run time: indexes and overflow, in building a studio, advancing days and working out
-standings. That those calls come to an end is only tested.
+standings. The first two are proved to come to an end. That standings do is only tested.
 
 A million events for 5,000 people take about a second and 130 MB. With the slowest policy (1% fading
 and ten years to repay) and everyone throttled, they take about 15 seconds.

@@ -141,6 +141,7 @@ pub fn Account.advance(edit self, policy: Policy, from: Int, to: Int) {
 
   var day = from
   while day < to {
+    decreases to - day
     invariant from <= day <= to and @debts == old @debts
     invariant @usage == total_on(day, old @usage, @debts, policy, from)
     invariant @usage - @credit == total_on(day, old @usage - old @credit, @debts, policy, from)

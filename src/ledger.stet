@@ -63,6 +63,9 @@ pub fn Ledger.record_job(edit self, submitter: Str, units: Units, outcome: Outco
   // Anyone in the studio can submit any job, as long as the studio's lifetime usage can be counted.
   spec charged = if outcome == :finished { units } else { 0 }
   claim succeeds == (@studio.has_person(submitter) and old @ever_rendered + charged < 1 << 63)
+  claim (fails Refusal.unknown(_)) == not @studio.has_party(submitter)
+  claim (fails Refusal.not_a_person(_)) == @studio.has_team(submitter)
+  claim if fails and @studio.has_person(submitter) { fails Refusal.too_many_units }
   claim never panics
   claim if succeeds { @ever_rendered == old @ever_rendered + charged }
 
@@ -124,6 +127,9 @@ pub fn Ledger.record_lending(edit self, lender: Str, units: Units) fails Refusal
   // Anyone in the studio can lend, as long as the studio's lifetime credit can be counted.
   spec reward = units * (old @studio).policy.reward_percent / 100
   claim succeeds == (@studio.has_person(lender) and old @ever_credited + reward < 1 << 63)
+  claim (fails Refusal.unknown(_)) == not @studio.has_party(lender)
+  claim (fails Refusal.not_a_person(_)) == @studio.has_team(lender)
+  claim if fails and @studio.has_person(lender) { fails Refusal.too_many_units }
   claim never panics
   claim if succeeds { @ever_credited == old @ever_credited + reward }
 
@@ -150,6 +156,8 @@ pub fn Ledger.record_lending(edit self, lender: Str, units: Units) fails Refusal
 // Lets a show, a department or a person borrow up to this much, from now through the deadline.
 pub fn Ledger.grant_boost(edit self, holder: Str, units: Units, deadline: Day) fails Refusal {
   claim succeeds == (@studio.has_party(holder) and deadline >= @today)
+  claim (fails Refusal.unknown(_)) == not @studio.has_party(holder)
+  claim if fails and @studio.has_party(holder) { fails Refusal.deadline_passed }
   claim never panics
   claim if fails { identical(self, old self) }
 
@@ -172,6 +180,7 @@ pub fn Ledger.grant_boost(edit self, holder: Str, units: Units, deadline: Day) f
 // Moves on by this many days.
 pub fn Ledger.advance(edit self, days: Size) fails Refusal {
   claim fails == (Day.of(old @today + days) is none)
+  claim terminates
   claim if fails or days == 0 {
     identical(self, old self)
   } else {

@@ -108,6 +108,7 @@ fn of_party(ledger: Ledger, id: PartyId) -> Standing {
   totals = match party.role {
     :seat(seat) => ledger.accounts[seat].totals(ledger.today)
     :team(member_ids) => {
+      // allow(may-not-terminate): A studio has three levels.
       members = member_ids.map(member => of_party(ledger, member))
       prove every at, member in members { member.is_of(ledger, member_ids[at]) }
       prove members.map(member => member.totals.usage)

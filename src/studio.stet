@@ -72,6 +72,7 @@ ListedTwice is Shown {
 
 pub fn Studio.new(plan: Plan) -> Studio fails ListedTwice {
   claim if succeeds { result.follows(plan) }
+  claim terminates
 
   var studio = Studio { policy: plan.policy }
   all_shares = plan.shows.sum(show => Int(show.share))
@@ -88,7 +89,12 @@ pub fn Studio.new(plan: Plan) -> Studio fails ListedTwice {
   studio
 }
 
-internal fn Studio.find(self, path: Str) -> PartyId? { @by_path.get(path) }
+internal fn Studio.find(self, path: Str) -> PartyId? {
+  claim (result is not none) == @has_party(path)
+  claim if result is some(id) { @parties.get(id)?.path == path }
+
+  @by_path.get(path)
+}
 
 internal spec fn Studio.is_seat(self, path: Str, seat: Int) -> Bool {
   @by_path.get(path) is some(id) and @parties.get(id)?.role is some(:seat(found)) and found == seat
@@ -100,6 +106,10 @@ internal spec fn Studio.has_party(self, path: Str) -> Bool {
 
 internal spec fn Studio.has_person(self, path: Str) -> Bool {
   any party in @parties { party.path == path and party.role is :seat(_) }
+}
+
+internal spec fn Studio.has_team(self, path: Str) -> Bool {
+  any party in @parties { party.path == path and party.role is :team(_) }
 }
 
 // The seats at or below a party. A member always comes before its team.
@@ -126,9 +136,12 @@ spec fn Studio.seats_among(self, members: [PartyId], team: Int) -> [SeatId] {
 
 internal fn Studio.seats_in(self, id: PartyId) -> List<SeatId> {
   claim result == @seats_below(id)
+  claim terminates
+  decreases id
 
   match @parties[id].role {
     :seat(seat) => [seat]
+    // allow(deep-input): A studio has three levels.
     :team(members) => members.flat_map(member => @seats_in(member))
   }
 }
