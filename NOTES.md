@@ -11,6 +11,9 @@ SPEC.md is a short brief. These are the choices that its owner is likeliest to w
   lenders would run up debt, and use up their team's boost, while they still had credit.
 - **Is a share a slice of a fixed capacity, or of what everyone used?** Of a fixed nightly capacity.
   Otherwise a team could never recover by waiting, since everyone's usage fades alike.
+- **Should a share of less than one unit a night give any allowance?** It gives none, since a share is
+  rounded down before its allowance is worked out. So one unit throttles that person. Rounding only
+  the allowance would avoid that, and so does metering in smaller units.
 - **Does a throttled team drag its members down?** No. Each show, department and person is judged by
   its own totals, so a careful artist doesn't pay for a colleague.
 - **What is a boost?** A loan of units, for rendering beyond one's allowance. What was used is added
@@ -29,7 +32,7 @@ SPEC.md is a short brief. These are the choices that its owner is likeliest to w
 4. I pay for each finished job exactly once. What a boost covered is collected in full, and never
    before its deadline has passed.
 5. If I keep to my nightly share, I am never throttled, and nor is my team if we all do. Lending my
-   machine never counts against me.
+   machine never counts against me, apart from the first open question.
 6. If my team stops rendering, it recovers on the very day that it was told.
 7. A boost lends no more than was granted, and only to those under its holder.
 
@@ -37,7 +40,8 @@ SPEC.md is a short brief. These are the choices that its owner is likeliest to w
 - A share may be 0, which gives an allowance of 0. Keep someone who has left in the tree that way,
   for as long as the log names them.
 - The tree and the policy apply to the whole log. Changing a share rejudges the past.
-- Names are compared exactly. They can't be empty or hold a `/`, and siblings can't have the same one.
+- Names are compared exactly, spaces included. They can't be empty or hold a `/`, and siblings can't
+  have the same one.
 - `fade_percent` is 1 to 100, `reward_percent` is 0 to 100, and `repay_days` is 1 to 3,650.
 - A day's events count in full on that day, and first fade on the next.
 - The command applies a day's boosts and lending before its jobs. Jobs go in the log's order, which
@@ -48,4 +52,5 @@ SPEC.md is a short brief. These are the choices that its owner is likeliest to w
 - A forecast assumes no more lending either, and includes the repayments that are still to come.
 - One bad event stops the report. Events after the `--on` day have to be well formed, but aren't
   checked against the studio.
+- Any other columns in a log are ignored.
 - A log with no events needs `--on`.
