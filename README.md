@@ -144,4 +144,4 @@ standings. The first two are proved to come to an end. That standings do is only
 
 A million events for 5,000 people take about a second and 130 MB. With the slowest policy (1% fading
 and ten years to repay) and everyone throttled, they take about 15 seconds. A job above the
-allowance looks through the studio's open boosts, so with 10,000 open at once they take about 5.
+allowance looks through the studio's open boosts, so with 10,000 open at once they take about 7.
