@@ -4,18 +4,20 @@ part proofs/ledger
 import ./account { Account }
 import ./boosts { Boost, Boosts, available }
 import ./debt { lent_until }
-import ./policy { Day, Units }
+import ./policy { Capacity, Day, Units }
 import ./studio { Party, PartyId, SeatId, Studio }
 
 pub type Ledger {
   pub readonly studio: Studio,
   pub readonly today: Day,
   internal readonly accounts: List<Account>,  // One for each seat. A team has no total of its own.
+  internal readonly nightly_shares: List<Capacity>,  // One for each party.
   internal readonly boosts: Boosts = Boosts.new(),
   ever_rendered: Units = 0,  // No total of usage or debt can exceed this, so none can overflow.
   ever_credited: Units = 0,  // The same, for credit.
 }
   claim @accounts.size == @studio.seat_count
+  claim @studio.is_divided_into(@nightly_shares)
   claim every boost in @boosts.open { boost.deadline >= @today }
   claim every account in @accounts {
     account.liability(@today) <= @ever_rendered and account.credit <= @ever_credited
@@ -55,7 +57,8 @@ pub fn Ledger.new(take studio: Studio, today: Day) -> Ledger {
   }
 
   accounts = List.filled(studio.seat_count, Account.new())
-  Ledger { studio, today, accounts }
+  nightly_shares = studio.nightly_shares()
+  Ledger { studio, today, accounts, nightly_shares }
 }
 
 // Records a job that ended today. `submitter` is a path such as "aurora/lighting/ann".
@@ -89,14 +92,14 @@ pub fn Ledger.record_job(edit self, submitter: Str, units: Units, outcome: Outco
   // lose is owed by the submitter, with the same deadlines.
   claim (old @boosts).lends_to(submitter, @boosts)
   claim if succeeds and outcome == :finished {
-    every party in @studio.parties {
+    every id, party in @studio.parties {
       if party.path == submitter and party.role is :seat(seat) {
         before = (old @accounts)[seat]
         after = @accounts[seat]
         above = before.usage
           + units
           - before.credit
-          - party.nightly_share * 100 / @studio.policy.fade_percent
+          - @nightly_shares[id] * 100 / @studio.policy.fade_percent
         lent = min(above.clamp(0, units), available(old @boosts.open, submitter))
         after.usage == before.usage + units - lent
           and after.credit == before.credit
@@ -109,15 +112,15 @@ pub fn Ledger.record_job(edit self, submitter: Str, units: Units, outcome: Outco
     }
   }
 
-  party = @studio.parties[@find(submitter)]
-  seat = seat_of(party)
+  id = @find(submitter)
+  seat = seat_of(@studio.parties[id])
   if outcome == :killed_by_owner { return }
 
   @ever_rendered = @ever_rendered.checked_add(units) else fail Refusal.too_many_units
   edit account = @accounts[seat]
 
   // A boost covers only what's above the allowance, so a careful artist never runs up a debt.
-  excess = account.excess(units, @studio.policy.allowance(party.nightly_share))
+  excess = account.excess(units, @studio.policy.allowance(@nightly_shares[id]))
   debts = @boosts.draw(submitter, excess, @studio.policy.repay_days)
   account.charge(units, on_loan: debts)
 }

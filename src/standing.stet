@@ -41,7 +41,10 @@ pub spec fn due_tier(ledger: Ledger, id: Int) -> Tier {
   accounts = ledger.accounts_below(id)
   balance = accounts.sum(account => account.usage) - accounts.sum(account => account.credit)
   if available(ledger.boosts.open, party.path) > 0 { return :boosted }
-  if balance > party.nightly_share * 100 / ledger.studio.policy.fade_percent { return :throttled }
+  if balance > ledger.nightly_shares[id] * 100 / ledger.studio.policy.fade_percent {
+    return :throttled
+  }
+
   if accounts.any(account => not is_quiet(account.debts, ledger.today)) { return :repaying }
   if balance < 0 { :in_credit } else { :normal }
 }
@@ -52,7 +55,7 @@ pub spec fn Standing.is_of(self, ledger: Ledger, id: Int) -> Bool {
   policy = ledger.studio.policy
   accounts = ledger.accounts_below(id)
   @path == party.path
-    and @allowance == party.nightly_share * 100 / policy.fade_percent
+    and @allowance == ledger.nightly_shares[id] * 100 / policy.fade_percent
     and @totals.usage == accounts.sum(account => account.usage)
     and @totals.credit == accounts.sum(account => account.credit)
     and @totals.owed == accounts.sum(account => account.liability(ledger.today) - account.usage)
@@ -93,7 +96,7 @@ fn of_party(ledger: Ledger, id: PartyId) -> Standing {
 
   // A person's figures are their account's, and a team lists all its members and no others.
   claim result.path == ledger.studio.parties[id].path
-  claim result.allowance == ledger.studio.policy.allowance(ledger.studio.parties[id].nightly_share)
+  claim result.allowance == ledger.studio.policy.allowance(ledger.nightly_shares[id])
   claim match ledger.studio.parties[id].role {
     :seat(seat) => result.totals == ledger.accounts[seat].totals(ledger.today)
     :team(member_ids) => result.members.size == member_ids.size
@@ -127,7 +130,7 @@ fn of_party(ledger: Ledger, id: PartyId) -> Standing {
   proof team_sums(ledger, id, account => account.credit)
   proof team_sums(ledger, id, account => account.liability(ledger.today) - account.usage)
 
-  allowance = ledger.studio.policy.allowance(party.nightly_share)
+  allowance = ledger.studio.policy.allowance(ledger.nightly_shares[id])
   accounts = ledger.studio.seats_in(id).map(seat => ledger.accounts[seat])
   prove accounts == ledger.accounts_below(id)
   prove totals.usage == accounts.sum(account => account.usage)

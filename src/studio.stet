@@ -1,5 +1,5 @@
 // The tree of shows, departments and people, and each one's slice of the nightly capacity.
-part proofs/paths, proofs/plan, proofs/seats
+part proofs/paths, proofs/plan, proofs/seats, proofs/slices
 
 import json { Json }
 import ./policy { Capacity, Policy }
@@ -24,8 +24,8 @@ pub type PartyId = Size
 // A seat is one person's place in one department. Seats are numbered from 0.
 pub type SeatId = Size
 
-// A show, a department or a seat.
-pub data Party { path: Text, nightly_share: Capacity, role: Role }
+// A show, a department or a seat. A show is in no team.
+pub data Party { path: Text, team: PartyId?, share: Share, role: Role }
 pub type Role = team(members: List<PartyId>) | seat(SeatId)
 
 pub type Studio {
@@ -46,22 +46,43 @@ pub type Studio {
     }
   }
 
-  // Members come before their team, so no team is inside itself.
+  // A team comes before its members, so no team is inside itself.
   claim every id, party in @parties {
-    if party.role is :team(members) {
-      every member in members { member < id }
+    if party.team is some(team) {
+      team < id and party.path.bytes.starts_with(prefix(@parties, team))
     }
   }
 
-  // A team's members never get more than the team has.
+  // The shows are those in no team, and each team lists its own members. Both lists are in the
+  // order of joining.
+  claim lists(@parties, @shows, none)
+  claim every id, party in @parties { lists(@parties, party.members(), id) }
+
+  // There are three levels, and the people are on the last.
   claim every party in @parties {
-    if party.role is :team(members) { shared_out(@parties, members) <= party.nightly_share }
+    (party.role is :seat(_)) == is_department_id(@parties, party.team)
   }
 
-  claim every show in @shows { show < @parties.size }
+pub spec fn Party.members(self) -> [PartyId] {
+  if @role is :team(members) { members } else { [] }
+}
 
-pub spec fn shared_out(parties: [Party], members: [PartyId]) -> Int {
-  members.sum(member => parties.get(member)?.nightly_share else 0)
+// Whether `members` has everyone in this team, once each, and nobody else.
+spec fn lists(parties: [Party], members: [PartyId], team: Int?) -> Bool {
+  (every at, member in members {
+    member < parties.size
+      and parties[member].team == team
+      and every earlier in 0..at { members[earlier] < member }
+  }) and every id, party in parties { party.team != team or members.has(id) }
+}
+
+spec fn prefix(parties: [Party], team: Int) -> [u8] {
+  party = parties.get(team) else return []
+  party.path.bytes + ['/']
+}
+
+spec fn is_department_id(parties: [Party], id: PartyId?) -> Bool {
+  id is some(found) and parties.get(found) is some(party) and party.team is not none
 }
 
 pub data ListedTwice { path: Text }
@@ -75,18 +96,50 @@ pub fn Studio.new(plan: Plan) -> Studio fails ListedTwice {
   claim terminates
 
   var studio = Studio { policy: plan.policy }
-  all_shares = plan.shows.sum(show => Int(show.share))
   for done, show in plan.shows {
     invariant studio.policy == plan.policy and studio.shows.size == done
     invariant studio.seat_count == headcount(plan.shows[..done])
     invariant studio.parties.size == party_count(plan.shows[..done])
     invariant every at in 0..done { has_show_at(studio.parties, studio.shows[at], plan, at) }
 
-    id = studio.add_show(show, slice(plan.policy.nightly_capacity, show.share, all_shares))
-    studio.shows.push(id)
+    studio.add_show(show)
   }
 
   studio
+}
+
+// Each party's slice of the capacity, by its id.
+internal fn Studio.nightly_shares(self) -> List<Capacity> {
+  claim @is_divided_into(result)
+
+  of_shows = @all_shares(@shows)
+  of_members =
+    @parties.map(party => if party.role is :team(members) { @all_shares(members) } else { 0 })
+  var slices = List<Capacity>()
+  for party in @parties {
+    slices.push(match party.team {
+      none => slice(@policy.nightly_capacity, party.share, of_shows)
+      some(team) => slice(slices[team], party.share, of_members[team])
+    })
+  }
+
+  slices
+}
+
+// The shows divide the capacity by their shares, and a team's members divide the team's slice.
+internal spec fn Studio.is_divided_into(self, slices: [Capacity]) -> Bool {
+  slices.size == @parties.size and every id, party in @parties {
+    slices[id] == match party.team {
+      none => portion(@policy.nightly_capacity, party.share, weight(@parties, @shows))
+      some(team) => portion(slices[team], party.share, weight(@parties, @parties[team].members()))
+    }
+  }
+}
+
+fn Studio.all_shares(self, members: [PartyId]) -> Int {
+  claim result == weight(@parties, members)
+
+  members.sum(member => Int(@parties[member].share))
 }
 
 internal fn Studio.find(self, path: Str) -> PartyId? {
@@ -112,10 +165,10 @@ internal spec fn Studio.has_team(self, path: Str) -> Bool {
   any party in @parties { party.path == path and party.role is :team(_) }
 }
 
-// The seats at or below a party. A member always comes before its team.
+// The seats at or below a party. A member always comes after its team.
 internal spec fn Studio.seats_below(self, id: Int) -> [SeatId] {
   claim every seat in result { seat < @seat_count }
-  decreases (max(id, 0), 1, 0)
+  decreases (max(@parties.size - id, 0), 1, 0)
 
   party = @parties.get(id) else return []
   match party.role {
@@ -127,17 +180,17 @@ internal spec fn Studio.seats_below(self, id: Int) -> [SeatId] {
 // This is a `flat_map`, spelled out so that the prover can see the recursion end.
 spec fn Studio.seats_among(self, members: [PartyId], team: Int) -> [SeatId] {
   claim every seat in result { seat < @seat_count }
-  decreases (max(team, 0), 0, members.size)
+  decreases (max(@parties.size - team, 0), 0, members.size)
 
   last = members.last() else return []
   @seats_among(members[..members.size - 1], team)
-    + if last < team { @seats_below(last) } else { [] }
+    + if team < last < @parties.size { @seats_below(last) } else { [] }
 }
 
 internal fn Studio.seats_in(self, id: PartyId) -> List<SeatId> {
   claim result == @seats_below(id)
   claim terminates
-  decreases id
+  decreases max(@parties.size - id, 0)
 
   match @parties[id].role {
     :seat(seat) => [seat]
@@ -158,92 +211,38 @@ pub fn is_within(path: Str, outer: Str) -> Bool {
   rest.is_empty() or rest.starts_with("/")
 }
 
-fn Studio.add_show(edit self, show: Show, nightly_share: Capacity) -> PartyId {
-  claim @policy == old @policy and @shows == old @shows and (old @parties).is_prefix_of(@parties)
-  claim if succeeds {
-    is_show(@parties, result, show, nightly_share, old @seat_count)
-      and @seat_count == old @seat_count + people_in(show.departments)
-      and @parties.size
-        == old @parties.size + 1 + show.departments.size + people_in(show.departments)
+fn Studio.add_show(edit self, show: Show) {
+  id = @add(show.name, none, show.share)
+  for department in show.departments {
+    @add_department("{show.name}/{department.name}", id, department)
   }
-
-  all_shares = show.departments.sum(department => Int(department.share))
-  var members = List<PartyId>()
-  for done, department in show.departments {
-    invariant @policy == old @policy
-      and @shows == old @shows
-      and (old @parties).is_prefix_of(@parties)
-    invariant members.size == done
-      and @seat_count == old @seat_count + people_in(show.departments[..done])
-    invariant @parties.size == old @parties.size + done + people_in(show.departments[..done])
-    invariant every at in 0..done {
-      has_department_at(@parties, members[at], show, at, nightly_share, old @seat_count)
-    }
-
-    path = "{show.name}/{department.name}"
-    members.push(
-      @add_department(path, department, slice(nightly_share, department.share, all_shares))
-    )
-  }
-
-  proof portions_fit(
-    @parties,
-    members,
-    show.departments.map(department => Int(department.share)),
-    nightly_share,
-    all_shares,
-  )
-  @add(Party { path: show.name, nightly_share, role: :team(members) })
 }
 
-fn Studio.add_department(
-  edit self,
-  path: Str,
-  department: Department,
-  nightly_share: Capacity,
-) -> PartyId {
-  claim @policy == old @policy and @shows == old @shows and (old @parties).is_prefix_of(@parties)
-  claim if succeeds {
-    is_department(@parties, result, path, department, nightly_share, old @seat_count)
-      and @seat_count == old @seat_count + department.people.size
-      and @parties.size == old @parties.size + 1 + department.people.size
-  }
-
-  all_shares = department.people.sum(person => Int(person.share))
-  var members = List<PartyId>()
-  for done, person in department.people {
-    // Each person takes the next seat.
-    invariant members.size == done and @seat_count == old @seat_count + done
-
-    members.push(@add_seat("{path}/{person.name}", slice(nightly_share, person.share, all_shares)))
-  }
-
-  proof portions_fit(
-    @parties,
-    members,
-    department.people.map(person => Int(person.share)),
-    nightly_share,
-    all_shares,
-  )
-  @add(Party { path, nightly_share, role: :team(members) })
+fn Studio.add_department(edit self, path: Str, show: PartyId, department: Department) {
+  id = @add(path, show, department.share)
+  for person in department.people { _ = @add("{path}/{person.name}", id, person.share) }
 }
 
-fn Studio.add_seat(edit self, path: Str, nightly_share: Capacity) -> PartyId {
-  @seat_count += 1
-  @add(Party { path, nightly_share, role: :seat(@seat_count - 1) })
-}
-
-fn Studio.add(edit self, take party: Party) -> PartyId {
-  proved require match party.role {
-    :seat(seat) => seat < @seat_count and every other in @parties { other.role != :seat(seat) }
-    :team(members) => (every member in members { member < @parties.size })
-      and shared_out(@parties, members) <= party.nightly_share
-  }
-
-  if @by_path.has(party.path) { fail ListedTwice { path: party.path } }
+// Lists a party after its siblings. Whoever is added to a department is a person, and takes the
+// next seat.
+fn Studio.add(edit self, path: Str, team: PartyId?, share: Share) -> PartyId {
+  if @by_path.has(path) { fail ListedTwice { path } }
   id = @parties.size
-  @by_path[party.path] = id
-  @parties.push(party)
+  var role = Role.team([])
+  match team {
+    none => @shows.push(id)
+    some(above) => {
+      :team(members) = edit @parties[above].role else never
+      members.push(id)
+      if @parties[above].team is not none {
+        role = :seat(@seat_count)
+        @seat_count += 1
+      }
+    }
+  }
+
+  @by_path[path] = id
+  @parties.push(Party { path, team, share, role })
   id
 }
 

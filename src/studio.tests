@@ -2,7 +2,7 @@ import ./fixtures { small_plan }
 
 fn nightly_share(plan: Plan, path: Str) -> Int? {
   studio = Studio.new(plan)
-  studio.parties[try studio.find(path)].nightly_share
+  studio.nightly_shares()[try studio.find(path)]
 }
 
 test "the capacity is divided by shares at each level" {
@@ -85,11 +85,11 @@ test "each setting is accepted to the ends of its range, and no further" {
 
 test "a team's members never get more than the team has" (plan: Plan) {
   studio = Studio.new(plan) catch _ { return }
-  given = studio.shows.sum(show => studio.parties[show].nightly_share)
-  expect given <= plan.policy.nightly_capacity
-  for party in studio.parties {
+  slices = studio.nightly_shares()
+  expect studio.shows.sum(show => slices[show]) <= plan.policy.nightly_capacity
+  for id, party in studio.parties {
     :team(members) = party.role else continue
-    expect members.sum(member => studio.parties[member].nightly_share) <= party.nightly_share
+    expect members.sum(member => slices[member]) <= slices[id]
   }
 }
 

@@ -14,9 +14,7 @@ pub fn nightly_shares_are_safe(
   calls: [Call],
 ) -> ProofOnly<Bool> {
   proved require start.studio.find(path) == id and all_have_room(start, id, [])
-  proved require every made in 0..=calls.size {
-    all_keep_to_their_shares(start.studio, id, calls[..made])
-  }
+  proved require every made in 0..=calls.size { all_keep_to_their_shares(start, id, calls[..made]) }
 
   claim if succeeds { result }
 
@@ -51,10 +49,10 @@ pub spec fn rendered_today(calls: [Call], path: Str) -> Int {
   }
 }
 
-pub spec fn all_keep_to_their_shares(studio: Studio, id: Int, calls: [Call]) -> Bool {
-  every person in studio.parties {
-    if person.role is :seat(seat) and studio.seats_below(id).has(seat) {
-      rendered_today(calls, person.path) <= person.nightly_share
+pub spec fn all_keep_to_their_shares(ledger: Ledger, id: Int, calls: [Call]) -> Bool {
+  every at, person in ledger.studio.parties {
+    if person.role is :seat(seat) and ledger.studio.seats_below(id).has(seat) {
+      rendered_today(calls, person.path) <= ledger.nightly_shares[at]
     }
   }
 }
@@ -62,11 +60,11 @@ pub spec fn all_keep_to_their_shares(studio: Studio, id: Int, calls: [Call]) -> 
 // Each of the party's people is free of debt, and can render the rest of today's share without
 // going over their allowance.
 pub spec fn all_have_room(ledger: Ledger, id: Int, calls: [Call]) -> Bool {
-  every person in ledger.studio.parties {
+  every at, person in ledger.studio.parties {
     if person.role is :seat(seat) and ledger.studio.seats_below(id).has(seat) {
       has_room(
         ledger.accounts[seat],
-        person.nightly_share,
+        ledger.nightly_shares[at],
         rendered_today(calls, person.path),
         ledger.studio.policy,
       )
@@ -81,19 +79,19 @@ pub spec fn has_room(account: Account, share: Int, rendered: Int, policy: Policy
 fn keep_room(edit ledger: Ledger, call: Call, id: PartyId, earlier: ProofOnly<[Call]>) {
   spec calls = earlier + [call]
   proved require all_have_room(ledger, id, earlier)
-  proved require all_keep_to_their_shares(ledger.studio, id, earlier)
-  proved require all_keep_to_their_shares(ledger.studio, id, calls)
+  proved require all_keep_to_their_shares(ledger, id, earlier)
+  proved require all_keep_to_their_shares(ledger, id, calls)
   claim if succeeds {
     identical(ledger.studio, old ledger.studio) and all_have_room(ledger, id, calls)
   }
 
   spec before = ledger
   call.make(edit ledger)
-  prove every person in ledger.studio.parties {
+  prove every at, person in ledger.studio.parties {
     if person.role is :seat(seat) and ledger.studio.seats_below(id).has(seat) {
       has_room(
         ledger.accounts[seat],
-        person.nightly_share,
+        ledger.nightly_shares[at],
         rendered_today(calls, person.path),
         ledger.studio.policy,
       )
@@ -103,7 +101,7 @@ fn keep_room(edit ledger: Ledger, call: Call, id: PartyId, earlier: ProofOnly<[C
       a_night_makes_room(
         before.accounts[seat],
         ledger.accounts[seat],
-        person.nightly_share,
+        ledger.nightly_shares[at],
         ledger.studio.policy,
         before.today,
         ledger.today,
@@ -129,11 +127,11 @@ proof fn a_night_makes_room(
 
 // The party is free of debt, and its usage is within its allowance even without any credit.
 spec fn is_clear(ledger: Ledger, id: Int) -> Bool {
-  party = ledger.studio.parties.get(id) else return false
+  nightly_share = ledger.nightly_shares.get(id) else return false
   accounts = ledger.accounts_below(id)
   accounts.all(account => account.debts.is_empty())
     and accounts.sum(account => account.usage) * ledger.studio.policy.fade_percent
-      <= party.nightly_share * 100
+      <= nightly_share * 100
 }
 
 proof fn clear_is_untroubled(found: Standing, ledger: Ledger, id: Int) {
@@ -150,9 +148,9 @@ proof fn clear_is_untroubled(found: Standing, ledger: Ledger, id: Int) {
 // A team's share is at least the sum of its members', so its allowance is too.
 proof fn team_is_clear(ledger: Ledger, id: Int, calls: [Call]) {
   require 0 <= id < ledger.studio.parties.size
-  require all_have_room(ledger, id, calls), all_keep_to_their_shares(ledger.studio, id, calls)
+  require all_have_room(ledger, id, calls), all_keep_to_their_shares(ledger, id, calls)
   claim is_clear(ledger, id)
-  decreases id
+  decreases ledger.studio.parties.size - id
 
   if ledger.studio.parties[id].role is :team(members) {
     studio.team_seats(ledger.studio, id)
@@ -166,6 +164,7 @@ proof fn team_is_clear(ledger: Ledger, id: Int, calls: [Call]) {
     }
 
     allowances_add_up(ledger, members)
+    studio.members_fit(ledger.studio, ledger.nightly_shares, id)
   }
 }
 
@@ -174,7 +173,7 @@ proof fn allowances_add_up(ledger: Ledger, members: [PartyId]) {
 
   spec usage = members.sum(member => ledger.accounts_below(member).sum(account => account.usage))
   claim usage * ledger.studio.policy.fade_percent
-    <= shared_out(ledger.studio.parties, members) * 100
+    <= shared_out(ledger.nightly_shares, members) * 100
   claim every seat in members.flat_map(member => ledger.studio.seats_below(member)) {
     ledger.accounts[seat].debts.is_empty()
   }

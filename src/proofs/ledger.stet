@@ -64,8 +64,8 @@ pub fn a_nightly_share_is_safe(
 ) -> ProofOnly<Bool> {
   require start.studio.find(path) == id and id < start.studio.parties.size
   require start.studio.parties[id].role == :seat(seat) and seat < start.accounts.size
-  require units <= start.studio.parties[id].nightly_share
-  require allowance == start.studio.policy.allowance(start.studio.parties[id].nightly_share)
+  require units <= start.nightly_shares[id]
+  require allowance == start.studio.policy.allowance(start.nightly_shares[id])
   require start.accounts[seat].usage <= allowance and start.accounts[seat].debts.is_empty()
   claim if succeeds { result }
 

@@ -11,7 +11,7 @@ pub proof fn team_seats(studio: Studio, id: Int) {
 }
 
 proof fn seats_join(studio: Studio, members: [PartyId], team: Int) {
-  require every member in members { member < team }
+  require every member in members { team < member < studio.parties.size }
   claim studio.seats_among(members, team) == members.flat_map(member => studio.seats_below(member))
 
   if members.size > 0 { seats_join(studio, members[..members.size - 1], team) }
@@ -48,10 +48,9 @@ pub proof fn department_seats(
   id: Int,
   path: [u8],
   department: Department,
-  nightly_share: Int,
   first_seat: Int,
 ) {
-  require is_department(studio.parties, id, path, department, nightly_share, first_seat)
+  require is_department(studio.parties, id, path, department, first_seat)
   claim studio.seats_below(id) == range_list(first_seat, first_seat + department.people.size)
 
   team_seats(studio, id)
@@ -72,14 +71,7 @@ proof fn show_seats(studio: Studio, plan: Plan, at: Int) {
     prove every n, member in members {
       studio.seats_below(member) == range_list(starts[n], starts[n + 1])
     } by {
-      department_seats(
-        studio,
-        member,
-        studio.parties[member].path,
-        show.departments[n],
-        studio.parties[member].nightly_share,
-        starts[n],
-      )
+      department_seats(studio, member, studio.parties[member].path, show.departments[n], starts[n])
     }
 
     runs_join(studio, members, starts)

@@ -22,7 +22,7 @@ pub fn recovers_on_the_day_it_was_told(
   told = of(start, path).recovery else return proof_only(true)
   spec accounts = start.accounts_below(id)
   spec policy = start.studio.policy
-  spec allowance = start.studio.parties[id].nightly_share * 100 / policy.fade_percent
+  spec allowance = start.nightly_shares[id] * 100 / policy.fade_percent
   proof balance_today(accounts, policy, start.today)
   prove told.is_exact(accounts, policy, start.today, allowance)
   prove balance_on(start.today, accounts, policy, start.today) > allowance
