@@ -10,6 +10,8 @@ import ./src/recovery
 import ./src/standing
 import ./src/studio
 
+pub type Allowance = policy.Allowance
+
 pub type Units = policy.Units
 pub type Day = policy.Day
 pub type Policy = policy.Policy

@@ -4,20 +4,21 @@ part proofs/ledger
 import ./account { Account }
 import ./boosts { Boost, Boosts, available }
 import ./debt { lent_until }
-import ./policy { Capacity, Day, Units }
-import ./studio { Party, PartyId, SeatId, Studio }
+import ./policy { Allowance, Capacity, Day, Units, allowance_on }
+import ./studio { Party, PartyId, SeatId, Share, Studio }
 
 pub type Ledger {
   pub readonly studio: Studio,
   pub readonly today: Day,
   internal readonly accounts: List<Account>,  // One for each seat. A team has no total of its own.
   internal readonly nightly_shares: List<Capacity>,  // One for each party.
+  internal readonly yesterday: List<Allowance>,  // The allowance that each party ended it with.
   internal readonly boosts: Boosts = Boosts.new(),
   ever_rendered: Units = 0,  // No total of usage or debt can exceed this, so none can overflow.
   ever_credited: Units = 0,  // The same, for credit.
 }
   claim @accounts.size == @studio.seat_count
-  claim @studio.is_divided_into(@nightly_shares)
+  claim @studio.is_divided_into(@nightly_shares) and @yesterday.size == @studio.parties.size
   claim every boost in @boosts.open { boost.deadline >= @today }
   claim every account in @accounts {
     account.liability(@today) <= @ever_rendered and account.credit <= @ever_credited
@@ -56,9 +57,14 @@ pub fn Ledger.new(take studio: Studio, today: Day) -> Ledger {
     account.usage == 0 and account.credit == 0 and account.debts.is_empty()
   }
 
+  claim every id, nightly_share in result.nightly_shares {
+    result.yesterday[id] == nightly_share * 100 / result.studio.policy.fade_percent
+  }
+
   accounts = List.filled(studio.seat_count, Account.new())
   nightly_shares = studio.nightly_shares()
-  Ledger { studio, today, accounts, nightly_shares }
+  yesterday = nightly_shares.map(nightly_share => studio.policy.allowance(nightly_share))
+  Ledger { studio, today, accounts, nightly_shares, yesterday }
 }
 
 // Records a job that ended today. `submitter` is a path such as "aurora/lighting/ann".
@@ -76,6 +82,7 @@ pub fn Ledger.record_job(edit self, submitter: Str, units: Units, outcome: Outco
   claim if fails { identical(self, old self) }
   claim @today == old @today and identical(@studio, old @studio)
   claim @ever_credited == old @ever_credited
+  claim @nightly_shares == old @nightly_shares and @yesterday == old @yesterday
 
   // A finished job is charged in full, as usage or as debt, and to nobody else.
   claim if succeeds and outcome == :finished {
@@ -96,10 +103,7 @@ pub fn Ledger.record_job(edit self, submitter: Str, units: Units, outcome: Outco
       if party.path == submitter and party.role is :seat(seat) {
         before = (old @accounts)[seat]
         after = @accounts[seat]
-        above = before.usage
-          + units
-          - before.credit
-          - @nightly_shares[id] * 100 / @studio.policy.fade_percent
+        above = before.usage + units - before.credit - @due_allowance(id)
         lent = min(above.clamp(0, units), available(old @boosts.open, submitter))
         after.usage == before.usage + units - lent
           and after.credit == before.credit
@@ -117,10 +121,11 @@ pub fn Ledger.record_job(edit self, submitter: Str, units: Units, outcome: Outco
   if outcome == :killed_by_owner { return }
 
   @ever_rendered = @ever_rendered.checked_add(units) else fail Refusal.too_many_units
+  allowance = @allowance(id)
   edit account = @accounts[seat]
 
   // A boost covers only what's above the allowance, so a careful artist never runs up a debt.
-  excess = account.excess(units, @studio.policy.allowance(@nightly_shares[id]))
+  excess = account.excess(units, allowance)
   debts = @boosts.draw(submitter, excess, @studio.policy.repay_days)
   account.charge(units, on_loan: debts)
 }
@@ -139,6 +144,7 @@ pub fn Ledger.record_lending(edit self, lender: Str, units: Units) fails Refusal
   claim if fails { identical(self, old self) }
   claim @today == old @today and identical(@studio, old @studio)
   claim @boosts == old @boosts and @ever_rendered == old @ever_rendered
+  claim @nightly_shares == old @nightly_shares and @yesterday == old @yesterday
 
   // Lending adds to the lender's credit, and to nobody's usage or debts.
   claim if succeeds {
@@ -180,6 +186,18 @@ pub fn Ledger.grant_boost(edit self, holder: Str, units: Units, deadline: Day) f
   @boosts.grant(Boost { holder, left: units, deadline })
 }
 
+// Gives a show, a department or a person a new share, from now on.
+pub fn Ledger.set_share(edit self, path: Str, share: Share) fails Refusal {
+  @studio.set_share(@find(path), share)
+  @nightly_shares = @studio.nightly_shares()
+}
+
+// Changes what the whole studio can render in one night, from now on.
+pub fn Ledger.set_capacity(edit self, capacity: Capacity) {
+  @studio.set_capacity(capacity)
+  @nightly_shares = @studio.nightly_shares()
+}
+
 // Moves on by this many days.
 pub fn Ledger.advance(edit self, days: Size) fails Refusal {
   claim fails == (Day.of(old @today + days) is none)
@@ -195,6 +213,10 @@ pub fn Ledger.advance(edit self, days: Size) fails Refusal {
 
   later = Day.of(@today + days) else fail Refusal.outside_calendar
   for edit account in @accounts { account.advance(@studio.policy, @today, later) }
+  for id, edit allowance in @yesterday {
+    allowance = @studio.policy.later_allowance(allowance, @nightly_shares[id], @today, later)
+  }
+
   @boosts.expire(later)
   @today = later
 }
@@ -206,12 +228,28 @@ internal spec fn Ledger.becomes(self, later: Ledger) -> Bool {
     today: later.today,
     accounts: later.accounts,
     boosts: later.boosts,
+    yesterday: later.yesterday,
   })
     and later.boosts.open == @boosts.open.filter(boost => boost.deadline >= later.today)
+    and (every id, allowance in @yesterday {
+      later.yesterday[id]
+        == allowance_on(later.today, allowance, @nightly_shares[id], @studio.policy, @today)
+    })
     and later.accounts.size == @accounts.size
     and every seat in 0..@accounts.size {
       @accounts[seat].becomes(later.accounts[seat], @studio.policy, @today, later.today)
     }
+}
+
+// Today's allowance isn't stored, so a change that's undone the same day leaves no trace in it.
+internal fn Ledger.allowance(self, id: PartyId) -> Allowance {
+  claim result == @due_allowance(id)
+
+  @studio.policy.next_allowance(@yesterday[id], @nightly_shares[id])
+}
+
+internal spec fn Ledger.due_allowance(self, id: Int) -> Int {
+  @studio.policy.allowance_after(@yesterday.get(id) else 0, @nightly_shares.get(id) else 0)
 }
 
 // A person's account, or those of everyone in a team.

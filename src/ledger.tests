@@ -96,3 +96,37 @@ test "a boost needs a holder in the studio, and a deadline that hasn't passed" {
   expect ledger.grant_boost("auror", 1, deadline: 0) fails :unknown("auror")
   expect ledger.grant_boost(ann, 1, deadline: -1) fails :deadline_passed
 }
+
+test "a week at once matches seven single days while allowances fall" (units: u32, share: Share) {
+  var at_once = small_ledger()
+  at_once.grant_boost(ann, 5000, deadline: 2)
+  at_once.set_share("brine", share)
+  at_once.set_capacity(each(0, 399, 4000))
+  at_once.record_job(ann, units, :finished)
+  var singly = copy at_once
+  at_once.advance(7)
+  for _ in 0..7 { singly.advance(1) }
+  expect at_once == singly
+}
+
+test "a change that's undone the same day leaves no trace" {
+  var ledger = small_ledger()
+  ledger.set_share(ann, each(0, 9))
+  ledger.set_capacity(each(0, 9000))
+  ledger.set_share(ann, 1)
+  ledger.set_capacity(400)
+  expect ledger == small_ledger()
+}
+
+test "a job stays as it was charged, whatever changes later that day" {
+  var ledger = small_ledger()
+  ledger.grant_boost(ann, 500, deadline: 3)
+  ledger.record_job(ann, 1300, :finished)
+  ledger.set_share(ann, each(0, 9))
+  expect ledger.accounts[0].usage == 1000 and borrowed(ledger, 0) == [(300, 3)]
+}
+
+test "only someone in the studio can be given a share" {
+  var ledger = small_ledger()
+  expect ledger.set_share("aurora/fx/bo", 1) fails :unknown("aurora/fx/bo")
+}

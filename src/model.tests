@@ -40,32 +40,28 @@ pub fn Shape.plan(self) -> Plan {
 }
 
 // A show, a department or a person. Its lineage is the names that lead down to it.
-pub data Who { lineage: List<Text>, nightly_share: Int }
+pub data Who { lineage: List<Text> }
 
 pub fn Who.path(self) -> Text { @lineage.join("/") }
 fn Who.is_in(self, team: Who) -> Bool { @lineage.first_items(team.lineage.size) == team.lineage }
 
-// Everyone, in the order of the report.
-fn everyone_in(plan: Plan) -> List<Who> {
-  var everyone = List<Who>()
+// A show's team is the whole studio, whose lineage is empty.
+fn Who.team(self) -> Who { Who { lineage: @lineage[..@lineage.size - 1] } }
+
+// Everyone and their share, in the order of the report.
+fn everyone_in(plan: Plan) -> List<(Who, Int)> {
+  var everyone = List<(Who, Int)>()
   for show in plan.shows {
-    of_show = part(plan.policy.nightly_capacity, show.share, plan.shows.map(other => other.share))
-    everyone.push(Who { lineage: [show.name], nightly_share: of_show })
+    everyone.push((Who { lineage: [show.name] }, show.share))
     for team in show.departments {
-      of_team = part(of_show, team.share, show.departments.map(other => other.share))
-      everyone.push(Who { lineage: [show.name, team.name], nightly_share: of_team })
+      everyone.push((Who { lineage: [show.name, team.name] }, team.share))
       for person in team.people {
-        nightly_share = part(of_team, person.share, team.people.map(other => other.share))
-        everyone.push(Who { lineage: [show.name, team.name, person.name], nightly_share })
+        everyone.push((Who { lineage: [show.name, team.name, person.name] }, person.share))
       }
     }
   }
 
   everyone
-}
-
-fn part(whole: Int, share: u32, shares: [u32]) -> Int {
-  if share == 0 { 0 } else { whole * Int(share) / shares.sum(other => Int(other)) }
 }
 
 // A step picks its person or holder by counting around the studio's, however many it has.
@@ -74,20 +70,33 @@ pub type Amount = Int where 0 <= it <= 4000
 pub type Days = Int where 0 <= it <= 9
 type Fade = FadePercent where it >= 8
 type Repay = Int where 1 <= it <= 5
-type Step = job(Pick, Amount, Outcome) | lend(Pick, Amount) | boost(Pick, Amount, Days) | wait(Days)
+pub type Change = share(Pick, Weight) | capacity(Nightly)
+
+type Step =
+  | job(Pick, Amount, Outcome)
+  | lend(Pick, Amount)
+  | boost(Pick, Amount, Days)
+  | wait(Days)
+  | change(Change)
+
 type Steps = List<Step> where it.size <= 24
+
+// `yesterday` is the allowance that it ended yesterday with.
+data Terms { share: Int, nightly_share: Int = 0, yesterday: Int = 0 }
 
 data Grant { holder: Who, left: Int, deadline: Int }
 data Loan { seat: Int, units: Int, deadline: Int, paid: Int = 0 }
 
 // A seat is a position in `people`.
 pub type Model {
+  capacity: Int,
   fade: Int,
   reward: Int,
   repay: Int,
   pub readonly everyone: List<Who>,
   pub readonly people: List<Who>,
   pub readonly today: Int,
+  terms: Map<Who, Terms>,
   usage: List<Int>,
   credit: List<Int>,
   grants: List<Grant> = [],
@@ -95,9 +104,11 @@ pub type Model {
 }
 
 pub fn Model.new(plan: Plan, today: Int) -> Model {
-  everyone = everyone_in(plan)
+  shares = everyone_in(plan)
+  everyone = shares.map(((who, _)) => who)
   people = everyone.filter(who => who.lineage.size == 3)
-  Model {
+  var model = Model {
+    capacity: plan.policy.nightly_capacity,
     fade: plan.policy.fade_percent,
     reward: plan.policy.reward_percent,
     repay: plan.policy.repay_days,
@@ -106,7 +117,45 @@ pub fn Model.new(plan: Plan, today: Int) -> Model {
     today,
     usage: List.filled(people.size, 0),
     credit: List.filled(people.size, 0),
+    terms: Map.of(shares, ((who, share)) => (who, Terms { share })),
   }
+
+  model.divide()
+  for _, edit terms in model.terms { terms.yesterday = terms.nightly_share * 100 / model.fade }
+  model
+}
+
+fn Model.divide(edit self) {
+  for who in @everyone {
+    team = who.team()
+    whole = @terms.get(team)?.nightly_share else @capacity
+    all_shares = @everyone.filter(other => other.team() == team).sum(other => @terms[other].share)
+    @terms[who].nightly_share = if all_shares == 0 {
+      0
+    } else {
+      whole * @terms[who].share / all_shares
+    }
+  }
+}
+
+// Whom a change is about.
+pub fn Model.subject(self, change: Change) -> Who {
+  match change {
+    :share(pick, _) => @holder(pick)
+    :capacity(_) => Who { lineage: [] }
+  }
+}
+
+// Returns whether the change is accepted.
+pub fn Model.change(edit self, change: Change) -> Bool {
+  who = @subject(change)
+  match change {
+    :share(_, share) => @terms[who].share = share
+    :capacity(capacity) => @capacity = capacity
+  }
+
+  @divide()
+  true
 }
 
 pub fn Model.seat(self, pick: Pick) -> Int? {
@@ -119,7 +168,11 @@ fn Model.seats(self, who: Who) -> List<Int> {
   List.filled_by(@people.size, seat => seat).filter(seat => @people[seat].is_in(who))
 }
 
-fn Model.allowance(self, who: Who) -> Int { who.nightly_share * 100 / @fade }
+fn Terms.allowance(self, fade: Int) -> Int {
+  max(@nightly_share * 100 / fade, @yesterday * (100 - fade) / 100 + @nightly_share)
+}
+
+fn Model.allowance(self, who: Who) -> Int { @terms[who].allowance(@fade) }
 fn Model.balance(self, seats: [Int]) -> Int { seats.sum(seat => @usage[seat] - @credit[seat]) }
 
 fn Model.can_use(self, grant: Grant, who: Who) -> Bool {
@@ -135,6 +188,7 @@ pub fn Model.boost(edit self, holder: Who, units: Int, days: Int) {
 // Takes the job one unit at a time.
 pub fn Model.render(edit self, seat: Int, units: Int) {
   who = @people[seat]
+  allowance = @allowance(who)
   for _ in 0..units {
     best = @grants.find_min_by(grant => if @can_use(grant, who) {
       grant.deadline
@@ -142,7 +196,7 @@ pub fn Model.render(edit self, seat: Int, units: Int) {
       Int.max_value()
     })
 
-    if @balance([seat]) >= @allowance(who) and best is some(at) and @can_use(@grants[at], who) {
+    if @balance([seat]) >= allowance and best is some(at) and @can_use(@grants[at], who) {
       @grants[at].left -= 1
       deadline = @grants[at].deadline
       match @loans.find_where(loan => loan.seat == seat and loan.deadline == deadline) {
@@ -157,6 +211,7 @@ pub fn Model.render(edit self, seat: Int, units: Int) {
 
 pub fn Model.next_day(edit self) {
   @today += 1
+  for _, edit terms in @terms { terms.yesterday = terms.allowance(@fade) }
   for seat in 0..@people.size {
     balance = @balance([seat]) * (100 - @fade) / 100
     @usage[seat] = @usage[seat] * (100 - @fade) / 100
@@ -239,6 +294,13 @@ fn expect_same(ledger: Ledger, model: Model) {
   for row in rows { expect row_of(standing.of(ledger, row.path)) == row }
 }
 
+fn make(change: Change, path: Str, edit ledger: Ledger) {
+  match change {
+    :share(_, share) => ledger.set_share(path, share)
+    :capacity(capacity) => ledger.set_capacity(capacity)
+  }
+}
+
 fn expect_agreement(plan: Plan, steps: [Step]) {
   var ledger = Ledger.new(Studio.new(plan), today: 0), model = Model.new(plan, today: 0)
   expect_same(ledger, model)
@@ -261,6 +323,14 @@ fn expect_agreement(plan: Plan, steps: [Step]) {
       :wait(days) => {
         ledger.advance(days)
         for _ in 0..days { model.next_day() }
+      }
+      :change(change) => {
+        path = model.subject(change).path()
+        if model.change(change) {
+          make(change, path, edit ledger)
+        } else {
+          expect make(change, path, edit ledger) fails _
+        }
       }
     }
 

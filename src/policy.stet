@@ -10,6 +10,9 @@ pub type Day = time.DayNumber
 // An allowance is up to 100 times the capacity, and has to fit in an Int.
 pub type Capacity = Int where 0 <= it <= 92_233_720_368_547_758
 
+// No allowance is larger than the largest capacity gives, however shares have changed.
+pub type Allowance = Int where 0 <= it <= 9_223_372_036_854_775_800
+
 // If nothing faded, nobody would ever recover.
 pub type FadePercent = Int where 1 <= it <= 100
 
@@ -49,7 +52,7 @@ pub fn Policy.reward(self, lent: Units) -> Units {
 }
 
 // The fading total at which rendering `nightly_share` every night levels off.
-pub fn Policy.allowance(self, nightly_share: Capacity) -> Units {
+pub fn Policy.allowance(self, nightly_share: Capacity) -> Allowance {
   // Someone at or below the allowance can render their share again tomorrow, and still be.
   claim every usage in 0..=result { @faded(usage) + nightly_share <= result }
 
@@ -57,6 +60,58 @@ pub fn Policy.allowance(self, nightly_share: Capacity) -> Units {
   claim result * @fade_percent <= nightly_share * 100
 
   nightly_share * 100 / @fade_percent
+}
+
+// A raise counts at once. After a cut, the allowance falls just as the usage of someone who was at
+// it would, if they rendered their new share every night.
+internal fn Policy.next_allowance(
+  self,
+  yesterday: Allowance,
+  nightly_share: Capacity,
+) -> Allowance {
+  claim result == @allowance_after(yesterday, nightly_share)
+
+  max(@allowance(nightly_share), @faded(yesterday) + nightly_share)
+}
+
+// Where an allowance is on day `to`, if the share stays as it is.
+internal fn Policy.later_allowance(
+  self,
+  start: Allowance,
+  nightly_share: Capacity,
+  from: Int,
+  to: Int,
+) -> Allowance {
+  claim result == allowance_on(to, start, nightly_share, self, from)
+
+  var allowance = start
+  for day in from..to {
+    invariant allowance == allowance_on(day, start, nightly_share, self, from)
+
+    next = @next_allowance(allowance, nightly_share)
+    if next == allowance { break }  // It has levelled off, however many days are left.
+    allowance = next
+  }
+
+  allowance
+}
+
+pub spec fn Policy.allowance_after(self, yesterday: Int, nightly_share: Int) -> Int {
+  max(nightly_share * 100 / @fade_percent, yesterday * (100 - @fade_percent) / 100 + nightly_share)
+}
+
+// An allowance on `day`, if it was `start` on day `from` and the share has stayed as it is.
+pub spec fn allowance_on(
+  day: Int,
+  start: Int,
+  nightly_share: Int,
+  policy: Policy,
+  from: Int,
+) -> Int {
+  decreases max(day - from, 0)
+
+  if day <= from { return start }
+  policy.allowance_after(allowance_on(day - 1, start, nightly_share, policy, from), nightly_share)
 }
 
 fn percent_of(units: Units, percent: Int) -> Units {

@@ -2,7 +2,7 @@
 part proofs/recovery
 
 import ./account { Account, Totals, total_on }
-import ./policy { Policy, Units }
+import ./policy { Allowance, Capacity, Policy, allowance_on }
 
 // The two days differ if the team would go over its allowance again, as a later repayment can make
 // it do. They aren't Days, since they may lie past the end of the calendar.
@@ -18,6 +18,19 @@ pub spec fn balance_on(day: Int, accounts: [Account], policy: Policy, today: Int
   )
 }
 
+// Whether the team is over its allowance on `day`, if its share stays as it is too.
+pub spec fn is_over_on(
+  day: Int,
+  accounts: [Account],
+  policy: Policy,
+  today: Int,
+  allowance: Int,
+  nightly_share: Int,
+) -> Bool {
+  balance_on(day, accounts, policy, today)
+    > allowance_on(day, allowance, nightly_share, policy, today)
+}
+
 // Whether the team is over its allowance until `first_day` but not on it, and is over it on the
 // day before `lasting_day` but never again.
 internal spec fn Recovery.is_exact(
@@ -26,28 +39,33 @@ internal spec fn Recovery.is_exact(
   policy: Policy,
   today: Int,
   allowance: Int,
+  nightly_share: Int,
 ) -> Bool {
   today <= @first_day <= @lasting_day
-    and (every day in today..@first_day { balance_on(day, accounts, policy, today) > allowance })
-    and balance_on(@first_day, accounts, policy, today) <= allowance
-    and (@lasting_day == today or balance_on(@lasting_day - 1, accounts, policy, today) > allowance)
+    and (every day in today..@first_day {
+      is_over_on(day, accounts, policy, today, allowance, nightly_share)
+    })
+    and not is_over_on(@first_day, accounts, policy, today, allowance, nightly_share)
+    and (@lasting_day == today
+      or is_over_on(@lasting_day - 1, accounts, policy, today, allowance, nightly_share))
     and every day: Int {
-      day < @lasting_day or balance_on(day, accounts, policy, today) <= allowance
+      day < @lasting_day or not is_over_on(day, accounts, policy, today, allowance, nightly_share)
     }
 }
 
-// Runs the team's accounts forward. Each one is rounded by itself, so no formula on the team's
-// total would give the right day.
+// Runs the team's accounts and its allowance forward. Each one is rounded by itself, so no formula
+// on the team's total would give the right day.
 pub fn forecast(
   take accounts: List<Account>,
   policy: Policy,
   today: Int,
-  allowance: Units,
+  allowance: Allowance,
+  nightly_share: Capacity,
 ) -> Recovery {
-  claim result.is_exact(old accounts, policy, today, allowance)
+  claim result.is_exact(old accounts, policy, today, allowance, nightly_share)
 
   spec start = accounts
-  var day = today, first_day = today, lasting_day = today
+  var day = today, first_day = today, lasting_day = today, limit = allowance
   loop {
     invariant today <= first_day <= lasting_day <= day
     invariant every later: Int {
@@ -55,28 +73,37 @@ pub fn forecast(
         or balance_on(later, accounts, policy, day) == balance_on(later, start, policy, today)
     }
 
-    invariant every past in today..first_day { balance_on(past, start, policy, today) > allowance }
-    invariant first_day == day or balance_on(first_day, start, policy, today) <= allowance
-    invariant lasting_day == today or balance_on(lasting_day - 1, start, policy, today) > allowance
-    invariant every past in lasting_day..day { balance_on(past, start, policy, today) <= allowance }
+    invariant limit == allowance_on(day, allowance, nightly_share, policy, today)
+    invariant every past in today..first_day {
+      is_over_on(past, start, policy, today, allowance, nightly_share)
+    }
+
+    invariant first_day == day
+      or not is_over_on(first_day, start, policy, today, allowance, nightly_share)
+    invariant lasting_day == today
+      or is_over_on(lasting_day - 1, start, policy, today, allowance, nightly_share)
+    invariant every past in lasting_day..day {
+      not is_over_on(past, start, policy, today, allowance, nightly_share)
+    }
 
     totals = Totals.sum(accounts.map(account => account.totals(day)))
     prove totals.usage == accounts.sum(account => account.usage)
     prove totals.usage - totals.credit == balance_on(day, accounts, policy, day)
-    if totals.is_over(allowance) {
+    if totals.is_over(limit) {
       if first_day == day { first_day = day + 1 }
       lasting_day = day + 1
     }
 
     // Once the usage is within the allowance without any credit, only an instalment can take it
-    // over.
-    next_day = if totals.usage > allowance {
+    // over, since an allowance falls no faster than usage fades.
+    next_day = if totals.usage > limit {
       day + 1
     } else {
       next_instalment_day(accounts, policy, day) else break
     }
 
     advance_all(edit accounts, policy, day, next_day)
+    limit = policy.later_allowance(limit, nightly_share, day, next_day)
     day = next_day
   }
 

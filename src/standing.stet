@@ -41,9 +41,7 @@ pub spec fn due_tier(ledger: Ledger, id: Int) -> Tier {
   accounts = ledger.accounts_below(id)
   balance = accounts.sum(account => account.usage) - accounts.sum(account => account.credit)
   if available(ledger.boosts.open, party.path) > 0 { return :boosted }
-  if balance > ledger.nightly_shares[id] * 100 / ledger.studio.policy.fade_percent {
-    return :throttled
-  }
+  if balance > ledger.due_allowance(id) { return :throttled }
 
   if accounts.any(account => not is_quiet(account.debts, ledger.today)) { return :repaying }
   if balance < 0 { :in_credit } else { :normal }
@@ -55,12 +53,13 @@ pub spec fn Standing.is_of(self, ledger: Ledger, id: Int) -> Bool {
   policy = ledger.studio.policy
   accounts = ledger.accounts_below(id)
   @path == party.path
-    and @allowance == ledger.nightly_shares[id] * 100 / policy.fade_percent
+    and @allowance == ledger.due_allowance(id)
     and @totals.usage == accounts.sum(account => account.usage)
     and @totals.credit == accounts.sum(account => account.credit)
     and @totals.owed == accounts.sum(account => account.liability(ledger.today) - account.usage)
     and @tier == due_tier(ledger, id)
-    and (@recovery is not some(days) or days.is_exact(accounts, policy, ledger.today, @allowance))
+    and (@recovery is not some(days)
+      or days.is_exact(accounts, policy, ledger.today, @allowance, ledger.nightly_shares[id]))
 }
 
 // The same, of this standing and all that it lists. A team lists each of its members, in order.
@@ -96,7 +95,7 @@ fn of_party(ledger: Ledger, id: PartyId) -> Standing {
 
   // A person's figures are their account's, and a team lists all its members and no others.
   claim result.path == ledger.studio.parties[id].path
-  claim result.allowance == ledger.studio.policy.allowance(ledger.nightly_shares[id])
+  claim result.allowance == ledger.allowance(id)
   claim match ledger.studio.parties[id].role {
     :seat(seat) => result.totals == ledger.accounts[seat].totals(ledger.today)
     :team(member_ids) => result.members.size == member_ids.size
@@ -130,7 +129,7 @@ fn of_party(ledger: Ledger, id: PartyId) -> Standing {
   proof team_sums(ledger, id, account => account.credit)
   proof team_sums(ledger, id, account => account.liability(ledger.today) - account.usage)
 
-  allowance = ledger.studio.policy.allowance(ledger.nightly_shares[id])
+  allowance = ledger.allowance(id)
   accounts = ledger.studio.seats_in(id).map(seat => ledger.accounts[seat])
   prove accounts == ledger.accounts_below(id)
   prove totals.usage == accounts.sum(account => account.usage)
@@ -140,7 +139,15 @@ fn of_party(ledger: Ledger, id: PartyId) -> Standing {
   tier = tier_of(totals, allowance, ledger.boosts.covers(party.path), is_repaying)
   prove tier == due_tier(ledger, id)
   outlook = if tier == :throttled {
-    some(recovery.forecast(accounts, ledger.studio.policy, ledger.today, allowance))
+    some(
+      recovery.forecast(
+        accounts,
+        ledger.studio.policy,
+        ledger.today,
+        allowance,
+        ledger.nightly_shares[id],
+      )
+    )
   } else {
     none
   }

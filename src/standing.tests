@@ -38,6 +38,32 @@ test "rendering one's share every night is never throttled" {
   }
 }
 
+test "a team that keeps to each day's share is never throttled, and never owes" {
+  var ledger = small_ledger()
+  ledger.grant_boost(lighting, each(0, 1_000_000), deadline: 500)
+  for (capacity, share, nights) in [(400, 100, 90), (40, 10, 5), (4000, 1000, 90), (0, 0, 90)] {
+    ledger.set_capacity(capacity)
+    for _ in 0..nights {
+      for person in [ann, bo] { ledger.record_job(person, share, :finished) }
+      for path in [ann, bo, lighting, "aurora"] {
+        expect of(ledger, path).tier != :throttled and of(ledger, path).totals.owed == 0
+      }
+
+      ledger.advance(1)
+    }
+  }
+}
+
+// This is the open question in NOTES.md.
+test "a cut after the day's jobs judges them by the new share" {
+  var ledger = small_ledger()
+  ledger.record_job(ann, 1000, :finished)
+  ledger.advance(1)
+  ledger.record_job(ann, 100, :finished)
+  ledger.set_capacity(200)
+  expect of(ledger, ann).allowance == 950 and of(ledger, ann).tier == :throttled
+}
+
 test "lending earns credit, which fades like usage" {
   var ledger = small_ledger()
   ledger.record_lending(bo, 201)
@@ -180,7 +206,7 @@ fn ann_after_sharing_boosts(lent: Units) -> Standing {
   of(ledger, ann)
 }
 
-// This is the first open question in NOTES.md.
+// This is the exception to rule 5 in NOTES.md.
 test "with several shared boosts, a lender may repay on other days" {
   without = ann_after_sharing_boosts(0)
   expect without.totals == Totals { usage: 548, credit: 0, owed: 1000 } and without.tier == :normal

@@ -108,6 +108,12 @@ pub fn Studio.new(plan: Plan) -> Studio fails ListedTwice {
   studio
 }
 
+internal fn Studio.set_capacity(edit self, capacity: Capacity) {
+  @policy.nightly_capacity = capacity
+}
+
+internal fn Studio.set_share(edit self, id: PartyId, share: Share) { @parties[id].share = share }
+
 // Each party's slice of the capacity, by its id.
 internal fn Studio.nightly_shares(self) -> List<Capacity> {
   claim @is_divided_into(result)

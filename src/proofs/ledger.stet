@@ -65,12 +65,14 @@ pub fn a_nightly_share_is_safe(
   require start.studio.find(path) == id and id < start.studio.parties.size
   require start.studio.parties[id].role == :seat(seat) and seat < start.accounts.size
   require units <= start.nightly_shares[id]
-  require allowance == start.studio.policy.allowance(start.nightly_shares[id])
+  require allowance == start.allowance(id)
   require start.accounts[seat].usage <= allowance and start.accounts[seat].debts.is_empty()
   claim if succeeds { result }
 
   var next = copy start
   next.advance(1)
   next.record_job(path, units, :finished)
-  proof_only(next.accounts[seat].usage <= allowance and next.accounts[seat].debts.is_empty())
+  proof_only(
+    next.accounts[seat].usage <= next.allowance(id) and next.accounts[seat].debts.is_empty()
+  )
 }

@@ -3,7 +3,7 @@
 part of standing
 
 import ../policy { Policy }
-import ../recovery { balance_on, same_future }
+import ../recovery { balance_on, is_over_on, same_future }
 import ../studio { Studio, lies_in }
 
 // A throttled show, department or person that stops rendering is throttled until the day it was
@@ -22,9 +22,10 @@ pub fn recovers_on_the_day_it_was_told(
   told = of(start, path).recovery else return proof_only(true)
   spec accounts = start.accounts_below(id)
   spec policy = start.studio.policy
-  spec allowance = start.nightly_shares[id] * 100 / policy.fade_percent
+  spec allowance = start.due_allowance(id)
+  spec nightly_share = start.nightly_shares[id]
   proof balance_today(accounts, policy, start.today)
-  prove told.is_exact(accounts, policy, start.today, allowance)
+  prove told.is_exact(accounts, policy, start.today, allowance, nightly_share)
   prove balance_on(start.today, accounts, policy, start.today) > allowance
 
   var later = copy start
@@ -38,7 +39,8 @@ pub fn recovers_on_the_day_it_was_told(
   proof balance_today(later.accounts_below(id), later.studio.policy, later.today)
   prove available(later.boosts.open, path) == 0
   prove is_throttled == (due_tier(later, id) == :throttled)
-  prove is_throttled == (balance_on(later.today, accounts, policy, start.today) > allowance)
+  prove is_throttled
+    == is_over_on(later.today, accounts, policy, start.today, allowance, nightly_share)
   proof_only(
     start.today < told.first_day <= told.lasting_day
       and (is_throttled or later.today >= told.first_day and later.today != told.lasting_day - 1)
