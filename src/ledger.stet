@@ -32,6 +32,7 @@ pub type Outcome = finished | killed_by_owner
 // Why a call was refused. A refused call changes nothing.
 pub type Refusal =
   | unknown(Text)
+  | has_left(Text)
   | not_a_person(Text)
   | deadline_passed
   | too_many_units
@@ -41,6 +42,7 @@ Refusal is Shown {
   fn text(self) -> LogLine {
     match self {
       :unknown(path) => "{path} isn't in the studio"
+      :has_left(path) => "{path} has left"
       :not_a_person(path) => "{path} is a team, and a show/department/person is needed"
       :deadline_passed => "a boost's deadline can't be before the day it's granted"
       :too_many_units => "the studio's units add up to more than can be counted"
@@ -96,7 +98,7 @@ pub fn Ledger.record_job(edit self, submitter: Str, units: Units, outcome: Outco
   }
 
   // Boosts cover all they can of the part above the allowance, and none of the rest. What they
-  // lose is owed by the submitter, with the same deadlines.
+  // lose is owed by the submitter, with the same deadlines. They cover nobody who has left.
   claim (old @boosts).lends_to(submitter, @boosts)
   claim if succeeds and outcome == :finished {
     every id, party in @studio.parties {
@@ -104,7 +106,12 @@ pub fn Ledger.record_job(edit self, submitter: Str, units: Units, outcome: Outco
         before = (old @accounts)[seat]
         after = @accounts[seat]
         above = before.usage + units - before.credit - @due_allowance(id)
-        lent = min(above.clamp(0, units), available(old @boosts.open, submitter))
+        lent = if party.has_left {
+          0
+        } else {
+          min(above.clamp(0, units), available(old @boosts.open, submitter))
+        }
+
         after.usage == before.usage + units - lent
           and after.credit == before.credit
           and (lent > 0 or after.debts == before.debts)
@@ -125,7 +132,7 @@ pub fn Ledger.record_job(edit self, submitter: Str, units: Units, outcome: Outco
   edit account = @accounts[seat]
 
   // A boost covers only what's above the allowance, so a careful artist never runs up a debt.
-  excess = account.excess(units, allowance)
+  excess = if @studio.parties[id].has_left { 0 } else { account.excess(units, allowance) }
   debts = @boosts.draw(submitter, excess, @studio.policy.repay_days)
   account.charge(units, on_loan: debts)
 }
@@ -164,9 +171,11 @@ pub fn Ledger.record_lending(edit self, lender: Str, units: Units) fails Refusal
 
 // Lets a show, a department or a person borrow up to this much, from now through the deadline.
 pub fn Ledger.grant_boost(edit self, holder: Str, units: Units, deadline: Day) fails Refusal {
-  claim succeeds == (@studio.has_party(holder) and deadline >= @today)
+  spec is_present = (old @studio).has_party(holder) and not (old @studio).has_leaver(holder)
+  claim succeeds == (is_present and deadline >= @today)
   claim (fails Refusal.unknown(_)) == not @studio.has_party(holder)
-  claim if fails and @studio.has_party(holder) { fails Refusal.deadline_passed }
+  claim (fails Refusal.has_left(_)) == @studio.has_leaver(holder)
+  claim if fails and is_present { fails Refusal.deadline_passed }
   claim never panics
   claim if fails { identical(self, old self) }
 
@@ -181,14 +190,22 @@ pub fn Ledger.grant_boost(edit self, holder: Str, units: Units, deadline: Day) f
       and @boosts.open.without(place) == old @boosts.open
   }
 
-  _ = @find(holder)
+  _ = @find_present(holder)
   if deadline < @today { fail Refusal.deadline_passed }
   @boosts.grant(Boost { holder, left: units, deadline })
 }
 
 // Gives a show, a department or a person a new share, from now on.
 pub fn Ledger.set_share(edit self, path: Str, share: Share) fails Refusal {
-  @studio.set_share(@find(path), share)
+  @studio.set_share(@find_present(path), share)
+  @nightly_shares = @studio.nightly_shares()
+}
+
+// Takes a show, a department or a person out of the studio, along with everyone in it. Their totals
+// go on fading, and their debts are still collected.
+pub fn Ledger.leave(edit self, path: Str) fails Refusal {
+  _ = @find_present(path)
+  @studio.leave(path)
   @nightly_shares = @studio.nightly_shares()
 }
 
@@ -259,6 +276,12 @@ internal spec fn Ledger.accounts_below(self, id: Int) -> [Account] {
 
 internal fn Ledger.find(self, path: Str) -> PartyId {
   @studio.find(path) else fail Refusal.unknown(path)
+}
+
+fn Ledger.find_present(self, path: Str) -> PartyId {
+  id = @find(path)
+  if @studio.parties[id].has_left { fail Refusal.has_left(path) }
+  id
 }
 
 fn seat_of(party: Party) -> SeatId {

@@ -130,3 +130,24 @@ test "only someone in the studio can be given a share" {
   var ledger = small_ledger()
   expect ledger.set_share("aurora/fx/bo", 1) fails :unknown("aurora/fx/bo")
 }
+
+test "a leaver, and everyone in a team that left, is refused a share, a boost and leaving again" {
+  var ledger = small_ledger()
+  ledger.leave(each(ann, "aurora/lighting", "aurora"))
+  before = ledger
+  expect ledger.set_share(ann, 1) fails :has_left("aurora/lighting/ann")
+  expect ledger.grant_boost(ann, 1, deadline: 0) fails :has_left("aurora/lighting/ann")
+  expect ledger.leave(ann) fails :has_left("aurora/lighting/ann")
+  expect ledger.leave("auror") fails :unknown("auror")
+  expect ledger == before
+}
+
+test "a leaver's late job and lending count, but no boost covers them" {
+  var ledger = small_ledger()
+  ledger.grant_boost(each(ann, "aurora"), 500, deadline: 3)
+  ledger.leave(ann)
+  ledger.record_job(ann, 1300, :finished)
+  ledger.record_lending(ann, 20)
+  expect ledger.accounts[0].usage == 1300 and ledger.accounts[0].credit == 10
+  expect borrowed(ledger, 0) == [] and ledger.boosts.open[0].left == 500
+}

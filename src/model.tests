@@ -70,7 +70,7 @@ pub type Amount = Int where 0 <= it <= 4000
 pub type Days = Int where 0 <= it <= 9
 type Fade = FadePercent where it >= 8
 type Repay = Int where 1 <= it <= 5
-pub type Change = share(Pick, Weight) | capacity(Nightly)
+pub type Change = share(Pick, Weight) | leave(Pick) | capacity(Nightly)
 
 type Step =
   | job(Pick, Amount, Outcome)
@@ -82,7 +82,7 @@ type Step =
 type Steps = List<Step> where it.size <= 24
 
 // `yesterday` is the allowance that it ended yesterday with.
-data Terms { share: Int, nightly_share: Int = 0, yesterday: Int = 0 }
+data Terms { share: Int, nightly_share: Int = 0, yesterday: Int = 0, has_left: Bool = false }
 
 data Grant { holder: Who, left: Int, deadline: Int }
 data Loan { seat: Int, units: Int, deadline: Int, paid: Int = 0 }
@@ -138,10 +138,12 @@ fn Model.divide(edit self) {
   }
 }
 
+pub fn Model.is_present(self, who: Who) -> Bool { @terms.get(who)?.has_left == false }
+
 // Whom a change is about.
 pub fn Model.subject(self, change: Change) -> Who {
   match change {
-    :share(pick, _) => @holder(pick)
+    :share(pick, _) | :leave(pick) => @holder(pick)
     :capacity(_) => Who { lineage: [] }
   }
 }
@@ -150,7 +152,16 @@ pub fn Model.subject(self, change: Change) -> Who {
 pub fn Model.change(edit self, change: Change) -> Bool {
   who = @subject(change)
   match change {
-    :share(_, share) => @terms[who].share = share
+    :share(_, share) => {
+      if not @is_present(who) { return false }
+      @terms[who].share = share
+    }
+    :leave(_) => {
+      if not @is_present(who) { return false }
+      for other, edit terms in @terms {
+        if other.is_in(who) { terms = Terms { ..terms, share: 0, has_left: true } }
+      }
+    }
     :capacity(capacity) => @capacity = capacity
   }
 
@@ -176,7 +187,7 @@ fn Model.allowance(self, who: Who) -> Int { @terms[who].allowance(@fade) }
 fn Model.balance(self, seats: [Int]) -> Int { seats.sum(seat => @usage[seat] - @credit[seat]) }
 
 fn Model.can_use(self, grant: Grant, who: Who) -> Bool {
-  grant.left > 0 and @today <= grant.deadline and who.is_in(grant.holder)
+  grant.left > 0 and @today <= grant.deadline and who.is_in(grant.holder) and @is_present(who)
 }
 
 pub fn Model.lend(edit self, seat: Int, units: Int) { @credit[seat] += units * @reward / 100 }
@@ -227,6 +238,7 @@ pub fn Model.next_day(edit self) {
 }
 
 fn Model.tier(self, who: Who, seats: [Int]) -> Tier {
+  if not @is_present(who) { return :left }
   if @grants.any(grant => @can_use(grant, who)) { return :boosted }
   if @balance(seats) > @allowance(who) { return :throttled }
   if @loans.any(loan => seats.has(loan.seat) and 1 <= @today - loan.deadline <= @repay) {
@@ -297,6 +309,7 @@ fn expect_same(ledger: Ledger, model: Model) {
 fn make(change: Change, path: Str, edit ledger: Ledger) {
   match change {
     :share(_, share) => ledger.set_share(path, share)
+    :leave(_) => ledger.leave(path)
     :capacity(capacity) => ledger.set_capacity(capacity)
   }
 }
@@ -317,8 +330,13 @@ fn expect_agreement(plan: Plan, steps: [Step]) {
         model.lend(seat, units)
       }
       :boost(pick, units, days) => {
-        ledger.grant_boost(model.holder(pick).path(), units, deadline: model.today + days)
-        model.boost(model.holder(pick), units, days)
+        holder = model.holder(pick)
+        if model.is_present(holder) {
+          ledger.grant_boost(holder.path(), units, deadline: model.today + days)
+          model.boost(holder, units, days)
+        } else {
+          expect ledger.grant_boost(holder.path(), units, model.today + days) fails :has_left(_)
+        }
       }
       :wait(days) => {
         ledger.advance(days)

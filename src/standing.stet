@@ -10,6 +10,7 @@ import ./studio { PartyId }
 
 // The first of these that applies.
 pub type Tier =
+  | left       // It has left the studio.
   | boosted    // A boost with units left covers it.
   | throttled  // Its usage, less its credit, is above its allowance.
   | repaying   // A boost is being collected back from it.
@@ -24,8 +25,9 @@ pub type Standing {
   pub readonly recovery: Recovery?,      // When it would recover, if it stopped rendering.
   pub readonly members: List<Standing>,  // A show's departments, or a department's people.
 }
-  // Exactly those above their allowance are throttled, unless they're boosted.
-  claim @tier == :boosted or (@tier == :throttled) == (@totals.usage - @totals.credit > @allowance)
+  // Exactly those above their allowance are throttled, unless they've left or are boosted.
+  claim @tier is :left | :boosted
+    or (@tier == :throttled) == (@totals.usage - @totals.credit > @allowance)
 
   // Whoever is throttled is told when it would end.
   claim (@tier == :throttled) == (@recovery is not none)
@@ -40,6 +42,7 @@ pub spec fn due_tier(ledger: Ledger, id: Int) -> Tier {
   party = ledger.studio.parties.get(id) else return :normal
   accounts = ledger.accounts_below(id)
   balance = accounts.sum(account => account.usage) - accounts.sum(account => account.credit)
+  if party.has_left { return :left }
   if available(ledger.boosts.open, party.path) > 0 { return :boosted }
   if balance > ledger.due_allowance(id) { return :throttled }
 
@@ -136,7 +139,12 @@ fn of_party(ledger: Ledger, id: PartyId) -> Standing {
   prove totals.credit == accounts.sum(account => account.credit)
   prove totals.owed == accounts.sum(account => account.liability(ledger.today) - account.usage)
   is_repaying = accounts.any(account => account.is_repaying(ledger.today))
-  tier = tier_of(totals, allowance, ledger.boosts.covers(party.path), is_repaying)
+  tier = if party.has_left {
+    Tier.left
+  } else {
+    tier_of(totals, allowance, ledger.boosts.covers(party.path), is_repaying)
+  }
+
   prove tier == due_tier(ledger, id)
   outlook = if tier == :throttled {
     some(

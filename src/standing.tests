@@ -141,6 +141,16 @@ test "a team with no members has no usage, and no share in its neighbor's boost"
   expect of(ledger, "aurora/fx").tier == :normal
 }
 
+test "a leaver is never throttled or boosted, and still counts in their team" {
+  var ledger = small_ledger()
+  ledger.record_job(ann, 5000, :finished)
+  ledger.grant_boost(ann, each(0, 10), deadline: 9)
+  ledger.leave(ann)
+  expect of(ledger, ann).tier == :left and of(ledger, ann).recovery is none
+  expect of(ledger, lighting).tier == :throttled and of(ledger, lighting).totals.usage == 5000
+  expect of(ledger, bo).allowance == 2000 and of(ledger, "aurora/fx/ann").tier == :normal
+}
+
 test "the largest numbers are repaid and forecast without overflow" {
   var plan = small_plan()
   plan.policy.nightly_capacity = each(0, 92_233_720_368_547_758)

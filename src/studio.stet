@@ -25,7 +25,7 @@ pub type PartyId = Size
 pub type SeatId = Size
 
 // A show, a department or a seat. A show is in no team.
-pub data Party { path: Text, team: PartyId?, share: Share, role: Role }
+pub data Party { path: Text, team: PartyId?, share: Share, role: Role, has_left: Bool = false }
 pub type Role = team(members: List<PartyId>) | seat(SeatId)
 
 pub type Studio {
@@ -57,6 +57,15 @@ pub type Studio {
   // order of joining.
   claim lists(@parties, @shows, none)
   claim every id, party in @parties { lists(@parties, party.members(), id) }
+
+  // Whoever has left has no share, and nobody stays in a team that has left.
+  claim every party in @parties {
+    if party.has_left {
+      party.share == 0
+    } else {
+      party.team is not some(team) or @parties.get(team)?.has_left == false
+    }
+  }
 
   // There are three levels, and the people are on the last.
   claim every party in @parties {
@@ -114,6 +123,16 @@ internal fn Studio.set_capacity(edit self, capacity: Capacity) {
 
 internal fn Studio.set_share(edit self, id: PartyId, share: Share) { @parties[id].share = share }
 
+// A leaver keeps their place in the tree, so that their totals still count in their teams.
+internal fn Studio.leave(edit self, path: Str) {
+  for edit party in @parties {
+    if is_within(party.path, path) {
+      party.share = 0
+      party.has_left = true
+    }
+  }
+}
+
 // Each party's slice of the capacity, by its id.
 internal fn Studio.nightly_shares(self) -> List<Capacity> {
   claim @is_divided_into(result)
@@ -161,6 +180,10 @@ internal spec fn Studio.is_seat(self, path: Str, seat: Int) -> Bool {
 
 internal spec fn Studio.has_party(self, path: Str) -> Bool {
   any party in @parties { party.path == path }
+}
+
+internal spec fn Studio.has_leaver(self, path: Str) -> Bool {
+  any party in @parties { party.path == path and party.has_left }
 }
 
 internal spec fn Studio.has_person(self, path: Str) -> Bool {
