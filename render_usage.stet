@@ -38,7 +38,7 @@ pub type Tier = standing.Tier
 pub type Totals = account.Totals
 pub type Recovery = recovery.Recovery
 
-// The standing of every show, in the plan's order.
+// The standing of every show: the plan's in its order, and then those that joined.
 pub fn standings(ledger: Ledger) -> List<Standing> { standing.all(ledger) }
 
 // The standing of one show, department or person, such as "aurora/lighting".

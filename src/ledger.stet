@@ -5,7 +5,7 @@ import ./account { Account }
 import ./boosts { Boost, Boosts, available }
 import ./debt { lent_until }
 import ./policy { Allowance, Capacity, Day, Units, allowance_on }
-import ./studio { Party, PartyId, SeatId, Share, Studio }
+import ./studio { Name, Party, PartyId, SeatId, Share, Studio }
 
 pub type Ledger {
   pub readonly studio: Studio,
@@ -33,7 +33,10 @@ pub type Outcome = finished | killed_by_owner
 pub type Refusal =
   | unknown(Text)
   | has_left(Text)
+  | already_present(Text)
   | not_a_person(Text)
+  | not_a_team(Text)
+  | empty_name
   | deadline_passed
   | too_many_units
   | outside_calendar
@@ -43,7 +46,10 @@ Refusal is Shown {
     match self {
       :unknown(path) => "{path} isn't in the studio"
       :has_left(path) => "{path} has left"
+      :already_present(path) => "{path} is already in the studio"
       :not_a_person(path) => "{path} is a team, and a show/department/person is needed"
+      :not_a_team(path) => "{path} is a person, and only a show or a department can be joined"
+      :empty_name => "a name can't be empty"
       :deadline_passed => "a boost's deadline can't be before the day it's granted"
       :too_many_units => "the studio's units add up to more than can be counted"
       :outside_calendar => "the calendar ends with the year 9999"
@@ -201,6 +207,20 @@ pub fn Ledger.set_share(edit self, path: Str, share: Share) fails Refusal {
   @nightly_shares = @studio.nightly_shares()
 }
 
+// Adds a show, a department or a person, who starts empty. Whoever has left comes back with their
+// totals and allowance as those now stand, but without their members.
+pub fn Ledger.join(edit self, path: Str, share: Share) fails Refusal {
+  team = @team_to_join(path)
+  if @studio.find(path) is some(id) and not @studio.parties[id].has_left {
+    fail Refusal.already_present(path)
+  }
+
+  @studio.join(path, team, share)
+  @accounts.grow_to(@studio.seat_count, Account.new())
+  @yesterday.grow_to(@studio.parties.size, 0)
+  @nightly_shares = @studio.nightly_shares()
+}
+
 // Takes a show, a department or a person out of the studio, along with everyone in it. Their totals
 // go on fading, and their debts are still collected.
 pub fn Ledger.leave(edit self, path: Str) fails Refusal {
@@ -282,6 +302,16 @@ fn Ledger.find_present(self, path: Str) -> PartyId {
   id = @find(path)
   if @studio.parties[id].has_left { fail Refusal.has_left(path) }
   id
+}
+
+// A show joins no team.
+fn Ledger.team_to_join(self, path: Str) -> PartyId? {
+  (before, after) = path.cut_last('/')
+  if Name.of(after else before) is none { fail Refusal.empty_name }
+  if after is none { return none }
+  team = @find_present(before)
+  if @studio.parties[team].role is :seat(_) { fail Refusal.not_a_team(before) }
+  team
 }
 
 fn seat_of(party: Party) -> SeatId {

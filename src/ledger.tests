@@ -151,3 +151,27 @@ test "a leaver's late job and lending count, but no boost covers them" {
   expect ledger.accounts[0].usage == 1300 and ledger.accounts[0].credit == 10
   expect borrowed(ledger, 0) == [] and ledger.boosts.open[0].left == 500
 }
+
+test "a join needs a name, a team that's present, and someone who isn't" {
+  var ledger = small_ledger()
+  ledger.leave("brine")
+  before = ledger
+  expect ledger.join(each("", "aurora/", "aurora/fx/"), 1) fails :empty_name
+  expect ledger.join("/dee", 1) fails :unknown("")
+  expect ledger.join("aurora//dee", 1) fails :unknown("aurora/")
+  expect ledger.join("aurora/paint/dee", 1) fails :unknown("aurora/paint")
+  expect ledger.join("aurora/fx/ann/x", 1) fails :not_a_team("aurora/fx/ann")
+  expect ledger.join(each("brine/comp/cy", "brine/comp/dee"), 1) fails :has_left("brine/comp")
+  expect ledger.join(each("aurora", "aurora/fx", ann), 1) fails :already_present(_)
+  expect ledger == before
+}
+
+test "leaving and joining again on one day leaves no trace" {
+  var ledger = small_ledger()
+  ledger.grant_boost(ann, 500, deadline: 3)
+  ledger.record_job(ann, 1300, :finished)
+  before = ledger
+  ledger.leave(ann)
+  ledger.join(ann, 1)
+  expect ledger == before
+}

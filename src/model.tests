@@ -14,8 +14,8 @@ type Nightly = Int where 0 <= it <= 900
 pub data Shape { capacity: Nightly, fade: Fade, reward: RewardPercent, repay: Repay, shows: Shows }
 
 // Every level uses the same names. They aren't in order, one starts with another, and one has to be
-// quoted in a log.
-const names: List<Text> = ["ab", "a", "é,b"]
+// quoted in a log. The last is only for newcomers.
+const names: List<Text> = ["ab", "a", "é,b", "new"]
 
 pub fn Shape.plan(self) -> Plan {
   var shows = List<Show>()
@@ -70,7 +70,15 @@ pub type Amount = Int where 0 <= it <= 4000
 pub type Days = Int where 0 <= it <= 9
 type Fade = FadePercent where it >= 8
 type Repay = Int where 1 <= it <= 5
-pub type Change = share(Pick, Weight) | leave(Pick) | capacity(Nightly)
+type NamePick = Int where 0 <= it <= 3
+
+// A show joins no team. `rejoin` picks among those who have left, if anyone has.
+pub type Change =
+  | share(Pick, Weight)
+  | join(team: Pick?, name: NamePick, share: Weight)
+  | rejoin(Pick, Weight)
+  | leave(Pick)
+  | capacity(Nightly)
 
 type Step =
   | job(Pick, Amount, Outcome)
@@ -144,6 +152,12 @@ pub fn Model.is_present(self, who: Who) -> Bool { @terms.get(who)?.has_left == f
 pub fn Model.subject(self, change: Change) -> Who {
   match change {
     :share(pick, _) | :leave(pick) => @holder(pick)
+    :join(none, name, _) => Who { lineage: [names[name]] }
+    :join(some(pick), name, _) => Who { lineage: @holder(pick).lineage + [names[name]] }
+    :rejoin(pick, _) => {
+      gone = @everyone.filter(who => not @is_present(who))
+      if gone.is_empty() { @holder(pick) } else { gone[pick % gone.size] }
+    }
     :capacity(_) => Who { lineage: [] }
   }
 }
@@ -156,6 +170,13 @@ pub fn Model.change(edit self, change: Change) -> Bool {
       if not @is_present(who) { return false }
       @terms[who].share = share
     }
+    :join(_, _, share) | :rejoin(_, share) => {
+      if @is_present(who) or who.lineage.size > 3 { return false }
+      if who.lineage.size > 1 and not @is_present(who.team()) { return false }
+      if not @terms.has(who) { @welcome(who) }
+      @terms[who].share = share
+      @terms[who].has_left = false
+    }
     :leave(_) => {
       if not @is_present(who) { return false }
       for other, edit terms in @terms {
@@ -167,6 +188,17 @@ pub fn Model.change(edit self, change: Change) -> Bool {
 
   @divide()
   true
+}
+
+fn Model.welcome(edit self, who: Who) {
+  last = @everyone.find_last_where(other => other.is_in(who.team())) else never
+  @everyone.insert(last + 1, who)
+  @terms[who] = Terms { share: 0 }
+  if who.lineage.size == 3 {
+    @people.push(who)
+    @usage.push(0)
+    @credit.push(0)
+  }
 }
 
 pub fn Model.seat(self, pick: Pick) -> Int? {
@@ -309,6 +341,7 @@ fn expect_same(ledger: Ledger, model: Model) {
 fn make(change: Change, path: Str, edit ledger: Ledger) {
   match change {
     :share(_, share) => ledger.set_share(path, share)
+    :join(_, _, share) | :rejoin(_, share) => ledger.join(path, share)
     :leave(_) => ledger.leave(path)
     :capacity(capacity) => ledger.set_capacity(capacity)
   }

@@ -75,7 +75,7 @@ pub spec fn Standing.is_wholly_of(self, ledger: Ledger, id: Int) -> Bool {
   }
 }
 
-// The standing of every show, in the plan's order.
+// The standing of every show, in the order that they joined.
 pub fn all(ledger: Ledger) -> List<Standing> {
   claim result.size == ledger.studio.shows.size
   claim every at, show in result { show.is_wholly_of(ledger, ledger.studio.shows[at]) }

@@ -151,6 +151,29 @@ test "a leaver is never throttled or boosted, and still counts in their team" {
   expect of(ledger, bo).allowance == 2000 and of(ledger, "aurora/fx/ann").tier == :normal
 }
 
+test "a studio can be built from nothing by joining" {
+  var ledger = Ledger.new(Studio.new(studio.Plan { ..small_plan(), shows: [] }), today: 0)
+  ledger.join("aurora", 3)
+  ledger.join("brine", 1)
+  ledger.join(lighting, 2)
+  ledger.join("brine/comp", 1)
+  ledger.join("aurora/fx", 1)
+  for person in ["brine/comp/cy", ann, "aurora/fx/ann", bo] { ledger.join(person, 1) }
+  expect all(ledger) == all(small_ledger())
+}
+
+test "a move carries nothing over, and a team's boost covers its newcomer" {
+  var ledger = small_ledger()
+  ledger.record_job(bo, 5000, :finished)
+  ledger.grant_boost("brine", 10, deadline: 0)
+  ledger.leave(bo)
+  ledger.join("brine/comp/bo", 1)
+  moved = of(ledger, "brine/comp/bo")
+  expect moved.totals == Totals { usage: 0, credit: 0, owed: 0 }
+  expect moved.allowance == 500 and moved.tier == :boosted
+  expect all(ledger).map(show => show.totals.usage) == [5000, 0]
+}
+
 test "the largest numbers are repaid and forecast without overflow" {
   var plan = small_plan()
   plan.policy.nightly_capacity = each(0, 92_233_720_368_547_758)

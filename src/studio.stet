@@ -46,11 +46,9 @@ pub type Studio {
     }
   }
 
-  // A team comes before its members, so no team is inside itself.
+  // A team comes before its members, so no team is inside itself. Their paths say who it is.
   claim every id, party in @parties {
-    if party.team is some(team) {
-      team < id and party.path.bytes.starts_with(prefix(@parties, team))
-    }
+    (party.team is not some(team) or team < id) and is_team_of(@parties, party.team, party.path)
   }
 
   // The shows are those in no team, and each team lists its own members. Both lists are in the
@@ -85,9 +83,12 @@ spec fn lists(parties: [Party], members: [PartyId], team: Int?) -> Bool {
   }) and every id, party in parties { party.team != team or members.has(id) }
 }
 
-spec fn prefix(parties: [Party], team: Int) -> [u8] {
-  party = parties.get(team) else return []
-  party.path.bytes + ['/']
+// What comes before a path's last slash. A show's path has none.
+pub spec fn team_path(path: [u8]) -> [u8]? { path[..try path.find_last('/')] }
+
+spec fn is_team_of(parties: [Party], team: PartyId?, path: [u8]) -> Bool {
+  id = team else return team_path(path) is none
+  parties.get(id) is some(party) and team_path(path) is some(found) and found == party.path.bytes
 }
 
 spec fn is_department_id(parties: [Party], id: PartyId?) -> Bool {
@@ -122,6 +123,17 @@ internal fn Studio.set_capacity(edit self, capacity: Capacity) {
 }
 
 internal fn Studio.set_share(edit self, id: PartyId, share: Share) { @parties[id].share = share }
+
+// Whoever has been here before gets their place back.
+internal fn Studio.join(edit self, path: Str, team: PartyId?, share: Share) {
+  id = @by_path.get(path) else {
+    _ = @append(path, team, share)
+    return
+  }
+
+  @parties[id].share = share
+  @parties[id].has_left = false
+}
 
 // A leaver keeps their place in the tree, so that their totals still count in their teams.
 internal fn Studio.leave(edit self, path: Str) {
@@ -252,10 +264,13 @@ fn Studio.add_department(edit self, path: Str, show: PartyId, department: Depart
   for person in department.people { _ = @add("{path}/{person.name}", id, person.share) }
 }
 
-// Lists a party after its siblings. Whoever is added to a department is a person, and takes the
-// next seat.
 fn Studio.add(edit self, path: Str, team: PartyId?, share: Share) -> PartyId {
   if @by_path.has(path) { fail ListedTwice { path } }
+  @append(path, team, share)
+}
+
+// Lists a party after its siblings. In a department it's a person, and takes the next seat.
+fn Studio.append(edit self, path: Str, team: PartyId?, share: Share) -> PartyId {
   id = @parties.size
   var role = Role.team([])
   match team {
