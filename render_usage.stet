@@ -20,6 +20,8 @@ pub type FadePercent = policy.FadePercent
 pub type RewardPercent = policy.RewardPercent
 pub type RepayDays = policy.RepayDays
 
+pub const max_capacity = policy.max_capacity
+
 pub type Plan = studio.Plan
 pub type Show = studio.Show
 pub type Department = studio.Department

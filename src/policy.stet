@@ -8,10 +8,11 @@ pub type Units = Int where it >= 0
 pub type Day = time.DayNumber
 
 // An allowance is up to 100 times the capacity, and has to fit in an Int.
-pub type Capacity = Int where 0 <= it <= 92_233_720_368_547_758
+pub const max_capacity = 92_233_720_368_547_758
+pub type Capacity = Int where 0 <= it <= max_capacity
 
 // No allowance is larger than the largest capacity gives, however shares have changed.
-pub type Allowance = Int where 0 <= it <= 9_223_372_036_854_775_800
+pub type Allowance = Int where 0 <= it <= 100 * max_capacity
 
 // If nothing faded, nobody would ever recover.
 pub type FadePercent = Int where 1 <= it <= 100

@@ -1,15 +1,29 @@
-// Reads a CSV log of jobs, lending and boosts, and plays it into a Ledger.
+// Reads a CSV log of jobs, lending, boosts and changes to the studio, and plays it into a Ledger.
 import csv
-import render_usage { Day, Ledger, Outcome, Refusal, Studio, Units }
+import render_usage { Capacity, Day, Ledger, Outcome, Refusal, Share, Studio, Units, max_capacity }
 import time
 
-pub data Event { line: Size, day: Day, who: Text, units: Units, action: Action }
-pub type Action = boost(deadline: Day) | lent | job(Outcome)
+pub data Event { line: Size, day: Day, who: Text, action: Action }
+
+pub type Action =
+  | share(Share)
+  | join(Share)
+  | leave
+  | capacity(Capacity)
+  | boost(units: Units, deadline: Day)
+  | lent(Units)
+  | job(Units, Outcome)
 
 pub type BadEvent =
   | header_missing
   | deadline_missing(line: Size)
   | deadline_unexpected(line: Size)
+  | who_missing(line: Size)
+  | who_unexpected(line: Size)
+  | units_missing(line: Size)
+  | units_unexpected(line: Size)
+  | share_too_large(line: Size)
+  | capacity_too_large(line: Size)
   | refused(line: Size, refusal: Refusal)
 
 BadEvent is Shown {
@@ -18,13 +32,19 @@ BadEvent is Shown {
       :header_missing => "the first line has to name the columns date, event, who and units"
       :deadline_missing(line) => "line {line}: a boost needs a deadline"
       :deadline_unexpected(line) => "line {line}: only a boost has a deadline"
+      :who_missing(line) => "line {line}: a share, a join or a leave needs a who"
+      :who_unexpected(line) => "line {line}: a capacity has no who"
+      :units_missing(line) => "line {line}: every event but a leave needs units"
+      :units_unexpected(line) => "line {line}: a leave has no units"
+      :share_too_large(line) => "line {line}: a share can be at most {Share.max_value()}"
+      :capacity_too_large(line) => "line {line}: a capacity can be at most {max_capacity}"
       :refused(line, refusal) => "line {line}: {refusal}"
     }
   }
 }
 
-type Kind = job | killed | lent | boost
-data Row { date: time.Date, event: Kind, who: Text, units: Units, deadline: time.Date? }
+type Kind = job | killed | lent | boost | share | join | leave | capacity
+data Row { date: time.Date, event: Kind, who: Text, units: Units?, deadline: time.Date? }
 Row is csv.Csv
 
 pub fn parse(text: Str) -> List<Event> {
@@ -37,7 +57,7 @@ pub fn parse(text: Str) -> List<Event> {
     row = reader.decode<Row>(csv.RecordOptions { allow_missing: ["deadline"] })
     line = reader.line
     action = action_of(row, line)
-    events.push(Event { line, day: row.date.day_number(), who: row.who, units: row.units, action })
+    events.push(Event { line, day: row.date.day_number(), who: row.who, action })
   }
 
   events
@@ -59,26 +79,49 @@ pub fn replay(take studio: Studio, take events: List<Event>, through: Day) -> Le
 
 fn action_of(row: Row, line: Size) -> Action {
   if row.event != :boost and row.deadline is not none { fail BadEvent.deadline_unexpected(line) }
+  if row.event is :share | :join | :leave and row.who.is_empty() { fail BadEvent.who_missing(line) }
+  if row.event == :capacity and not row.who.is_empty() { fail BadEvent.who_unexpected(line) }
+  if row.event == :leave and row.units is not none { fail BadEvent.units_unexpected(line) }
   match row.event {
-    :job => :job(:finished)
-    :killed => :job(:killed_by_owner)
-    :lent => :lent
-    :boost => :boost((row.deadline else fail BadEvent.deadline_missing(line)).day_number())
+    :job => :job(units_of(row, line), :finished)
+    :killed => :job(units_of(row, line), :killed_by_owner)
+    :lent => :lent(units_of(row, line))
+    :boost => :boost(
+      units_of(row, line),
+      (row.deadline else fail BadEvent.deadline_missing(line)).day_number(),
+    )
+    :share => :share(share_of(row, line))
+    :join => :join(share_of(row, line))
+    :leave => :leave
+    :capacity =>
+      :capacity(Capacity.of(units_of(row, line)) else fail BadEvent.capacity_too_large(line))
   }
 }
 
-// A day's boosts and lending count toward that day's jobs, wherever the log lists them.
+fn units_of(row: Row, line: Size) -> Units { row.units else fail BadEvent.units_missing(line) }
+
+fn share_of(row: Row, line: Size) -> Share {
+  Share.of(units_of(row, line)) else fail BadEvent.share_too_large(line)
+}
+
+// A day's changes hold for all of that day, and its boosts and lending count toward its jobs,
+// wherever the log lists them.
 fn Action.turn(self) -> Int {
   match self {
-    :boost(_) | :lent => 0
-    :job(_) => 1
+    :share(_) | :join(_) | :leave | :capacity(_) => 0
+    :boost(_, _) | :lent(_) => 1
+    :job(_, _) => 2
   }
 }
 
 fn apply(edit played: Ledger, event: Event) {
   match event.action {
-    :boost(deadline) => played.grant_boost(event.who, event.units, deadline)
-    :lent => played.record_lending(event.who, event.units)
-    :job(outcome) => played.record_job(event.who, event.units, outcome)
+    :share(share) => played.set_share(event.who, share)
+    :join(share) => played.join(event.who, share)
+    :leave => played.leave(event.who)
+    :capacity(capacity) => played.set_capacity(capacity)
+    :boost(units, deadline) => played.grant_boost(event.who, units, deadline)
+    :lent(units) => played.record_lending(event.who, units)
+    :job(units, outcome) => played.record_job(event.who, units, outcome)
   }
 }

@@ -38,7 +38,7 @@ test "an empty log gives an empty ledger" { expect play([], through: 0) == small
 
 test "a log without boosts needs no deadline column" {
   expect parse("date,event,who,units\n1970-01-02,lent,a/b/c,5\n")
-    == [Event { line: 2, day: 1, who: "a/b/c", units: 5, action: :lent }]
+    == [Event { line: 2, day: 1, who: "a/b/c", action: :lent(5) }]
 }
 
 test "a bad event is refused, with its line" {

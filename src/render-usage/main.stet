@@ -13,8 +13,8 @@ import ./report
 
 // Reports the service tier of each show, department and person.
 data Options {
-  studio: cli.File,        // the policy and the tree of shares, in JSON
-  events: cli.FileOrDash,  // the jobs, lending and boosts, in CSV, or - for standard input
+  studio: cli.File,        // the policy and the tree of shares at the start, in JSON
+  events: cli.FileOrDash,  // the jobs, lending, boosts and changes, in CSV, or - for standard input
   on: time.Date?,          // the day to report on, if not that of the latest event
 }
 

@@ -102,6 +102,164 @@ test "an event after the --on day has to be well formed, but may name anyone" wi
   })
 }
 
+// These are the cases of the ticket "Let the studio change on a date". Ann's and Bo's allowances
+// start at 1,000, and all the others at 2,000.
+const two_shows = `{"policy": {"nightly_capacity": 400}, "shows": [`
+  + `{"name": "aurora", "share": 1, "departments": [{"name": "fx", "share": 1, "people": [`
+  + `{"name": "ann", "share": 1}, {"name": "bo", "share": 1}]}]},`
+  + `{"name": "brine", "share": 1, "departments": [{"name": "comp", "share": 1, "people": [`
+  + `{"name": "cy", "share": 1}]}]}]}`
+
+// Each event starts with its day of January 2027, and `on` is a month and a day.
+fn run_two_shows(events: [Text], on: Str) -> CommandResult {
+  write_file("studio", two_shows)
+  log = header + events.map(event => "2027-01-{event}\n").join("")
+  run_command("studio - --on 2027-{on}", input: log)
+}
+
+// The report's rows, whose columns are who, tier, usage, credit, allowance, owed and recovers.
+fn rows_on(on: Str, events: [Text]) -> List<Text> {
+  run_two_shows(events, on).stdout.lines()[3..].map(line => line.words().list().join(" "))
+}
+
+test "a cut comes in gradually, and leaves earlier days alone" with scenarios {
+  with_example(() => {
+    log: List<Text> = [
+      "01,job,aurora/fx/ann,1000,", "02,share,brine,3,", "02,job,aurora/fx/ann,50,",
+    ]
+    expect rows_on("01-01", log) == rows_on("01-01", log[..1])
+    expect rows_on("01-02", log).has("ann normal 950 0 950 0")
+    expect rows_on("01-02", log).has("aurora normal 950 0 1,900 0")
+    expect rows_on("01-02", log).has("brine normal 0 0 3,000 0")
+    expect rows_on("01-03", log).has("ann normal 855 0 905 0")
+    expect rows_on("01-03", log).has("aurora normal 855 0 1,810 0")
+    expect rows_on("02-13", log).has("ann normal 7 0 500 0")
+    expect rows_on("02-13", log).has("aurora normal 7 0 1,007 0")
+  })
+}
+
+test "a raise counts at once, unless it's undone the same day" with scenarios {
+  with_example(() => {
+    log: List<Text> = ["01,job,aurora/fx/ann,1400,", "02,share,aurora/fx/ann,3,"]
+    expect rows_on("01-02", log)[2..4] == ["ann normal 1,260 0 1,500 0", "bo normal 0 0 950 0"]
+    expect rows_on("01-02", log + ["02,share,aurora/fx/ann,1,"])[2..4]
+      == ["ann throttled 1,260 0 1,000 0 2027-01-05", "bo normal 0 0 1,000 0"]
+  })
+}
+
+test "a forecast follows a falling allowance" with scenarios {
+  with_example(() => {
+    log: List<Text> = ["01,job,aurora/fx/ann,1500,", "02,capacity,,100,"]
+    expect rows_on("01-01", log)[2] == "ann throttled 1,500 0 1,000 0 2027-01-05"
+    expect rows_on("01-02", log)[2] == "ann throttled 1,350 0 925 0 2027-01-12"
+    expect rows_on("01-11", log)[2] == "ann throttled 520 0 509 0 2027-01-12"
+    expect rows_on("01-12", log)[2] == "ann normal 468 0 483 0"
+  })
+}
+
+test "a newcomer is listed last, and may render on the day they join" with scenarios {
+  with_example(() => {
+    expect rows_on("01-01", ["01,job,aurora/fx/dee,1200,", "01,join,aurora/fx/dee,2,"])[1..5] == [
+      "fx normal 1,200 0 2,000 0",
+      "ann normal 0 0 950 0",
+      "bo normal 0 0 950 0",
+      "dee throttled 1,200 0 1,000 0 2027-01-03",
+    ]
+  })
+}
+
+test "a boost covers what's above a falling allowance" with scenarios {
+  with_example(() => {
+    log: List<Text> = [
+      "01,boost,aurora,5000,2027-01-05", "03,share,brine,3,", "04,job,aurora/fx/ann,1000,",
+    ]
+    expect rows_on("01-04", log)[2] == "ann boosted 905 0 905 95"
+  })
+}
+
+test "a leaver's late job and debt still count in their team" with scenarios {
+  with_example(() => {
+    log: List<Text> = [
+      "01,boost,aurora/fx,5000,2027-01-03",
+      "01,job,aurora/fx/ann,1700,",
+      "02,leave,aurora/fx/ann,,",
+      "03,job,aurora/fx/ann,200,",
+    ]
+    expect rows_on("01-03", log)[2..4] == ["ann left 1,010 0 810 700", "bo boosted 0 0 2,000 0"]
+    expect rows_on("01-04", log)[1..3]
+      == ["fx repaying 1,009 0 2,000 600", "ann left 1,009 0 729 600"]
+  })
+}
+
+test "a show returns with its totals, and with the members who join again" with scenarios {
+  with_example(() => {
+    log: List<Text> = [
+      "01,job,aurora/fx/ann,1500,",
+      "02,leave,aurora,,",
+      "03,join,aurora,1,",
+      "03,join,aurora/fx,1,",
+      "03,join,aurora/fx/ann,1,",
+    ]
+    expect rows_on("01-02", log)[..5] == [
+      "aurora left 1,350 0 1,800 0",
+      "fx left 1,350 0 1,800 0",
+      "ann left 1,350 0 900 0",
+      "bo left 0 0 900 0",
+      "brine normal 0 0 4,000 0",
+    ]
+    expect rows_on("01-03", log)[..5] == [
+      "aurora normal 1,215 0 2,000 0",
+      "fx normal 1,215 0 2,000 0",
+      "ann normal 1,215 0 2,000 0",
+      "bo left 0 0 810 0",
+      "brine normal 0 0 3,800 0",
+    ]
+  })
+}
+
+test "each kind of bad change is explained, with its line" with scenarios {
+  // The second event is the bad one.
+  (first, second, message) = each(
+    ("01,capacity,,400,", "01,join,aurora/fx/ann,1,", `"aurora/fx/ann" is already in the studio`),
+    ("01,capacity,,400,", "01,join,aurora/paint/dee,1,", `"aurora/paint" isn't in the studio`),
+    (
+      "01,capacity,,400,",
+      "01,join,aurora/fx/ann/x,1,",
+      `"aurora/fx/ann" is a person, and only a show or a department can be joined`,
+    ),
+    ("01,capacity,,400,", "01,join,aurora/fx/,1,", "a name can't be empty"),
+    ("01,capacity,,400,", "01,share,aurora/fx/dee,1,", `"aurora/fx/dee" isn't in the studio`),
+    ("02,join,aurora/fx/dee,1,", "01,job,aurora/fx/dee,1,", `"aurora/fx/dee" isn't in the studio`),
+    ("02,join,aurora/fx/dee,1,", "01,lent,aurora/fx/dee,1,", `"aurora/fx/dee" isn't in the studio`),
+    ("02,join,cove,1,", "01,boost,cove,1,2027-01-05", `"cove" isn't in the studio`),
+    ("01,leave,aurora/fx/ann,,", "02,leave,aurora/fx/ann,,", `"aurora/fx/ann" has left`),
+    ("01,leave,aurora/fx/ann,,", "02,share,aurora/fx/ann,1,", `"aurora/fx/ann" has left`),
+    ("01,leave,aurora/fx/ann,,", "02,boost,aurora/fx/ann,1,2027-01-05", `"aurora/fx/ann" has left`),
+    ("01,leave,aurora,,", "02,join,aurora/fx/dee,1,", `"aurora/fx" has left`),
+    ("01,capacity,,400,", "01,leave,aurora,0,", "a leave has no units"),
+    ("01,capacity,,400,", "01,share,aurora,,", "every event but a leave needs units"),
+    ("01,capacity,,400,", "01,job,aurora/fx/ann,,", "every event but a leave needs units"),
+    ("01,capacity,,400,", "01,capacity,aurora,1,", "a capacity has no who"),
+    ("01,capacity,,400,", "01,join,,1,", "a share, a join or a leave needs a who"),
+    ("01,capacity,,400,", "01,share,aurora,1,2027-01-05", "only a boost has a deadline"),
+    (
+      "01,share,aurora,4294967295,",
+      "01,share,aurora,4294967296,",
+      "a share can be at most 4294967295",
+    ),
+    ("01,join,cove,4294967295,", "01,join,dune,4294967296,", "a share can be at most 4294967295"),
+    (
+      "01,capacity,,92233720368547758,",
+      "01,capacity,,92233720368547759,",
+      "a capacity can be at most 92233720368547758",
+    ),
+  )
+
+  with_example(() => {
+    expect run_two_shows([first, second], on: "01-02") == refusal(1, "-: line 3: {message}")
+  })
+}
+
 test "a missing file or a wrong option exits with 2" with scenarios {
   with_example(() => {
     expect run_command("studio x") == refusal(2, `"x": no such file or folder`)
