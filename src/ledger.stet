@@ -2,23 +2,23 @@
 part proofs/ledger
 
 import ./account { Account }
+import ./allowances { Allowances }
 import ./boosts { Boost, Boosts, available }
 import ./debt { lent_until }
-import ./policy { Allowance, Capacity, Day, Units, allowance_on }
+import ./policy { Allowance, Capacity, Day, Units }
 import ./studio { Name, Party, PartyId, SeatId, Share, Studio }
 
 pub type Ledger {
   pub readonly studio: Studio,
   pub readonly today: Day,
   internal readonly accounts: List<Account>,  // One for each seat. A team has no total of its own.
-  internal readonly nightly_shares: List<Capacity>,  // One for each party.
-  internal readonly yesterday: List<Allowance>,  // The allowance that each party ended it with.
+  internal readonly allowances: Allowances,
   internal readonly boosts: Boosts = Boosts.new(),
   ever_rendered: Units = 0,  // No total of usage or debt can exceed this, so none can overflow.
   ever_credited: Units = 0,  // The same, for credit.
 }
   claim @accounts.size == @studio.seat_count
-  claim @studio.is_divided_into(@nightly_shares) and @yesterday.size == @studio.parties.size
+  claim @allowances.suit(@studio)
   claim every boost in @boosts.open { boost.deadline >= @today }
   claim every account in @accounts {
     account.liability(@today) <= @ever_rendered and account.credit <= @ever_credited
@@ -65,14 +65,11 @@ pub fn Ledger.new(take studio: Studio, today: Day) -> Ledger {
     account.usage == 0 and account.credit == 0 and account.debts.is_empty()
   }
 
-  claim every id, nightly_share in result.nightly_shares {
-    result.yesterday[id] == nightly_share * 100 / result.studio.policy.fade_percent
-  }
+  claim result.allowances.are_level
 
   accounts = List.filled(studio.seat_count, Account.new())
-  nightly_shares = studio.nightly_shares()
-  yesterday = nightly_shares.map(nightly_share => studio.policy.allowance(nightly_share))
-  Ledger { studio, today, accounts, nightly_shares, yesterday }
+  allowances = Allowances.new(studio)
+  Ledger { studio, today, accounts, allowances }
 }
 
 // Records a job that ended today. `submitter` is a path such as "aurora/lighting/ann".
@@ -89,8 +86,7 @@ pub fn Ledger.record_job(edit self, submitter: Str, units: Units, outcome: Outco
   claim if outcome == :killed_by_owner { identical(self, old self) }
   claim if fails { identical(self, old self) }
   claim @today == old @today and identical(@studio, old @studio)
-  claim @ever_credited == old @ever_credited
-  claim @nightly_shares == old @nightly_shares and @yesterday == old @yesterday
+  claim @ever_credited == old @ever_credited and @allowances == old @allowances
 
   // A finished job is charged in full, as usage or as debt, and to nobody else.
   claim if succeeds and outcome == :finished {
@@ -156,8 +152,9 @@ pub fn Ledger.record_lending(edit self, lender: Str, units: Units) fails Refusal
 
   claim if fails { identical(self, old self) }
   claim @today == old @today and identical(@studio, old @studio)
-  claim @boosts == old @boosts and @ever_rendered == old @ever_rendered
-  claim @nightly_shares == old @nightly_shares and @yesterday == old @yesterday
+  claim @boosts == old @boosts
+    and @ever_rendered == old @ever_rendered
+    and @allowances == old @allowances
 
   // Lending adds to the lender's credit, and to nobody's usage or debts.
   claim if succeeds {
@@ -204,7 +201,7 @@ pub fn Ledger.grant_boost(edit self, holder: Str, units: Units, deadline: Day) f
 // Gives a show, a department or a person a new share, from now on.
 pub fn Ledger.set_share(edit self, path: Str, share: Share) fails Refusal {
   @studio.set_share(@find_present(path), share)
-  @nightly_shares = @studio.nightly_shares()
+  @allowances.divide(@studio)
 }
 
 // Adds a show, a department or a person, who starts empty. Whoever has left comes back with their
@@ -217,8 +214,7 @@ pub fn Ledger.join(edit self, path: Str, share: Share) fails Refusal {
 
   @studio.join(path, team, share)
   @accounts.grow_to(@studio.seat_count, Account.new())
-  @yesterday.grow_to(@studio.parties.size, 0)
-  @nightly_shares = @studio.nightly_shares()
+  @allowances.divide(@studio)
 }
 
 // Takes a show, a department or a person out of the studio, along with everyone in it. Their totals
@@ -226,13 +222,13 @@ pub fn Ledger.join(edit self, path: Str, share: Share) fails Refusal {
 pub fn Ledger.leave(edit self, path: Str) fails Refusal {
   _ = @find_present(path)
   @studio.leave(path)
-  @nightly_shares = @studio.nightly_shares()
+  @allowances.divide(@studio)
 }
 
 // Changes what the whole studio can render in one night, from now on.
 pub fn Ledger.set_capacity(edit self, capacity: Capacity) {
   @studio.set_capacity(capacity)
-  @nightly_shares = @studio.nightly_shares()
+  @allowances.divide(@studio)
 }
 
 // Moves on by this many days.
@@ -250,10 +246,7 @@ pub fn Ledger.advance(edit self, days: Size) fails Refusal {
 
   later = Day.of(@today + days) else fail Refusal.outside_calendar
   for edit account in @accounts { account.advance(@studio.policy, @today, later) }
-  for id, edit allowance in @yesterday {
-    allowance = @studio.policy.later_allowance(allowance, @nightly_shares[id], @today, later)
-  }
-
+  @allowances.advance(@studio, @today, later)
   @boosts.expire(later)
   @today = later
 }
@@ -265,28 +258,28 @@ internal spec fn Ledger.becomes(self, later: Ledger) -> Bool {
     today: later.today,
     accounts: later.accounts,
     boosts: later.boosts,
-    yesterday: later.yesterday,
+    allowances: later.allowances,
   })
     and later.boosts.open == @boosts.open.filter(boost => boost.deadline >= later.today)
-    and (every id, allowance in @yesterday {
-      later.yesterday[id]
-        == allowance_on(later.today, allowance, @nightly_shares[id], @studio.policy, @today)
-    })
+    and @allowances.become(later.allowances, @studio.policy, @today, later.today)
     and later.accounts.size == @accounts.size
     and every seat in 0..@accounts.size {
       @accounts[seat].becomes(later.accounts[seat], @studio.policy, @today, later.today)
     }
 }
 
-// Today's allowance isn't stored, so a change that's undone the same day leaves no trace in it.
 internal fn Ledger.allowance(self, id: PartyId) -> Allowance {
   claim result == @due_allowance(id)
 
-  @studio.policy.next_allowance(@yesterday[id], @nightly_shares[id])
+  @allowances.today(id, @studio.policy)
 }
 
 internal spec fn Ledger.due_allowance(self, id: Int) -> Int {
-  @studio.policy.allowance_after(@yesterday.get(id) else 0, @nightly_shares.get(id) else 0)
+  @studio.policy.allowance_after(@allowances.yesterday.get(id) else 0, @due_share(id))
+}
+
+internal spec fn Ledger.due_share(self, id: Int) -> Int {
+  @allowances.nightly_shares.get(id) else 0
 }
 
 // A person's account, or those of everyone in a team.

@@ -62,7 +62,13 @@ pub spec fn Standing.is_of(self, ledger: Ledger, id: Int) -> Bool {
     and @totals.owed == accounts.sum(account => account.liability(ledger.today) - account.usage)
     and @tier == due_tier(ledger, id)
     and (@recovery is not some(days)
-      or days.is_exact(accounts, policy, ledger.today, @allowance, ledger.nightly_shares[id]))
+      or days.is_exact(
+        accounts,
+        policy,
+        ledger.today,
+        @allowance,
+        ledger.allowances.nightly_shares[id],
+      ))
 }
 
 // The same, of this standing and all that it lists. A team lists each of its members, in order.
@@ -153,7 +159,7 @@ fn of_party(ledger: Ledger, id: PartyId) -> Standing {
         ledger.studio.policy,
         ledger.today,
         allowance,
-        ledger.nightly_shares[id],
+        ledger.allowances.nightly_shares[id],
       )
     )
   } else {

@@ -52,7 +52,7 @@ pub spec fn rendered_today(calls: [Call], path: Str) -> Int {
 pub spec fn all_keep_to_their_shares(ledger: Ledger, id: Int, calls: [Call]) -> Bool {
   every at, person in ledger.studio.parties {
     if person.role is :seat(seat) and ledger.studio.seats_below(id).has(seat) {
-      rendered_today(calls, person.path) <= ledger.nightly_shares[at]
+      rendered_today(calls, person.path) <= ledger.allowances.nightly_shares[at]
     }
   }
 }
@@ -64,7 +64,7 @@ pub spec fn all_have_room(ledger: Ledger, id: Int, calls: [Call]) -> Bool {
     if person.role is :seat(seat) and ledger.studio.seats_below(id).has(seat) {
       has_room(
         ledger.accounts[seat],
-        ledger.nightly_shares[at],
+        ledger.allowances.nightly_shares[at],
         rendered_today(calls, person.path),
         ledger.studio.policy,
       )
@@ -91,7 +91,7 @@ fn keep_room(edit ledger: Ledger, call: Call, id: PartyId, earlier: ProofOnly<[C
     if person.role is :seat(seat) and ledger.studio.seats_below(id).has(seat) {
       has_room(
         ledger.accounts[seat],
-        ledger.nightly_shares[at],
+        ledger.allowances.nightly_shares[at],
         rendered_today(calls, person.path),
         ledger.studio.policy,
       )
@@ -101,7 +101,7 @@ fn keep_room(edit ledger: Ledger, call: Call, id: PartyId, earlier: ProofOnly<[C
       a_night_makes_room(
         before.accounts[seat],
         ledger.accounts[seat],
-        ledger.nightly_shares[at],
+        ledger.allowances.nightly_shares[at],
         ledger.studio.policy,
         before.today,
         ledger.today,
@@ -127,7 +127,7 @@ proof fn a_night_makes_room(
 
 // The party is free of debt, and its usage is within its allowance even without any credit.
 spec fn is_clear(ledger: Ledger, id: Int) -> Bool {
-  nightly_share = ledger.nightly_shares.get(id) else return false
+  nightly_share = ledger.allowances.nightly_shares.get(id) else return false
   accounts = ledger.accounts_below(id)
   accounts.all(account => account.debts.is_empty())
     and accounts.sum(account => account.usage) * ledger.studio.policy.fade_percent
@@ -164,7 +164,7 @@ proof fn team_is_clear(ledger: Ledger, id: Int, calls: [Call]) {
     }
 
     allowances_add_up(ledger, members)
-    studio.members_fit(ledger.studio, ledger.nightly_shares, id)
+    studio.members_fit(ledger.studio, ledger.allowances.nightly_shares, id)
   }
 }
 
@@ -173,7 +173,7 @@ proof fn allowances_add_up(ledger: Ledger, members: [PartyId]) {
 
   spec usage = members.sum(member => ledger.accounts_below(member).sum(account => account.usage))
   claim usage * ledger.studio.policy.fade_percent
-    <= shared_out(ledger.nightly_shares, members) * 100
+    <= shared_out(ledger.allowances.nightly_shares, members) * 100
   claim every seat in members.flat_map(member => ledger.studio.seats_below(member)) {
     ledger.accounts[seat].debts.is_empty()
   }

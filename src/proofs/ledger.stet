@@ -64,7 +64,7 @@ pub fn a_nightly_share_is_safe(
 ) -> ProofOnly<Bool> {
   require start.studio.find(path) == id and id < start.studio.parties.size
   require start.studio.parties[id].role == :seat(seat) and seat < start.accounts.size
-  require units <= start.nightly_shares[id]
+  require units <= start.allowances.nightly_shares[id]
   require allowance == start.allowance(id)
   require start.accounts[seat].usage <= allowance and start.accounts[seat].debts.is_empty()
   claim if succeeds { result }

@@ -23,7 +23,7 @@ pub fn recovers_on_the_day_it_was_told(
   spec accounts = start.accounts_below(id)
   spec policy = start.studio.policy
   spec allowance = start.due_allowance(id)
-  spec nightly_share = start.nightly_shares[id]
+  spec nightly_share = start.allowances.nightly_shares[id]
   proof balance_today(accounts, policy, start.today)
   prove told.is_exact(accounts, policy, start.today, allowance, nightly_share)
   prove balance_on(start.today, accounts, policy, start.today) > allowance
