@@ -66,7 +66,7 @@ pub fn parse(text: Str) -> List<Event> {
 // The ledger at the end of this day. Later events are left out.
 pub fn replay(take studio: Studio, take events: List<Event>, through: Day) -> Ledger {
   events.retain(event => event.day <= through)
-  events.sort_by(event => (event.day, event.action.turn()))
+  events.sort_by_int(event => event.day * turns_per_day + event.action.turn())
   var played = Ledger.new(studio, events.first()?.day else through)
   for event in events {
     played.advance(event.day - played.today)
@@ -104,9 +104,12 @@ fn share_of(row: Row, line: Size) -> Share {
   Share.of(units_of(row, line)) else fail BadEvent.share_too_large(line)
 }
 
+const turns_per_day = 3
+type Turn = Int where 0 <= it < turns_per_day
+
 // A day's changes hold for all of that day, and its boosts and lending count toward its jobs,
 // wherever the log lists them.
-fn Action.turn(self) -> Int {
+fn Action.turn(self) -> Turn {
   match self {
     :share(_) | :join(_) | :leave | :capacity(_) => 0
     :boost(_, _) | :lent(_) => 1
