@@ -259,6 +259,9 @@ type Deed =
   | lending(Amount)
   | extra_lending(Amount)
   | boost(Level, Amount, Days)
+  | capacity(Amount)
+  | leave
+  | join
   | night
 
 type Deeds = List<Deed> where it.size <= 24
@@ -270,8 +273,12 @@ fn Deed.play(self, edit ledger: Ledger, is_generous: Bool) {
     :job(units) => ledger.record_job(ann, units, :finished)
     :lending(units) => ledger.record_lending(ann, units)
     :extra_lending(units) => if is_generous { ledger.record_lending(ann, units) }
-    :boost(level, units, days) =>
+    :boost(level, units, days) => if of(ledger, ann_and_her_teams[level]).tier != :left {
       ledger.grant_boost(ann_and_her_teams[level], units, ledger.today + days)
+    }
+    :capacity(capacity) => ledger.set_capacity(capacity)
+    :leave => if of(ledger, ann).tier != :left { ledger.leave(ann) }
+    :join => if of(ledger, ann).tier == :left { ledger.join(ann, 1) }
     :night => ledger.advance(1)
   }
 }

@@ -37,11 +37,15 @@ test "$(wc -l < report)" -eq 5113
 grep -q throttled report
 
 # Each printed team total is the sum of the rows printed below it.
-tail -n +4 report | sed 's/in credit/in_credit/; s/,//g' | awk '
-  /^s/ { show = $1; gap[show] += $3 }
-  /^  d/ { team = show "/" $1; gap[show] -= $3; gap[team] += $3 }
-  /^    p/ { gap[team] -= $3 }
-  END { for (name in gap) if (gap[name] != 0) { print name " is off by " gap[name]; exit 1 } }'
+check_sums() {
+  tail -n +4 "$1" | sed 's/in credit/in_credit/; s/,//g' | awk '
+    /^s/ { show = $1; gap[show] += $3 }
+    /^  d/ { team = show "/" $1; gap[show] -= $3; gap[team] += $3 }
+    /^    / { gap[team] -= $3 }
+    END { for (name in gap) if (gap[name] != 0) { print name " is off by " gap[name]; exit 1 } }'
+}
+
+check_sums report
 
 # Killed jobs cost nothing.
 grep -v killed events.csv | "$PROGRAM" studio.json - | cmp - report
@@ -49,3 +53,25 @@ grep -v killed events.csv | "$PROGRAM" studio.json - | cmp - report
 # By the end of the calendar, everything has been repaid and has faded.
 "$PROGRAM" studio.json events.csv --on 9999-12-31 > last
 test "$(grep -cE ' normal +0 +0 +[0-9,]+ +0$' last)" -eq 5110
+
+# Now with 5,000 changes. Each of 1,000 people leaves and is back the next day, with a newcomer.
+awk 'BEGIN {
+  srand(2)
+  for (i = 0; i < 1000; i++) {
+    month = 2 + int(rand() * 9); day = 1 + int(rand() * 27)
+    team = sprintf("s%d/d%d", i % 10, i / 10 % 10)
+    today = sprintf("2027-%02d-%02d", month, day); tomorrow = sprintf("2027-%02d-%02d", month, day + 1)
+    printf "%s,leave,%s/p%d,,\n%s,join,%s/p%d,2,\n", today, team, i / 100, tomorrow, team, i / 100
+    printf "%s,join,%s/new%d,1,\n", tomorrow, team, i
+    printf "%s,share,%s,%d,\n", today, i % 2 ? team : "s" i % 10, 1 + rand() * 9
+    printf "%s,capacity,,%d,\n", today, 1000000 + rand() * 2000000
+  }
+}' | cat events.csv - > changes.csv
+
+timeout 60 "$PROGRAM" studio.json changes.csv > report
+test "$(wc -l < report)" -eq 6113
+check_sums report
+
+# The changes leave earlier days alone.
+"$PROGRAM" studio.json events.csv --on 2027-01-31 > january
+"$PROGRAM" studio.json changes.csv --on 2027-01-31 | cmp - january

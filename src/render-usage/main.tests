@@ -1,6 +1,6 @@
 // These tests run the real main on a simulated machine.
 import server/scenarios { CommandResult, run_command, write_file }
-import ../model { Amount, Days, Model, Pick, Shape, Who }
+import ../model { Amount, Change, Days, Model, Pick, Shape, Who }
 
 const example_studio: Str = embed "../../example/studio.json"
 const example_events: Str = embed "../../example/events.csv"
@@ -268,41 +268,77 @@ test "a missing file or a wrong option exits with 2" with scenarios {
 }
 
 // An entry of a generated log. Its day counts from `first_day`.
-type Deed = job | killed | lent | boost(Days)
+type Deed = job | killed | lent | boost(Days) | change(Change)
 data Entry { day: Days, deed: Deed, pick: Pick, units: Amount }
 type Entries = List<Entry> where it.size <= 24
-type ReportDay = Int where 0 <= it <= 20
+type ReportDay = Int where 0 <= it <= last_report_day
 
+const last_report_day = 20
 const first_day = 21_239  // 2028-02-25, so that a log runs over a leap day.
 
 fn date(day: Int) -> Text { "{time.Date.from_day_number(day)}" }
 
-// None for a person's entry, if the studio has no people.
-fn Entry.line(self, model: Model) -> Text? {
-  (event, who, deadline) = match @deed {
-    :boost(days) => ("boost", model.holder(@pick), date(first_day + @day + days))
-    :job => ("job", model.people[try model.seat(@pick)], "")
-    :killed => ("killed", model.people[try model.seat(@pick)], "")
-    :lent => ("lent", model.people[try model.seat(@pick)], "")
+// A day's changes come first, then its boosts and lending, and then its jobs.
+fn Deed.turn(self) -> Int {
+  match self {
+    :change(_) => 0
+    :boost(_) | :lent => 1
+    :job | :killed => 2
   }
-
-  "{date(first_day + @day)},{event},\"{who.path()}\",{@units},{deadline}\n"
 }
 
-// A day's boosts and lending come first, and then its jobs in the log's order.
-fn play_day(edit model: Model, entries: [Entry]) {
-  for entry in entries {
-    if entry.deed is :boost(days) { model.boost(model.holder(entry.pick), entry.units, days) }
-    if entry.deed == :lent and model.seat(entry.pick) is some(seat) {
-      model.lend(seat, entry.units)
+// Tells the model, and returns the log's line. That's none if the entry would be refused, or is a
+// person's and the studio has no people.
+fn Entry.play(self, edit model: Model) -> Text? {
+  (event, who, units, deadline) = match @deed {
+    :change(change) => {
+      who = model.subject(change)
+      if not model.change(change) { return none }
+      match change {
+        :share(_, share) => ("share", who, "{share}", "")
+        :join(_, _, share) | :rejoin(_, share) => ("join", who, "{share}", "")
+        :leave(_) => ("leave", who, "", "")
+        :capacity(capacity) => ("capacity", who, "{capacity}", "")
+      }
     }
+    :boost(days) => {
+      holder = model.holder(@pick)
+      if not model.is_present(holder) { return none }
+      model.boost(holder, @units, days)
+      ("boost", holder, "{@units}", date(model.today + days))
+    }
+    :lent => {
+      seat = try model.seat(@pick)
+      model.lend(seat, @units)
+      ("lent", model.people[seat], "{@units}", "")
+    }
+    :job => {
+      seat = try model.seat(@pick)
+      model.render(seat, @units)
+      ("job", model.people[seat], "{@units}", "")
+    }
+    :killed => ("killed", model.people[try model.seat(@pick)], "{@units}", "")
   }
 
-  for entry in entries {
-    if entry.deed == :job and model.seat(entry.pick) is some(seat) {
-      model.render(seat, entry.units)
+  "{date(model.today)},{event},\"{who.path()}\",{units},{deadline}\n"
+}
+
+// The model at the end of each day, and the line of each entry.
+fn play_all(plan: Plan, entries: [Entry]) -> (List<Model>, List<Text?>) {
+  var model = Model.new(plan, today: first_day), evenings = List<Model>()
+  var lines = List<Text?>.filled(entries.size, none)
+  for day in 0..=last_report_day {
+    for turn in 0..3 {
+      for at, entry in entries {
+        if entry.day == day and entry.deed.turn() == turn { lines[at] = entry.play(edit model) }
+      }
     }
+
+    evenings.push(model)
+    model.next_day()
   }
+
+  (evenings, lines)
 }
 
 fn expected_line(model: Model, who: Who) -> Text {
@@ -325,15 +361,14 @@ fn unpadded(line: Str) -> Text {
 }
 
 fn expect_model_report(plan: Plan, entries: [Entry], on: ReportDay?) {
-  var model = Model.new(plan, today: first_day)
-  logged = entries.filter(entry => entry.line(model) is not none)
-  log = header + logged.filter_map(entry => entry.line(model)).join("")
-  last = on else logged.map(entry => entry.day).max() else 0
-  for day in 0..=last {
-    if day > 0 { model.next_day() }
-    play_day(edit model, logged.filter(entry => entry.day == day))
+  (evenings, lines) = play_all(plan, entries)
+  var log: Text = header, logged = List<Days>()
+  for at, entry in entries {
+    log.add(lines[at] else continue)
+    logged.push(entry.day)
   }
 
+  model = evenings[on else logged.max() else 0]
   option = if on is none and not logged.is_empty() { "" } else { " --on {date(model.today)}" }
   heading: List<Text> = [
     "Standings on {date(model.today)}",
