@@ -23,7 +23,11 @@ pub fn Totals.sum(parts: [Totals]) -> Totals {
   }
 }
 
-pub fn Account.new() -> Account { Account {} }
+pub fn Account.new() -> Account {
+  claim result.usage == 0 and result.credit == 0 and result.debts.is_empty()
+
+  Account {}
+}
 
 pub fn Account.totals(self, today: Int) -> Totals {
   claim result.usage == @usage and result.credit == @credit

@@ -48,8 +48,22 @@ pub fn Allowances.advance(edit self, studio: Studio, from: Int, to: Int) {
   proved require @suit(studio)
   claim @suit(studio) and (old self).become(self, studio.policy, from, to)
 
-  if @are_level { return }
+  if @are_level {
+    prove every id, allowance in @yesterday {
+      allowance_on(to, allowance, @nightly_shares[id], studio.policy, from) == allowance
+    } by {
+      policy.a_share_keeps_its_allowance(to, @nightly_shares[id], studio.policy, from)
+    }
+
+    return
+  }
+
   for id, edit allowance in @yesterday {
+    invariant every done in 0..id {
+      @yesterday[done]
+        == allowance_on(to, (old @yesterday)[done], @nightly_shares[done], studio.policy, from)
+    }
+
     allowance = studio.policy.later_allowance(allowance, @nightly_shares[id], from, to)
   }
 
@@ -67,6 +81,11 @@ pub spec fn Allowances.become(self, later: Allowances, policy: Policy, from: Int
 }
 
 fn Allowances.have_levelled_off(self, policy: Policy) -> Bool {
+  require @yesterday.size == @nightly_shares.size
+  claim result == every id, allowance in @yesterday {
+    allowance == @nightly_shares[id] * 100 / policy.fade_percent
+  }
+
   for id, allowance in @yesterday {
     if allowance != policy.allowance(@nightly_shares[id]) { return false }
   }

@@ -6,7 +6,7 @@ import ./allowances { Allowances }
 import ./boosts { Boost, Boosts, available }
 import ./debt { lent_until }
 import ./policy { Allowance, Capacity, Day, Units }
-import ./studio { Name, Party, PartyId, SeatId, Share, Studio }
+import ./studio { Name, Party, PartyId, SeatId, Share, Studio, team_path }
 
 pub type Ledger {
   pub readonly studio: Studio,
@@ -65,7 +65,9 @@ pub fn Ledger.new(take studio: Studio, today: Day) -> Ledger {
     account.usage == 0 and account.credit == 0 and account.debts.is_empty()
   }
 
-  claim result.allowances.are_level
+  claim every id, nightly_share in result.allowances.nightly_shares {
+    result.allowances.yesterday[id] == nightly_share * 100 / result.studio.policy.fade_percent
+  }
 
   accounts = List.filled(studio.seat_count, Account.new())
   allowances = Allowances.new(studio)
@@ -174,11 +176,10 @@ pub fn Ledger.record_lending(edit self, lender: Str, units: Units) fails Refusal
 
 // Lets a show, a department or a person borrow up to this much, from now through the deadline.
 pub fn Ledger.grant_boost(edit self, holder: Str, units: Units, deadline: Day) fails Refusal {
-  spec is_present = (old @studio).has_party(holder) and not (old @studio).has_leaver(holder)
-  claim succeeds == (is_present and deadline >= @today)
+  claim succeeds == (@studio.has_present(holder) and deadline >= @today)
   claim (fails Refusal.unknown(_)) == not @studio.has_party(holder)
   claim (fails Refusal.has_left(_)) == @studio.has_leaver(holder)
-  claim if fails and is_present { fails Refusal.deadline_passed }
+  claim if fails and @studio.has_present(holder) { fails Refusal.deadline_passed }
   claim never panics
   claim if fails { identical(self, old self) }
 
@@ -200,6 +201,17 @@ pub fn Ledger.grant_boost(edit self, holder: Str, units: Units, deadline: Day) f
 
 // Gives a show, a department or a person a new share, from now on.
 pub fn Ledger.set_share(edit self, path: Str, share: Share) fails Refusal {
+  claim succeeds == (old @studio).has_present(path)
+  claim (fails Refusal.unknown(_)) == not (old @studio).has_party(path)
+  claim (fails Refusal.has_left(_)) == (old @studio).has_leaver(path)
+  claim if fails {
+    identical(self, old self)
+  } else {
+    (old @studio).gives_share(@studio, path, share)
+  }
+
+  claim (old self).keeps_its_past(self)
+
   @studio.set_share(@find_present(path), share)
   @allowances.divide(@studio)
 }
@@ -207,6 +219,25 @@ pub fn Ledger.set_share(edit self, path: Str, share: Share) fails Refusal {
 // Adds a show, a department or a person, who starts empty. Whoever has left comes back with their
 // totals and allowance as those now stand, but without their members.
 pub fn Ledger.join(edit self, path: Str, share: Share) fails Refusal {
+  // It needs a name, a team that's present unless it's a show, and not to be present itself.
+  spec before = old @studio
+  spec is_named = path.size > 0 and path[path.size - 1] != '/'
+  claim succeeds
+    == (is_named
+      and not before.has_present(path)
+      and (team_path(path) is not some(team) or before.has_present(team) and before.has_team(team)))
+  claim (fails Refusal.empty_name) == not is_named
+  claim if fails Refusal.already_present(_) { before.has_present(path) }
+  claim if fails Refusal.unknown(_) { team_path(path) is some(team) and not before.has_party(team) }
+  claim if fails Refusal.has_left(_) { team_path(path) is some(team) and before.has_leaver(team) }
+  claim if fails Refusal.not_a_team(_) { team_path(path) is some(team) and before.has_person(team) }
+  claim never (fails Refusal.not_a_person(_)
+    | Refusal.deadline_passed
+    | Refusal.too_many_units
+    | Refusal.outside_calendar)
+  claim if fails { identical(self, old self) } else { before.gives_share(@studio, path, share) }
+  claim (old self).keeps_its_past(self)
+
   team = @team_to_join(path)
   if @studio.find(path) is some(id) and not @studio.parties[id].has_left {
     fail Refusal.already_present(path)
@@ -220,6 +251,12 @@ pub fn Ledger.join(edit self, path: Str, share: Share) fails Refusal {
 // Takes a show, a department or a person out of the studio, along with everyone in it. Their totals
 // go on fading, and their debts are still collected.
 pub fn Ledger.leave(edit self, path: Str) fails Refusal {
+  claim succeeds == (old @studio).has_present(path)
+  claim (fails Refusal.unknown(_)) == not (old @studio).has_party(path)
+  claim (fails Refusal.has_left(_)) == (old @studio).has_leaver(path)
+  claim if fails { identical(self, old self) } else { (old @studio).sees_off(@studio, path) }
+  claim (old self).keeps_its_past(self)
+
   _ = @find_present(path)
   @studio.leave(path)
   @allowances.divide(@studio)
@@ -227,8 +264,27 @@ pub fn Ledger.leave(edit self, path: Str) fails Refusal {
 
 // Changes what the whole studio can render in one night, from now on.
 pub fn Ledger.set_capacity(edit self, capacity: Capacity) {
+  claim @studio.policy.nightly_capacity == capacity and @studio.parties == old @studio.parties
+  claim (old self).keeps_its_past(self)
+
   @studio.set_capacity(capacity)
   @allowances.divide(@studio)
+}
+
+// Whether `later` differs only by changes to the studio. Everyone has the account that they had,
+// and the allowance that they ended yesterday with. A newcomer's are both empty.
+internal spec fn Ledger.keeps_its_past(self, later: Ledger) -> Bool {
+  @studio.grows_into(later.studio)
+    and later.today == @today
+    and later.boosts == @boosts
+    and later.ever_rendered == @ever_rendered
+    and later.ever_credited == @ever_credited
+    and (every seat, account in later.accounts {
+      account == (@accounts.get(seat) else Account.new())
+    })
+    and every id, allowance in later.allowances.yesterday {
+      allowance == (@allowances.yesterday.get(id) else 0)
+    }
 }
 
 // Moves on by this many days.

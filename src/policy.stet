@@ -1,4 +1,6 @@
 // The studio's settings, and the arithmetic that follows from them alone.
+part proofs/allowance
+
 import time
 
 // An amount of rendering, in whatever whole unit the studio meters, such as core-minutes.
@@ -90,7 +92,11 @@ internal fn Policy.later_allowance(
     invariant allowance == allowance_on(day, start, nightly_share, self, from)
 
     next = @next_allowance(allowance, nightly_share)
-    if next == allowance { break }  // It has levelled off, however many days are left.
+    if next == allowance {  // It has levelled off, however many days are left.
+      proof stays_level(to, day, start, nightly_share, self, from)
+      break
+    }
+
     allowance = next
   }
 
@@ -109,6 +115,7 @@ pub spec fn allowance_on(
   policy: Policy,
   from: Int,
 ) -> Int {
+  claim start < 0 or nightly_share < 0 or result >= 0
   decreases max(day - from, 0)
 
   if day <= from { return start }

@@ -2,7 +2,7 @@
 part proofs/recovery
 
 import ./account { Account, Totals, total_on }
-import ./policy { Allowance, Capacity, Policy, allowance_on }
+import ./policy { Allowance, Capacity, Policy, allowance_on, allowance_resumes }
 
 // The two days differ if the team would go over its allowance again, as a later repayment can make
 // it do. They aren't Days, since they may lie past the end of the calendar.
@@ -86,6 +86,16 @@ pub fn forecast(
       not is_over_on(past, start, policy, today, allowance, nightly_share)
     }
 
+    prove every later: Int {
+      later < day
+        or allowance_on(later, limit, nightly_share, policy, day)
+          == allowance_on(later, allowance, nightly_share, policy, today)
+    } by {
+      if day <= later {
+        allowance_resumes(later, day, allowance, nightly_share, policy, today)
+      }
+    }
+
     totals = Totals.sum(accounts.map(account => account.totals(day)))
     prove totals.usage == accounts.sum(account => account.usage)
     prove totals.usage - totals.credit == balance_on(day, accounts, policy, day)
@@ -99,7 +109,8 @@ pub fn forecast(
     next_day = if totals.usage > limit {
       day + 1
     } else {
-      next_instalment_day(accounts, policy, day) else break
+      proof quiet_days_are_safe(accounts, policy, day, limit, nightly_share)
+      next_instalment_day(accounts, day) else break
     }
 
     advance_all(edit accounts, policy, day, next_day)
@@ -110,24 +121,13 @@ pub fn forecast(
   Recovery { first_day, lasting_day }
 }
 
-fn next_instalment_day(accounts: [Account], policy: Policy, today: Int) -> Int? {
+fn next_instalment_day(accounts: [Account], today: Int) -> Int? {
   claim if result is some(next) { next > today }
   claim every day: Int {
-    if today <= day < (result else day + 1) {
-      balance_on(day, accounts, policy, today) <= accounts.sum(account => account.usage)
-    }
+    if day < (result else day + 1) { all_quiet(accounts, today, day) }
   }
 
-  next = accounts.filter_map(account => account.next_instalment_day(today)).min()
-  prove every day: Int {
-    if today <= day < (next else day + 1) {
-      balance_on(day, accounts, policy, today) <= accounts.sum(account => account.usage)
-    }
-  } by {
-    if today <= day < (next else day + 1) { quiet_days_add_nothing(day, accounts, policy, today) }
-  }
-
-  next
+  accounts.filter_map(account => account.next_instalment_day(today)).min()
 }
 
 fn advance_all(edit accounts: List<Account>, policy: Policy, from: Int, to: Int) {

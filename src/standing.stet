@@ -1,5 +1,5 @@
 // Where each show, department and person stands today.
-part proofs/calls, proofs/careful, proofs/lending, proofs/standing, proofs/told
+part proofs/calls, proofs/careful, proofs/lending, proofs/past, proofs/standing, proofs/told
 
 import ./account { Account, Totals, is_quiet }
 import ./boosts { available }
@@ -104,7 +104,7 @@ fn of_party(ledger: Ledger, id: PartyId) -> Standing {
 
   // A person's figures are their account's, and a team lists all its members and no others.
   claim result.path == ledger.studio.parties[id].path
-  claim result.allowance == ledger.allowance(id)
+  claim result.allowance == ledger.due_allowance(id)
   claim match ledger.studio.parties[id].role {
     :seat(seat) => result.totals == ledger.accounts[seat].totals(ledger.today)
     :team(member_ids) => result.members.size == member_ids.size

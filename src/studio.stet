@@ -1,5 +1,5 @@
 // The tree of shows, departments and people, and each one's slice of the nightly capacity.
-part proofs/paths, proofs/plan, proofs/seats, proofs/slices
+part proofs/changes, proofs/paths, proofs/plan, proofs/seats, proofs/slices
 
 import json { Json }
 import ./policy { Capacity, Policy }
@@ -119,13 +119,25 @@ pub fn Studio.new(plan: Plan) -> Studio fails ListedTwice {
 }
 
 internal fn Studio.set_capacity(edit self, capacity: Capacity) {
+  claim (old self).grows_into(self)
+    and @policy.nightly_capacity == capacity
+    and @parties == old @parties
+
   @policy.nightly_capacity = capacity
 }
 
-internal fn Studio.set_share(edit self, id: PartyId, share: Share) { @parties[id].share = share }
+internal fn Studio.set_share(edit self, id: PartyId, share: Share) {
+  proved require @parties.get(id)?.has_left == false
+  claim (old self).grows_into(self) and (old self).gives_share(self, @parties[id].path, share)
+
+  @parties[id].share = share
+}
 
 // Whoever has been here before gets their place back.
 internal fn Studio.join(edit self, path: Str, team: PartyId?, share: Share) {
+  proved require @has_place_for(path, team)
+  claim (old self).grows_into(self) and (old self).gives_share(self, path, share)
+
   id = @by_path.get(path) else {
     _ = @append(path, team, share)
     return
@@ -137,6 +149,8 @@ internal fn Studio.join(edit self, path: Str, team: PartyId?, share: Share) {
 
 // A leaver keeps their place in the tree, so that their totals still count in their teams.
 internal fn Studio.leave(edit self, path: Str) {
+  claim (old self).grows_into(self) and (old self).sees_off(self, path)
+
   for edit party in @parties {
     if is_within(party.path, path) {
       party.share = 0
@@ -190,20 +204,24 @@ internal spec fn Studio.is_seat(self, path: Str, seat: Int) -> Bool {
   @by_path.get(path) is some(id) and @parties.get(id)?.role is some(:seat(found)) and found == seat
 }
 
-internal spec fn Studio.has_party(self, path: Str) -> Bool {
-  any party in @parties { party.path == path }
+internal spec fn Studio.has_party(self, path: [u8]) -> Bool {
+  any party in @parties { party.path.bytes == path }
 }
 
-internal spec fn Studio.has_leaver(self, path: Str) -> Bool {
-  any party in @parties { party.path == path and party.has_left }
+internal spec fn Studio.has_leaver(self, path: [u8]) -> Bool {
+  any party in @parties { party.path.bytes == path and party.has_left }
 }
 
-internal spec fn Studio.has_person(self, path: Str) -> Bool {
-  any party in @parties { party.path == path and party.role is :seat(_) }
+internal spec fn Studio.has_present(self, path: [u8]) -> Bool {
+  any party in @parties { party.path.bytes == path and not party.has_left }
 }
 
-internal spec fn Studio.has_team(self, path: Str) -> Bool {
-  any party in @parties { party.path == path and party.role is :team(_) }
+internal spec fn Studio.has_person(self, path: [u8]) -> Bool {
+  any party in @parties { party.path.bytes == path and party.role is :seat(_) }
+}
+
+internal spec fn Studio.has_team(self, path: [u8]) -> Bool {
+  any party in @parties { party.path.bytes == path and party.role is :team(_) }
 }
 
 // The seats at or below a party. A member always comes after its team.
@@ -253,24 +271,101 @@ pub fn is_within(path: Str, outer: Str) -> Bool {
 }
 
 fn Studio.add_show(edit self, show: Show) {
+  spec first = old @parties.size
+  claim @policy == old @policy and (old @parties).is_prefix_of(@parties)
+  claim if succeeds {
+    is_show(@parties, first, show, old @seat_count)
+      and @shows.size == old @shows.size + 1
+      and (old @shows).is_prefix_of(@shows)
+      and @shows[old @shows.size] == first
+      and @seat_count == old @seat_count + people_in(show.departments)
+      and @parties.size == first + 1 + show.departments.size + people_in(show.departments)
+  }
+
   id = @add(show.name, none, show.share)
-  for department in show.departments {
+  for done, department in show.departments {
+    invariant @policy == old @policy
+      and @shows == old @shows + [id]
+      and (old @parties).is_prefix_of(@parties)
+    invariant @seat_count == old @seat_count + people_in(show.departments[..done])
+    invariant @parties.size == first + 1 + done + people_in(show.departments[..done])
+    invariant @parties[id].path == show.name
+      and @parties[id].share == show.share
+      and @parties[id].team is none
+      and not @parties[id].has_left
+    invariant @parties[id].members().size == done
+    invariant every at, member in @parties[id].members() {
+      has_department_at(@parties, member, show, at, old @seat_count)
+    }
+
     @add_department("{show.name}/{department.name}", id, department)
   }
 }
 
 fn Studio.add_department(edit self, path: Str, show: PartyId, department: Department) {
+  proved require @has_place_for(path, show) and @parties[show].team is none
+
+  spec first = old @parties.size
+  claim @policy == old @policy and @shows == old @shows and @parties.size >= first
+  claim every other, was in old @parties { other == show or @parties[other] == was }
+  claim if succeeds {
+    is_department(@parties, first, path, department, old @seat_count)
+      and @parties[show] == Party { ..(old @parties)[show], role: @parties[show].role }
+      and @parties[show].members() == (old @parties)[show].members() + [first]
+      and @seat_count == old @seat_count + department.people.size
+      and @parties.size == first + 1 + department.people.size
+  }
+
   id = @add(path, show, department.share)
-  for person in department.people { _ = @add("{path}/{person.name}", id, person.share) }
+  spec started = @parties
+  for done, person in department.people {
+    invariant @policy == old @policy and @shows == old @shows
+    invariant @parties.size == first + 1 + done and @seat_count == old @seat_count + done
+    invariant every other in 0..id { @parties[other] == started[other] }
+    invariant @parties[id] == Party { ..started[id], role: @parties[id].role }
+    invariant @parties[id].members().size == done
+    invariant every at, member in @parties[id].members() {
+      has_person_at(@parties, member, path, department, at, old @seat_count)
+    }
+
+    _ = @add("{path}/{person.name}", id, person.share)
+  }
 }
 
 fn Studio.add(edit self, path: Str, team: PartyId?, share: Share) -> PartyId {
+  proved require @has_place_for(path, team)
+
   if @by_path.has(path) { fail ListedTwice { path } }
   @append(path, team, share)
 }
 
 // Lists a party after its siblings. In a department it's a person, and takes the next seat.
 fn Studio.append(edit self, path: Str, team: PartyId?, share: Share) -> PartyId {
+  proved require @has_place_for(path, team) and not @by_path.has(path)
+
+  spec is_person = is_department_id(old @parties, team)
+  claim result == old @parties.size and @parties.size == result + 1 and @policy == old @policy
+  claim @shows == if team is none { old @shows + [result] } else { old @shows }
+  claim @seat_count == old @seat_count + if is_person { 1 } else { 0 }
+  claim @parties[result].path == path
+    and @parties[result].team == team
+    and @parties[result].share == share
+    and not @parties[result].has_left
+  claim if is_person {
+    @parties[result].role is :seat(seat) and seat == old @seat_count
+  } else {
+    @parties[result].role == :team([])
+  }
+
+  claim every other, was in old @parties {
+    if team == other {
+      @parties[other] == Party { ..was, role: @parties[other].role }
+        and @parties[other].members() == was.members() + [result]
+    } else {
+      @parties[other] == was
+    }
+  }
+
   id = @parties.size
   var role = Role.team([])
   match team {

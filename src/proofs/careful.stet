@@ -2,38 +2,62 @@
 // proof.
 part of standing
 
-import ../studio { shared_out }
+import ../recovery { usage_on, usage_stays_within }
+import ../studio { SeatId, newcomers_add_nothing, old_seats_stay, seats_fit }
 
 // A person who keeps to their nightly share, or a team whose people all do, is never throttled and
-// never owes anything, however the share is split into jobs and whatever everyone else does. They
-// have to start with room for today's share, as everyone does in a new ledger.
+// never owes anything, however the share is split into jobs, whatever everyone else does and
+// however the studio changes. They have to start with room for today's share, as everyone does in a
+// new ledger and every newcomer does.
 pub fn nightly_shares_are_safe(
   start: Ledger,
   path: Str,
   id: PartyId,
   calls: [Call],
 ) -> ProofOnly<Bool> {
-  proved require start.studio.find(path) == id and all_have_room(start, id, [])
-  proved require every made in 0..=calls.size { all_keep_to_their_shares(start, id, calls[..made]) }
-
+  proved require start.studio.find(path) == id and all_have_room(start, id, start.accounts, [])
   claim if succeeds { result }
 
   var later = copy start
+  spec var morning = start.accounts
+  spec var have_kept = true
   for made, call in calls {
-    // This is the heart of the proof: no call takes anyone's room away.
-    invariant all_have_room(later, id, calls[..made])
+    invariant later.studio.parties.get(id)?.path == path
 
-    keep_room(edit later, call, id, proof_only(calls[..made]))
+    // This is the heart of the proof: no call takes anyone's room away.
+    invariant not have_kept
+      or all_have_room(later, id, morning, calls[..made])
+        and all_keep_to_their_shares(later, id, calls[..made])
+
+    spec day = later.today
+    keep_room(edit later, call, id, proof_only(morning), proof_only(calls[..made]))
+    spec morning = if later.today == day { morning } else { later.accounts }
+    spec have_kept = have_kept and all_keep_to_their_shares(later, id, calls[..made + 1])
   }
 
-  proof team_is_clear(later, id, calls)
   found = of(later, path)
-  proof clear_is_untroubled(found, later, id)
-  proof_only(found.tier != :throttled and found.tier != :repaying and found.totals.owed == 0)
+  proof if have_kept {
+    team_is_clear(later, id, morning, calls)
+    clear_is_untroubled(found, later, id)
+  }
+
+  proof_only(
+    not have_kept or found.tier != :throttled and found.tier != :repaying and found.totals.owed == 0
+  )
 }
 
 pub proof fn a_new_ledger_has_room(studio: Studio, today: Day, id: Int) {
-  claim all_have_room(Ledger.new(studio, today), id, [])
+  claim if Ledger.new(studio, today) returns ledger {
+    all_have_room(ledger, id, ledger.accounts, [])
+  }
+}
+
+pub proof fn a_newcomer_has_room(before: Ledger, after: Ledger, id: PartyId) {
+  require before.keeps_its_past(after) and id >= before.studio.parties.size
+  claim all_have_room(after, id, after.accounts, [])
+
+  old_seats_stay(before.studio, after.studio, id)
+  prove every seat in after.studio.seats_below(id) { seat >= before.studio.seat_count }
 }
 
 // What this person's finished jobs add up to, since the day last changed.
@@ -49,89 +73,152 @@ pub spec fn rendered_today(calls: [Call], path: Str) -> Int {
   }
 }
 
+// Today's jobs are within the nightly shares as they now stand.
 pub spec fn all_keep_to_their_shares(ledger: Ledger, id: Int, calls: [Call]) -> Bool {
   every at, person in ledger.studio.parties {
     if person.role is :seat(seat) and ledger.studio.seats_below(id).has(seat) {
-      rendered_today(calls, person.path) <= ledger.allowances.nightly_shares[at]
+      rendered_today(calls, person.path) <= ledger.due_share(at)
     }
   }
 }
 
-// Each of the party's people is free of debt, and can render the rest of today's share without
-// going over their allowance.
-pub spec fn all_have_room(ledger: Ledger, id: Int, calls: [Call]) -> Bool {
-  every at, person in ledger.studio.parties {
-    if person.role is :seat(seat) and ledger.studio.seats_below(id).has(seat) {
-      has_room(
-        ledger.accounts[seat],
-        ledger.allowances.nightly_shares[at],
-        rendered_today(calls, person.path),
-        ledger.studio.policy,
-      )
+// The party and each of its people are free of debt, and began the day, with the accounts in
+// `morning`, a whole nightly share below their allowance. Since then they've added only today's
+// jobs.
+pub spec fn all_have_room(ledger: Ledger, id: Int, morning: [Account], calls: [Call]) -> Bool {
+  seats = ledger.studio.seats_below(id)
+  morning.size <= ledger.accounts.size
+    and (every seat in seats { ledger.accounts[seat].debts.is_empty() })
+    and seats.sum(seat => usage_in(morning, seat)) <= carried_over(ledger, id)
+    and every at, person in ledger.studio.parties {
+      if person.role is :seat(seat) and seats.has(seat) {
+        usage_in(morning, seat) <= carried_over(ledger, at)
+          and ledger.accounts[seat].usage
+            <= usage_in(morning, seat) + rendered_today(calls, person.path)
+      }
     }
-  }
 }
 
-pub spec fn has_room(account: Account, share: Int, rendered: Int, policy: Policy) -> Bool {
-  account.debts.is_empty() and account.usage + share - rendered <= share * 100 / policy.fade_percent
+// Someone who joined today had no account this morning.
+pub spec fn usage_in(accounts: [Account], seat: Int) -> Int { accounts.get(seat)?.usage else 0 }
+
+// Today's allowance is at least this plus the nightly share, whatever that's changed to.
+pub spec fn carried_over(ledger: Ledger, id: Int) -> Int {
+  claim result >= 0
+
+  (ledger.allowances.yesterday.get(id) else 0) * (100 - ledger.studio.policy.fade_percent) / 100
 }
 
-fn keep_room(edit ledger: Ledger, call: Call, id: PartyId, earlier: ProofOnly<[Call]>) {
+fn keep_room(
+  edit ledger: Ledger,
+  call: Call,
+  id: PartyId,
+  morning: ProofOnly<[Account]>,
+  earlier: ProofOnly<[Call]>,
+) {
+  proved require id < ledger.studio.parties.size
+
+  spec before = old ledger
   spec calls = earlier + [call]
-  proved require all_have_room(ledger, id, earlier)
-  proved require all_keep_to_their_shares(ledger, id, earlier)
-  proved require all_keep_to_their_shares(ledger, id, calls)
+  spec had_room =
+    all_have_room(before, id, morning, earlier) and all_keep_to_their_shares(before, id, earlier)
   claim if succeeds {
-    identical(ledger.studio, old ledger.studio) and all_have_room(ledger, id, calls)
+    ledger.studio.parties.get(id)?.path == before.studio.parties[id].path
   }
 
-  spec before = ledger
+  claim if succeeds and had_room and all_keep_to_their_shares(ledger, id, calls) {
+    all_have_room(
+      ledger,
+      id,
+      if ledger.today == before.today { morning } else { ledger.accounts },
+      calls,
+    )
+  }
+
   call.make(edit ledger)
-  prove every at, person in ledger.studio.parties {
-    if person.role is :seat(seat) and ledger.studio.seats_below(id).has(seat) {
-      has_room(
-        ledger.accounts[seat],
-        ledger.allowances.nightly_shares[at],
-        rendered_today(calls, person.path),
-        ledger.studio.policy,
-      )
-    }
+  prove if had_room and call.is_change() { all_have_room(ledger, id, morning, calls) } by {
+    a_change_leaves_room(before, ledger, id, morning, earlier, call)
+  }
+
+  prove if had_room and ledger.today != before.today {
+    all_have_room(ledger, id, ledger.accounts, calls)
   } by {
-    if person.role is :seat(seat) and ledger.today > before.today {
-      a_night_makes_room(
-        before.accounts[seat],
-        ledger.accounts[seat],
-        ledger.allowances.nightly_shares[at],
-        ledger.studio.policy,
-        before.today,
-        ledger.today,
-      )
-    }
+    a_night_makes_room(before, ledger, id, morning, earlier, calls)
+  }
+}
+
+proof fn a_change_leaves_room(
+  before: Ledger,
+  after: Ledger,
+  id: PartyId,
+  morning: [Account],
+  earlier: [Call],
+  call: Call,
+) {
+  require before.keeps_its_past(after)
+    and call.is_change()
+    and all_have_room(before, id, morning, earlier)
+  claim all_have_room(after, id, morning, earlier + [call])
+
+  old_seats_stay(before.studio, after.studio, id)
+  newcomers_add_nothing(before.studio, after.studio, id, seat => usage_in(morning, seat))
+  prove every seat in after.studio.seats_below(id) {
+    seat >= before.studio.seat_count or before.studio.seats_below(id).has(seat)
   }
 }
 
 proof fn a_night_makes_room(
-  before: Account,
-  after: Account,
-  share: Int,
-  policy: Policy,
-  from: Int,
-  to: Int,
+  before: Ledger,
+  after: Ledger,
+  id: PartyId,
+  morning: [Account],
+  earlier: [Call],
+  calls: [Call],
 ) {
-  require from < to and before.becomes(after, policy, from, to)
-  require share >= 0 and has_room(before, share, share, policy)
-  claim has_room(after, share, 0, policy)
+  require before.today < after.today and before.becomes(after) and id < before.studio.parties.size
+  require all_have_room(before, id, morning, earlier), all_keep_to_their_shares(before, id, earlier)
+  claim all_have_room(after, id, after.accounts, calls)
 
-  account.usage_falls(to, from + 1, before.usage, before.debts, policy, from)
+  team_is_clear(before, id, morning, earlier)
+  clear_wakes_with_room(before, after, id)
+  prove every at, person in after.studio.parties {
+    if person.role is :seat(seat) and after.studio.seats_below(id).has(seat) {
+      usage_in(after.accounts, seat) <= carried_over(after, at)
+    }
+  } by {
+    if person.role is :seat(seat) and after.studio.seats_below(id).has(seat) {
+      prove before.accounts_below(at) == [before.accounts[seat]]
+      clear_wakes_with_room(before, after, at)
+    }
+  }
 }
 
 // The party is free of debt, and its usage is within its allowance even without any credit.
 spec fn is_clear(ledger: Ledger, id: Int) -> Bool {
-  nightly_share = ledger.allowances.nightly_shares.get(id) else return false
   accounts = ledger.accounts_below(id)
   accounts.all(account => account.debts.is_empty())
-    and accounts.sum(account => account.usage) * ledger.studio.policy.fade_percent
-      <= nightly_share * 100
+    and accounts.sum(account => account.usage) <= ledger.due_allowance(id)
+}
+
+proof fn clear_wakes_with_room(before: Ledger, after: Ledger, id: PartyId) {
+  require before.today < after.today and before.becomes(after)
+  require id < before.studio.parties.size and is_clear(before, id)
+  claim after.studio.seats_below(id).sum(seat => usage_in(after.accounts, seat))
+    <= carried_over(after, id)
+
+  spec accounts = before.accounts_below(id)
+  spec policy = before.studio.policy
+  allowance_follows(before, after, id)
+  usage_stays_within(
+    after.today,
+    accounts,
+    policy,
+    before.today,
+    before.due_allowance(id),
+    before.due_share(id),
+  )
+  prove after.studio.seats_below(id).sum(seat => usage_in(after.accounts, seat))
+    == usage_on(after.today, accounts, policy, before.today)
 }
 
 proof fn clear_is_untroubled(found: Standing, ledger: Ledger, id: Int) {
@@ -145,38 +232,19 @@ proof fn clear_is_untroubled(found: Standing, ledger: Ledger, id: Int) {
   }
 }
 
-// A team's share is at least the sum of its members', so its allowance is too.
-proof fn team_is_clear(ledger: Ledger, id: Int, calls: [Call]) {
-  require 0 <= id < ledger.studio.parties.size
-  require all_have_room(ledger, id, calls), all_keep_to_their_shares(ledger, id, calls)
+// A team's share is at least the sum of its members', so their jobs fit in its room.
+proof fn team_is_clear(ledger: Ledger, id: PartyId, morning: [Account], calls: [Call]) {
+  require id < ledger.studio.parties.size
+  require all_have_room(ledger, id, morning, calls), all_keep_to_their_shares(ledger, id, calls)
   claim is_clear(ledger, id)
-  decreases ledger.studio.parties.size - id
 
-  if ledger.studio.parties[id].role is :team(members) {
-    studio.team_seats(ledger.studio, id)
-    team_sums(ledger, id, account => account.usage)
-    prove every member in members { is_clear(ledger, member) } by {
-      prove every seat in ledger.studio.seats_below(member) {
-        ledger.studio.seats_below(id).has(seat)
-      }
-
-      team_is_clear(ledger, member, calls)
-    }
-
-    allowances_add_up(ledger, members)
-    studio.members_fit(ledger.studio, ledger.allowances.nightly_shares, id)
-  }
-}
-
-proof fn allowances_add_up(ledger: Ledger, members: [PartyId]) {
-  require every member in members { is_clear(ledger, member) }
-
-  spec usage = members.sum(member => ledger.accounts_below(member).sum(account => account.usage))
-  claim usage * ledger.studio.policy.fade_percent
-    <= shared_out(ledger.allowances.nightly_shares, members) * 100
-  claim every seat in members.flat_map(member => ledger.studio.seats_below(member)) {
-    ledger.accounts[seat].debts.is_empty()
-  }
-
-  if members.size > 0 { allowances_add_up(ledger, members[..members.size - 1]) }
+  spec seats = ledger.studio.seats_below(id)
+  seats_fit(
+    ledger.studio,
+    ledger.allowances.nightly_shares,
+    id,
+    seat => usage_in(ledger.accounts, seat) - usage_in(morning, seat),
+  )
+  prove ledger.accounts_below(id).sum(account => account.usage)
+    == seats.sum(seat => usage_in(ledger.accounts, seat))
 }

@@ -1,6 +1,7 @@
 // Rules that span several calls. Nothing runs these functions: they make the calls for a proof.
 part of ledger
 
+import ../policy { a_day_behind, allowance_on, allowance_resumes }
 import ./lists { filter_twice }
 
 // Advancing a week, or any number of days, at once matches advancing that many single days.
@@ -32,6 +33,20 @@ proof fn stretches_join(first: Ledger, second: Ledger, third: Ledger) {
     boost => boost.deadline >= second.today,
     boost => boost.deadline >= third.today,
   )
+  prove every id, allowance in first.allowances.yesterday {
+    third.allowances.yesterday[id]
+      == allowance_on(third.today, allowance, first.due_share(id), first.studio.policy, first.today)
+  } by {
+    allowance_resumes(
+      third.today,
+      second.today,
+      allowance,
+      first.due_share(id),
+      first.studio.policy,
+      first.today,
+    )
+  }
+
   prove every seat in 0..first.accounts.size {
     first.accounts[seat].becomes(
       third.accounts[seat],
@@ -50,6 +65,20 @@ proof fn stretches_join(first: Ledger, second: Ledger, third: Ledger) {
       third.today,
     )
   }
+}
+
+// While nothing changes, an allowance goes where a forecast says that it will.
+internal proof fn allowance_follows(before: Ledger, after: Ledger, id: PartyId) {
+  require before.today < after.today and before.becomes(after) and id < before.studio.parties.size
+
+  spec policy = before.studio.policy
+  spec share = before.due_share(id)
+  claim after.allowances.yesterday[id]
+    == allowance_on(after.today - 1, before.due_allowance(id), share, policy, before.today)
+  claim after.due_allowance(id)
+    == allowance_on(after.today, before.due_allowance(id), share, policy, before.today)
+
+  a_day_behind(after.today - 1, before.allowances.yesterday[id], share, policy, before.today)
 }
 
 // Someone within their allowance and free of debt stays so through a day on which they render at
@@ -71,8 +100,11 @@ pub fn a_nightly_share_is_safe(
 
   var next = copy start
   next.advance(1)
+  prove next.allowances.yesterday[id] == allowance
+  prove next.accounts[seat].usage <= allowance * (100 - start.studio.policy.fade_percent) / 100
+  prove next.accounts[seat].usage + units <= next.due_allowance(id)
   next.record_job(path, units, :finished)
   proof_only(
-    next.accounts[seat].usage <= next.allowance(id) and next.accounts[seat].debts.is_empty()
+    next.accounts[seat].usage <= next.due_allowance(id) and next.accounts[seat].debts.is_empty()
   )
 }

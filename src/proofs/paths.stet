@@ -11,3 +11,27 @@ pub proof fn paths_nest_like_the_tree(show: Name, department: Name, person: Name
   claim lies_in(person_path, outer)
     == (outer == person_path or outer == department_path or outer == show.bytes)
 }
+
+// Whether a party is `outer` itself, or is in it, going by the tree.
+pub spec fn Studio.is_in(self, id: Int, outer: Int) -> Bool {
+  claim if result { outer <= id }
+  decreases max(id, 0)
+
+  party = @parties.get(id) else return false
+  id == outer or party.team is some(team) and team < id and @is_in(team, outer)
+}
+
+// The same goes for any studio, whoever has joined it.
+pub proof fn paths_nest_after_any_change(studio: Studio, id: PartyId, outer: PartyId) {
+  require id < studio.parties.size and outer < studio.parties.size
+  claim lies_in(studio.parties[id].path, studio.parties[outer].path) == studio.is_in(id, outer)
+  decreases id
+
+  one_level_up(studio.parties[id].path, studio.parties[outer].path)
+  if studio.parties[id].team is some(team) { paths_nest_after_any_change(studio, team, outer) }
+}
+
+proof fn one_level_up(path: [u8], outer: [u8]) {
+  claim lies_in(path, outer)
+    == (path == outer or team_path(path) is some(team) and lies_in(team, outer))
+}

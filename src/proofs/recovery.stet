@@ -28,18 +28,62 @@ pub proof fn same_future(
   }
 }
 
-// Until the next instalment, the balance can't rise above today's usage.
-proof fn quiet_days_add_nothing(day: Int, accounts: [Account], policy: Policy, today: Int) {
-  require today <= day
-  require every member in accounts {
-    every between in today + 1..day + 1 { account.is_quiet(member.debts, between) }
-  }
+// The team's usage on `day`, if its accounts are left alone from `today` on.
+pub spec fn usage_on(day: Int, accounts: [Account], policy: Policy, today: Int) -> Int {
+  claim result >= 0
 
-  claim balance_on(day, accounts, policy, today) <= accounts.sum(member => member.usage)
+  accounts.sum(member => total_on(day, member.usage, member.debts, policy, today))
+}
+
+pub spec fn all_quiet(accounts: [Account], after: Int, through: Int) -> Bool {
+  every member in accounts {
+    every between in after + 1..through + 1 { account.is_quiet(member.debts, between) }
+  }
+}
+
+// Until the next instalment, usage that's within an allowance fades at least as fast as it does. So
+// each later day starts with room for that day's share.
+pub proof fn usage_stays_within(
+  day: Int,
+  accounts: [Account],
+  policy: Policy,
+  today: Int,
+  allowance: Int,
+  nightly_share: Int,
+) {
+  require today <= day and nightly_share >= 0 and all_quiet(accounts, today, day)
+  require accounts.sum(member => member.usage) <= allowance
+  claim usage_on(day, accounts, policy, today)
+    <= allowance_on(day, allowance, nightly_share, policy, today)
+  claim day == today
+    or usage_on(day, accounts, policy, today)
+      <= allowance_on(day - 1, allowance, nightly_share, policy, today)
+        * (100 - policy.fade_percent) / 100
+  decreases day - today
+
+  if today < day {
+    usage_stays_within(day - 1, accounts, policy, today, allowance, nightly_share)
+    usage_fades(day, accounts, policy, today)
+  }
+}
+
+// Each member's usage is rounded down, so a team's fades no slower than one number would.
+proof fn usage_fades(day: Int, accounts: [Account], policy: Policy, today: Int) {
+  require today < day and every member in accounts { account.is_quiet(member.debts, day) }
+  claim usage_on(day, accounts, policy, today) * 100
+    <= usage_on(day - 1, accounts, policy, today) * (100 - policy.fade_percent)
+
+  if accounts.size > 0 {
+    usage_fades(day, accounts[..accounts.size - 1], policy, today)
+  }
+}
+
+proof fn balance_is_within_usage(day: Int, accounts: [Account], policy: Policy, today: Int) {
+  claim balance_on(day, accounts, policy, today) <= usage_on(day, accounts, policy, today)
 
   if accounts.size > 0 {
     spec last = accounts[accounts.size - 1]
-    quiet_days_add_nothing(day, accounts[..accounts.size - 1], policy, today)
+    balance_is_within_usage(day, accounts[..accounts.size - 1], policy, today)
     account.lower_stays_lower(
       day,
       last.usage - last.credit,
@@ -49,6 +93,26 @@ proof fn quiet_days_add_nothing(day: Int, accounts: [Account], policy: Policy, t
       policy,
       today,
     )
-    account.usage_falls(day, today, last.usage, last.debts, policy, today)
+  }
+}
+
+// Until the next instalment, a team whose usage is within its allowance can't go over it.
+proof fn quiet_days_are_safe(
+  accounts: [Account],
+  policy: Policy,
+  today: Int,
+  allowance: Int,
+  nightly_share: Int,
+) {
+  require nightly_share >= 0 and accounts.sum(member => member.usage) <= allowance
+  claim every day: Int {
+    if today <= day and all_quiet(accounts, today, day) {
+      not is_over_on(day, accounts, policy, today, allowance, nightly_share)
+    }
+  } by {
+    if today <= day and all_quiet(accounts, today, day) {
+      usage_stays_within(day, accounts, policy, today, allowance, nightly_share)
+      balance_is_within_usage(day, accounts, policy, today)
+    }
   }
 }

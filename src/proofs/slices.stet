@@ -43,3 +43,45 @@ proof fn portions_fit(
     portions_fit(parties, slices, members[..members.size - 1], whole, all_shares)
   }
 }
+
+// So if nobody in a team goes over their own slice, the team doesn't go over its.
+pub proof fn seats_fit(studio: Studio, slices: [Capacity], id: PartyId, figure: fn(SeatId) -> Int) {
+  require studio.is_divided_into(slices) and id < studio.parties.size
+  require every at, person in studio.parties {
+    if person.role is :seat(seat) and studio.seats_below(id).has(seat) {
+      figure(seat) <= slices[at]
+    }
+  }
+
+  claim studio.seats_below(id).sum(figure) <= slices[id]
+  decreases studio.parties.size - id
+
+  if studio.parties[id].role is :team(members) {
+    team_seats(studio, id)
+    prove every member in members { studio.seats_below(member).sum(figure) <= slices[member] } by {
+      prove every seat in studio.seats_below(member) { studio.seats_below(id).has(seat) }
+      seats_fit(studio, slices, member, figure)
+    }
+
+    slices_add_up(studio, slices, members, figure)
+    members_fit(studio, slices, id)
+  }
+}
+
+proof fn slices_add_up(
+  studio: Studio,
+  slices: [Capacity],
+  members: [PartyId],
+  figure: fn(SeatId) -> Int,
+) {
+  require every member in members {
+    member < slices.size and studio.seats_below(member).sum(figure) <= slices[member]
+  }
+
+  claim members.flat_map(member => studio.seats_below(member)).sum(figure)
+    <= shared_out(slices, members)
+
+  if members.size > 0 {
+    slices_add_up(studio, slices, members[..members.size - 1], figure)
+  }
+}

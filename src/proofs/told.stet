@@ -2,13 +2,14 @@
 // calls for a proof.
 part of standing
 
-import ../policy { Policy }
+import ../ledger { allowance_follows }
+import ../policy { Policy, allowance_on, allowance_resumes }
 import ../recovery { balance_on, is_over_on, same_future }
 import ../studio { Studio, lies_in }
 
 // A throttled show, department or person that stops rendering is throttled until the day it was
-// told and not on it, whatever everyone else does meanwhile. It's throttled on the eve of its
-// lasting day, and never again.
+// told and not on it, whatever everyone else renders, lends or is granted meanwhile, and however
+// its allowance is falling. It's throttled on the eve of its lasting day, and never again.
 pub fn recovers_on_the_day_it_was_told(
   start: Ledger,
   path: Str,
@@ -48,7 +49,8 @@ pub fn recovers_on_the_day_it_was_told(
   )
 }
 
-// Nobody in the party finishes a job or lends, and no new boost covers the party as a whole.
+// Nobody in the party finishes a job or lends, no new boost covers the party as a whole, and the
+// studio stays as it is.
 pub spec fn Call.leaves_alone(self, studio: Studio, id: Int, path: Str) -> Bool {
   match self {
     :job(_, _, :killed_by_owner) | :wait(_) => true
@@ -56,14 +58,24 @@ pub spec fn Call.leaves_alone(self, studio: Studio, id: Int, path: Str) -> Bool 
       not studio.is_seat(who, seat)
     }
     :boost(holder, _, _) => not lies_in(path, holder)
+    :share(_, _) | :join(_, _) | :leave(_) | :capacity(_) => false
   }
 }
 
-// The party has no boost, and its balance is heading where it was at the start.
+// The party has no boost, and its balance and its allowance are heading where they were at the
+// start.
 spec fn is_on_course(later: Ledger, start: Ledger, id: Int, path: Str) -> Bool {
   policy = start.studio.policy
   identical(later.studio, start.studio)
     and later.today >= start.today
+    and later.due_share(id) == start.due_share(id)
+    and later.due_allowance(id) == allowance_on(
+      later.today,
+      start.due_allowance(id),
+      start.due_share(id),
+      policy,
+      start.today,
+    )
     and (every boost in later.boosts.open { boost.left == 0 or not lies_in(path, boost.holder) })
     and every day: Int {
       day < later.today
@@ -74,10 +86,23 @@ spec fn is_on_course(later: Ledger, start: Ledger, id: Int, path: Str) -> Bool {
 
 fn stay_on_course(edit later: Ledger, call: Call, start: Ledger, id: PartyId, path: Str) {
   proved require is_on_course(later, start, id, path) and call.leaves_alone(start.studio, id, path)
+  proved require id < start.studio.parties.size
   claim if succeeds { is_on_course(later, start, id, path) }
 
   spec before = later
   call.make(edit later)
+  proof if before.today < later.today {
+    allowance_follows(before, later, id)
+    allowance_resumes(
+      later.today,
+      before.today,
+      start.due_allowance(id),
+      start.due_share(id),
+      start.studio.policy,
+      start.today,
+    )
+  }
+
   prove if later.today == before.today { later.accounts_below(id) == before.accounts_below(id) }
   prove every day: Int {
     if before.today < later.today <= day {

@@ -1,0 +1,35 @@
+// A change never rewrites the past. Nothing runs these functions: they make the calls for a proof.
+part of standing
+
+// No change alters the usage, the credit or the debt of any show, department or person.
+pub fn a_change_alters_no_totals(
+  start: Ledger,
+  change: Call,
+  path: Str,
+  id: PartyId,
+) -> ProofOnly<Bool> {
+  proved require start.studio.find(path) == id and change.is_change()
+  claim if succeeds { result }
+
+  var next = copy start
+  change.make(edit next)
+  prove next.studio.find(path) == id
+  proof sum_is_kept(start, next, id, account => account.usage)
+  proof sum_is_kept(start, next, id, account => account.credit)
+  proof sum_is_kept(start, next, id, account => account.liability(start.today) - account.usage)
+  before = of(start, path)
+  after = of(next, path)
+  proof_only(after.totals == before.totals)
+}
+
+proof fn sum_is_kept(before: Ledger, after: Ledger, id: PartyId, figure: fn(Account) -> Int) {
+  require before.keeps_its_past(after) and figure(Account.new()) == 0
+  claim after.accounts_below(id).sum(figure) == before.accounts_below(id).sum(figure)
+
+  newcomers_add_nothing(
+    before.studio,
+    after.studio,
+    id,
+    seat => figure(before.accounts.get(seat) else Account.new()),
+  )
+}
