@@ -59,11 +59,6 @@ pub fn Allowances.advance(edit self, studio: Studio, from: Int, to: Int) {
   }
 
   for id, edit allowance in @yesterday {
-    invariant every done in 0..id {
-      @yesterday[done]
-        == allowance_on(to, (old @yesterday)[done], @nightly_shares[done], studio.policy, from)
-    }
-
     allowance = studio.policy.later_allowance(allowance, @nightly_shares[id], from, to)
   }
 

@@ -74,6 +74,8 @@ pub fn forecast(
     }
 
     invariant limit == allowance_on(day, allowance, nightly_share, policy, today)
+
+    // `first_day` and `lasting_day` are right for the days so far.
     invariant every past in today..first_day {
       is_over_on(past, start, policy, today, allowance, nightly_share)
     }
@@ -97,7 +99,6 @@ pub fn forecast(
     }
 
     totals = Totals.sum(accounts.map(account => account.totals(day)))
-    prove totals.usage == accounts.sum(account => account.usage)
     prove totals.usage - totals.credit == balance_on(day, accounts, policy, day)
     if totals.is_over(limit) {
       if first_day == day { first_day = day + 1 }

@@ -284,9 +284,6 @@ fn Studio.add_show(edit self, show: Show) {
 
   id = @add(show.name, none, show.share)
   for done, department in show.departments {
-    invariant @policy == old @policy
-      and @shows == old @shows + [id]
-      and (old @parties).is_prefix_of(@parties)
     invariant @seat_count == old @seat_count + people_in(show.departments[..done])
     invariant @parties.size == first + 1 + done + people_in(show.departments[..done])
     invariant @parties[id].path == show.name

@@ -19,9 +19,6 @@ pub proof fn a_share_keeps_its_allowance(day: Int, share: Capacity, policy: Poli
   spec level = share * 100 / policy.fade_percent
   claim policy.allowance_after(level, share) == level
   claim allowance_on(day, level, share, policy, from) == level
-
-  prove policy.allowance_after(level, share) == level
-  if from <= day { stays_level(day, from, level, share, policy, from) }
 }
 
 // Stopping on the day `stop` changes nothing later.

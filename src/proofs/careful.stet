@@ -57,7 +57,6 @@ pub proof fn a_newcomer_has_room(before: Ledger, after: Ledger, id: PartyId) {
   claim all_have_room(after, id, after.accounts, [])
 
   old_seats_stay(before.studio, after.studio, id)
-  prove every seat in after.studio.seats_below(id) { seat >= before.studio.seat_count }
 }
 
 // What this person's finished jobs add up to, since the day last changed.

@@ -57,7 +57,6 @@ pub proof fn old_seats_stay(before: Studio, after: Studio, id: Int) {
 
   if after.parties.get(id)?.role is some(:team(members)) {
     spec had = if before.parties.get(id) is some(was) { was.members() } else { [] }
-    prove every at in had.size..members.size { members[at] >= before.parties.size }
     old_seats_stay_among(before, after, members, had, id)
   }
 }
@@ -80,11 +79,6 @@ proof fn old_seats_stay_among(
     spec last = members.size - 1
     old_seats_stay(before, after, members[last])
     old_seats_stay_among(before, after, members[..last], had[..min(had.size, last)], team)
-    filter_join(
-      after.seats_among(members[..last], team),
-      after.seats_below(members[last]),
-      seat => seat < before.seat_count,
-    )
   }
 }
 
@@ -100,5 +94,4 @@ pub proof fn newcomers_add_nothing(
   claim after.seats_below(id).sum(figure) == before.seats_below(id).sum(figure)
 
   old_seats_stay(before, after, id)
-  filter_sum(after.seats_below(id), seat => seat < before.seat_count, figure)
 }

@@ -102,7 +102,6 @@ pub fn a_nightly_share_is_safe(
   next.advance(1)
   prove next.allowances.yesterday[id] == allowance
   prove next.accounts[seat].usage <= allowance * (100 - start.studio.policy.fade_percent) / 100
-  prove next.accounts[seat].usage + units <= next.due_allowance(id)
   next.record_job(path, units, :finished)
   proof_only(
     next.accounts[seat].usage <= next.due_allowance(id) and next.accounts[seat].debts.is_empty()

@@ -27,11 +27,5 @@ pub proof fn paths_nest_after_any_change(studio: Studio, id: PartyId, outer: Par
   claim lies_in(studio.parties[id].path, studio.parties[outer].path) == studio.is_in(id, outer)
   decreases id
 
-  one_level_up(studio.parties[id].path, studio.parties[outer].path)
   if studio.parties[id].team is some(team) { paths_nest_after_any_change(studio, team, outer) }
-}
-
-proof fn one_level_up(path: [u8], outer: [u8]) {
-  claim lies_in(path, outer)
-    == (path == outer or team_path(path) is some(team) and lies_in(team, outer))
 }

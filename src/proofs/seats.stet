@@ -145,7 +145,6 @@ proof fn in_a_member(studio: Studio, id: PartyId, team: PartyId) {
   decreases id
 
   if studio.parties[id].team is some(above) { in_a_member(studio, above, team) }
-  prove studio.is_in(id, id)
 }
 
 proof fn in_one_sibling(studio: Studio, id: PartyId, first: PartyId, second: PartyId) {
