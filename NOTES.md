@@ -65,6 +65,7 @@ loan.
 - A forecast assumes no more lending or changes either. It includes the repayments that are still to
   come, and follows the allowance as it falls.
 - One bad event stops the report. Events after the `--on` day have to be well formed, but aren't
-  checked against the studio, and nor is the name in a `join`.
+  checked against the studio. Nor is the name in a `join`, or an empty `who` in a job, lending or
+  boost.
 - Any other columns in a log are ignored.
 - A log with no events needs `--on`.

@@ -3,7 +3,8 @@
 A library, with a small command, for a studio whose artists render on each other's idle
 workstations. It folds jobs into totals that fade day by day, rewards lending, and collects deadline
 boosts back. It reports everyone's service tier, and the day a throttled team would recover if it
-stopped rendering.
+stopped rendering. Shares, people and the capacity can change on any date, without rejudging the
+past.
 
 ## The command
 
@@ -30,9 +31,9 @@ prints
 It reports the day of the latest event, or another with `--on 2027-01-15`. It exits with 1 for a
 mistake in a file, 2 for a wrong option or an unreadable file, and 3 if output was lost.
 
-[The studio](example/studio.json) is a policy, and a tree of shows, departments and people with
-their shares. [The events](example/events.csv) may be in any order of date, and `-` reads them from
-standard input.
+[The studio](example/studio.json) says how things start: a policy, and a tree of shows, departments
+and people with their shares. [The events](example/events.csv) may be in any order of date, and `-`
+reads them from standard input.
 
 | `event` | `who` | `units` |
 |-|-|-|
@@ -40,18 +41,35 @@ standard input.
 | `killed` | show/department/person | What a job used before the workstation's owner killed it |
 | `lent` | show/department/person | What others rendered on this person's workstation |
 | `boost` | a show, show/department or show/department/person | What may be borrowed through the `deadline` |
+| `share` | a show, department or person, as for a boost | The new share |
+| `join` | the same | Its share |
+| `leave` | the same | Empty |
+| `capacity` | empty | The new nightly capacity |
+
+The last four are *changes*. A day's changes are applied first, in the log's order. This moves ann
+from lighting to comp:
+
+    2027-01-09,leave,aurora/lighting/ann,,
+    2027-01-09,join,brine/comp/ann,1,
 
 ## How it counts
 
 All amounts are whole units, such as core-minutes, and every division rounds down.
 
 - **Shares** divide `nightly_capacity` among the shows, then their departments, then their people.
-  Someone in two departments has a separate share and total in each.
+  Someone in two departments has a separate share and total in each. After a change, they're divided
+  afresh.
 - **Fading** takes `fade_percent` (10 by default) off each person's usage and credit every day.
   Their usage and their *balance* (usage less credit) are rounded toward 0, and their credit is the
   difference.
-- **The allowance** is where rendering one's share every night levels off: the nightly share × 100
-  ÷ `fade_percent`.
+- **The allowance** is where rendering one's share every night levels off: the nightly share × 100 ÷
+  `fade_percent`. A raise counts at once, but a cut comes in gradually, since the allowance is never
+  less than yesterday's, faded by a day, plus the nightly share.
+- **A newcomer** starts empty, and is listed after its siblings. Whoever left can join again, and
+  gets back their place, totals and allowance. A returning team's members each have to join again.
+- **A leaver's** share becomes 0, and everyone in a leaving team leaves too. Their totals go on
+  fading and their debts are collected, and all of it still counts in their teams. So do their late
+  jobs and lending, but no boost covers them.
 - **Lending** earns `reward_percent` (50 by default) of the units lent, as credit.
 - **A boost** covers the part of a job that would take its submitter above their allowance. That
   part is *owed*, and doesn't fade. From the day after the deadline it's added to their usage, in
@@ -61,6 +79,7 @@ Each show, department and person has the first tier that applies to it:
 
 | Tier | When |
 |-|-|
+| left | It has left, and hasn't joined again |
 | boosted | It, or a team it's in, has a boost with units left |
 | throttled | Its usage, less its credit, is above its allowance |
 | repaying | A boost is being collected back from it, or from one of its members |
@@ -78,6 +97,9 @@ Another project adds it with `stet add DIR studio/render_usage`, and then import
 It reads no files and no clock. Build a `Studio` from a `Plan` (src/studio.stet), tell a `Ledger`
 what happens (src/ledger.stet), and ask for all the `standings` or the `standing_of` one path
 (src/standing.stet). Days are numbered as by `time.Date.day_number`.
+
+A ledger's `set_share`, `join`, `leave` and `set_capacity` change its studio as they're called. Jobs
+that are already recorded stay as they were charged, so make a day's changes before its jobs.
 
 ```stet
 import render_usage { Department, Ledger, Person, Plan, Policy, Show, Studio, standing_of }
@@ -100,48 +122,62 @@ test "a team is told when it would recover" {
 
 Proved of the library, for every call that returns:
 
-- **The tree.** A studio has exactly its plan's shows, departments and people, each with its slice of
-  the capacity. Everyone has an account of their own in each of their departments, which is counted
-  once there and once in its show. That a plan is refused only if two siblings have one name is only
-  tested.
+- **The tree.** A new studio has exactly its plan's shows, departments and people, with their
+  shares. Whatever has changed since, each has its slice of the capacity. Everyone has an account of
+  their own in each of their departments, which is counted once there and once in its show. That a
+  plan is refused only if two siblings have one name is only tested.
 - **Standings.** Every show, department and person has one, which lists its members in the plan's
-  order. Its usage, credit and debt are the sums over its own people's accounts, and over those
-  members. Its allowance and its tier are the ones described above.
-- **What's accepted.** A job or lending is accepted exactly when it names a person in the studio, and
-  the studio's lifetime usage or credit stays within 2^63 − 1. A boost is accepted exactly when its
-  holder is in the studio and its deadline hasn't passed. None of the three calls can panic. A
-  refused call changes nothing, and nor does a killed job. A refusal gives the right reason,
-  though the name that it quotes is only tested.
+  order, and then in the order that they first joined. Its usage, credit and debt are the sums over
+  its own people's accounts, and over those members. Its allowance and its tier are the ones
+  described above.
+- **Changes.** A share or a leave is accepted exactly for someone who's present. A join is accepted
+  exactly for a show, or a name in a show or department that's present, that isn't empty or present
+  itself. A refusal gives a true reason, and changes nothing. A change does what's described above
+  and no more: it alters nobody's usage, credit or debt, no boost, and nobody's allowance of
+  yesterday. That the command's reports of earlier days stay the same is only tested.
+- **What's accepted.** A job or lending is accepted exactly when it names a person who is or was in
+  the studio, and the studio's lifetime usage or credit stays within 2^63 − 1. A boost is accepted
+  exactly when its holder is present and its deadline hasn't passed. None of the three calls can
+  panic. A refused call changes nothing, and nor does a killed job. A refusal gives the right
+  reason, though the name that it quotes is only tested, as it is for a change.
 - **Jobs.** A finished job adds exactly its units to its submitter's usage and debt together, and
   changes nobody else's.
 - **Boosts.** Granting one changes nobody's usage, credit or debt. It lends only to those under its
-  holder, only through its deadline, and in all no more than was granted. Boosts cover as much as
-  they can of the part of a job that's above the allowance, earliest deadline first and then oldest.
-  What they lend is owed by the submitter. None of it is collected through that boost's deadline,
-  and all of it is within the `repay_days` that follow. That loans with one deadline are joined, and
-  so repaid evenly, is only tested.
-- **Days.** Advancing any number of days at once gives the same ledger as advancing them one by one.
-- **Nightly shares.** A person whose finished jobs add up to at most their nightly share each day is
-  never throttled and never owes anything, whatever anyone else does. The same goes for a team whose
-  people all do that. They have to start free of debt and with room for that day's share, as
-  everyone does in a new ledger.
+  holder who haven't left, only through its deadline, and in all no more than was granted. Boosts
+  cover as much as they can of the part of a job that's above the allowance, earliest deadline first
+  and then oldest. What they lend is owed by the submitter. None of it is collected through that
+  boost's deadline, and all of it is within the `repay_days` that follow. That loans with one
+  deadline are joined, and so repaid evenly, is only tested.
+- **Days.** Advancing any number of days at once gives the same ledger as advancing them one by one,
+  even while allowances fall.
+- **Nightly shares.** A person whose finished jobs of the day never add up to more than their
+  nightly share, as it then stands, is never throttled and never owes anything, whatever anyone else
+  does and however the studio changes. The same goes for a team whose people all do that. They and
+  the team have to start free of debt and with room for that day's share, as everyone does in a new
+  ledger, and every newcomer does. A cut that follows the day's jobs can put those over the share
+  (see NOTES.md).
 - **Lending** adds its reward to the lender's credit, and changes nobody's usage or debt. It can't
-  throttle anyone or put off their recovery, as long as no more jobs follow. A smaller loan never has
-  a larger instalment, and of two accounts, the one with no higher a balance and no larger
+  throttle anyone or put off their recovery, as long as no more jobs follow. A smaller loan never
+  has a larger instalment, and of two accounts, the one with no higher a balance and no larger
   instalments never gets the higher balance by waiting. That a lender stays no worse off through
   their later jobs is only tested, and can be false if colleagues share their boosts (see NOTES.md).
-- **Recovery.** Whoever is throttled is given a day. If none of their people finishes a job or lends,
-  and no new boost covers them, they're throttled until that day and not on it, whatever anyone else
-  does. They're throttled on the eve of the `for good` day, and never from then on.
+- **Recovery.** Whoever is throttled is given a day. If none of their people finishes a job or
+  lends, no new boost covers them and the studio changes no further, they're throttled until that
+  day and not on it, whatever anyone else does and however their allowance is falling. They're
+  throttled on the eve of the `for good` day, and never from then on.
 
 The command is only tested: reading the files, putting the log in order and printing the report.
 Besides examples, the library and the whole command are each compared with a plain model
 (src/model.tests), on generated trees with uneven shares, and on generated histories and unsorted
-logs. Those have up to 27 people and 24 events. test/large.sh runs a million events.
+logs with changes among them. Those start with up to 27 people, and have up to 24 events.
+test/large.sh runs a million events, with and without 5,000 changes.
 
-Checked at run time: indexes and overflow, in building a studio, advancing days and working out
-standings. The first two are proved to come to an end. That standings do is only tested.
+Checked at run time: indexes and overflow, in building or changing a studio, advancing days and
+working out standings. Building and advancing are proved to come to an end. That changes and
+standings do is only tested.
 
 A million events for 5,000 people take about a second and 130 MB. With the slowest policy (1% fading
 and ten years to repay) and everyone throttled, they take about 15 seconds. A job above the
 allowance looks through the studio's open boosts, so with 10,000 open at once they take about 7.
+Each change divides the whole studio's shares afresh, so 5,000 of them add about 0.2 seconds, and a
+million take about 20.
