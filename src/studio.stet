@@ -273,6 +273,7 @@ pub fn is_within(path: Str, outer: Str) -> Bool {
 fn Studio.add_show(edit self, show: Show) {
   spec first = old @parties.size
   claim @policy == old @policy and (old @parties).is_prefix_of(@parties)
+  claim every id in first..@parties.size { not @parties[id].has_left }
   claim if succeeds {
     is_show(@parties, first, show, old @seat_count)
       and @shows.size == old @shows.size + 1
@@ -305,6 +306,10 @@ fn Studio.add_department(edit self, path: Str, show: PartyId, department: Depart
   spec first = old @parties.size
   claim @policy == old @policy and @shows == old @shows and @parties.size >= first
   claim every other, was in old @parties { other == show or @parties[other] == was }
+  claim every id in 0..@parties.size {
+    if @parties[id].has_left { id < first and id != show }
+  }
+
   claim if succeeds {
     is_department(@parties, first, path, department, old @seat_count)
       and @parties[show] == Party { ..(old @parties)[show], role: @parties[show].role }

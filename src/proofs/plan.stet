@@ -2,13 +2,14 @@
 part of studio
 
 // The studio has the plan's shows, departments and people, in order, and nobody else. Each has its
-// share. A person's seat is their position among all of the plan's people, so every seat is in
-// exactly one department.
+// share, and none has left. A person's seat is their position among all of the plan's people, so
+// every seat is in exactly one department.
 pub spec fn Studio.follows(self, plan: Plan) -> Bool {
   @policy == plan.policy
     and @seat_count == headcount(plan.shows)
     and @parties.size == party_count(plan.shows)
     and @shows.size == plan.shows.size
+    and (every party in @parties { not party.has_left })
     and every at, id in @shows { has_show_at(@parties, id, plan, at) }
 }
 
