@@ -1,11 +1,13 @@
 # Notes
 
 ## Open questions
-- **What is a day's nightly share, if it changes after that day's jobs?** The one that now stands,
-  as it is for the allowance. So a library caller who records a job and then cuts that person's
-  share on the same day can throttle someone who was within their share when they rendered. The
-  command never does this, since it applies a day's changes first. The alternative is for a cut to
-  start on the next day.
+- **Does an extension also put off what was already borrowed?** Yes. The ticket doesn't say, but
+  it's still the same boost, and rule 4 forbids collecting before its deadline. The alternative is
+  for earlier loans to keep the old deadline, which would need a change to rule 4.
+- **Is a loan that's put off joined with others that have its new deadline?** Yes, as any loans with
+  one deadline are. Nothing is collected through that deadline, but joining evens out the odd units,
+  so a few can come sooner. Over 7 days, loans of 3 and 4 are each repaid on the last days, and
+  together at 1 a day. The alternative is to repay each by itself, less evenly.
 
 ## Rules that must always hold
 1. My department's total is exactly the sum of its members' usage there, and my show's total is the
@@ -14,7 +16,7 @@
 3. Advancing a week, or any number of days, at once gives the same as advancing one day at a time,
    even while allowances fall.
 4. I pay for each finished job exactly once. What a boost covered is collected in full, and never
-   before its deadline has passed.
+   before its deadline, as extended, has passed.
 5. If I keep to each day's nightly share, I am never throttled and never owe, however the studio
    changes. Nor is my team, if we all do. Lending my machine never counts against me, apart from the
    exception below.
@@ -23,15 +25,19 @@
 7. A boost lends no more than was granted, and only to those under its holder who haven't left.
 8. A change to the studio never rewrites the past. Earlier days' reports stay the same, and making
    it alters nobody's usage, credit or debt.
+9. An extension gives me more time, and never more units. Reports of the days before it stay the
+   same.
 
 **The exception to rule 5,** which the owner has accepted. Credit is spent before a shared boost, so
 a lender borrows less. But if colleagues draw on the same boosts, and those have different
-deadlines, that can move the lender's loan to another boost. They then repay on other days, and can
-be throttled on one of those where they otherwise wouldn't be. The difference can be as large as the
-loan.
+deadlines, as granted or as extended, that can move the lender's loan to another boost. They then
+repay on other days, and can be throttled on one of those where they otherwise wouldn't be. The
+difference can be as large as the loan.
 
 ## Other rules
 - A share is a slice of the nightly capacity, and not of what everyone used.
+- A day's nightly share is the one that now stands. So a library caller should make a day's changes
+  before its jobs, or a cut can throttle someone who was within their share when they rendered.
 - A share may be 0, and isn't the same as having left. A nightly share is rounded down before its
   allowance is worked out, so less than one unit a night gives no allowance.
 - Each show, department and person is judged by its own totals, so a throttled team doesn't drag its
@@ -48,22 +54,27 @@ loan.
   and their late jobs and lending still count.
 - A leaver's boost stays open, and covers them again if they're back by its deadline. A team's boost
   covers those who join after it was granted.
-- A `share`, `leave` or boost needs someone who's present. A `join` needs someone who isn't, in a
-  team that is. A job or lending needs someone who has joined by that day.
+- A `share`, `leave`, boost or extension needs someone who's present. A `join` needs someone who
+  isn't, in a team that is. A job or lending needs someone who has joined by that day.
 - Names are compared exactly, spaces included. They can't be empty or hold a `/`, and siblings can't
   have the same one.
 - `fade_percent` is 1 to 100, `reward_percent` is 0 to 100, and `repay_days` is 1 to 3,650. A share
   is at most 4,294,967,295, and the capacity 92,233,720,368,547,758.
 - A day's events count in full on that day, and first fade on the next.
-- The command applies a day's changes first, then its boosts and lending, and then its jobs, each in
-  the log's order. That decides who gets the last of a boost, and refuses a boost on the day that
-  its holder leaves. The library applies each call as it's made.
-- Of several boosts, the one with the earliest deadline is drawn on first, and then the oldest.
+- The command applies a day's changes first, then its boosts, extensions and lending, and then its
+  jobs, each in the log's order. That decides who gets the last of a boost, and refuses a boost or
+  an extension on the day that its holder leaves. The library applies each call as it's made.
+- Of several boosts, the one with the earliest deadline is drawn on first, and then the one that was
+  granted first, whether or not they've been extended.
+- An extension moves each boost of exactly its holder whose deadline hasn't passed and is earlier,
+  even one that's used up. One that would move none is refused.
+- What those boosts have lent moves with them, even if the borrower has left. What the same people
+  owe for other boosts stays where it was.
 - A boost is repaid without interest, by whoever used it, and what's left of it lapses.
 - A boost doesn't lower usage that's already there, so a throttle comes back once it's used up.
 - The day of a debt's last instalment still counts as repaying.
-- A forecast assumes no more lending or changes either. It includes the repayments that are still to
-  come, and follows the allowance as it falls.
+- A forecast assumes no more lending, changes or extensions either. It includes the repayments that
+  are still to come, and follows the allowance as it falls.
 - One bad event stops the report. Events after the `--on` day have to be well formed, but aren't
   checked against the studio. Nor is the name in a `join`, or an empty `who` in a job, lending or
   boost.
