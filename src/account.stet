@@ -1,8 +1,8 @@
 // One person's usage, credit and debts in one department.
 part proofs/account
 
-import ./debt { Debt, lent_until }
-import ./policy { Day, Policy, Units }
+import ./debt { Debt, Loan, lent_until, loans_until }
+import ./policy { Day, Policy, RepayDays, Units }
 
 pub type Account {
   pub readonly usage: Units = 0,
@@ -51,17 +51,17 @@ pub fn Account.excess(self, units: Units, allowance: Units) -> Units {
 pub fn Account.reward(edit self, credit: Units) { @credit += credit }
 
 // Charges for a job. The part of it that's on loan becomes debt, and the rest becomes usage.
-pub fn Account.charge(edit self, units: Units, on_loan: [Debt] = []) {
+pub fn Account.charge(edit self, units: Units, on_loan: [Loan], repay_days: RepayDays) {
   require on_loan.sum(loan => loan.units) <= units
   claim @credit == old @credit
   claim @usage == old @usage + units - on_loan.sum(loan => loan.units)
   claim if on_loan.is_empty() { @debts == old @debts }
   claim every day: Int {
-    lent_until(@debts, day) == lent_until(old @debts, day) + lent_until(on_loan, day)
+    lent_until(@debts, day) == lent_until(old @debts, day) + loans_until(on_loan, day)
   }
 
   claim every debt in @debts {
-    any other in old @debts + on_loan { other.repay_days == debt.repay_days }
+    debt.repay_days == repay_days or any other in old @debts { other.repay_days == debt.repay_days }
   }
 
   claim every day: Int {
@@ -70,7 +70,7 @@ pub fn Account.charge(edit self, units: Units, on_loan: [Debt] = []) {
 
   for at, loan in on_loan {
     invariant every day: Int {
-      lent_until(@debts, day) == lent_until(old @debts, day) + lent_until(on_loan[..at], day)
+      lent_until(@debts, day) == lent_until(old @debts, day) + loans_until(on_loan[..at], day)
     }
 
     invariant every day: Int {
@@ -78,7 +78,7 @@ pub fn Account.charge(edit self, units: Units, on_loan: [Debt] = []) {
         or @liability(day) == (old self).liability(day) + on_loan[..at].sum(other => other.units)
     }
 
-    @borrow(loan)
+    @borrow(loan, repay_days)
   }
 
   @usage += units - on_loan.sum(loan => loan.units)
@@ -86,10 +86,10 @@ pub fn Account.charge(edit self, units: Units, on_loan: [Debt] = []) {
 
 // Debts on the same terms are joined, so that many small jobs are repaid as evenly as one large
 // one.
-pub fn Account.borrow(edit self, loan: Debt) {
+pub fn Account.borrow(edit self, loan: Loan, repay_days: RepayDays) {
   claim @usage == old @usage and @credit == old @credit
   claim every day: Int {
-    lent_until(@debts, day) == lent_until(old @debts, day) + lent_until([loan], day)
+    lent_until(@debts, day) == lent_until(old @debts, day) + loans_until([loan], day)
   }
 
   claim every day: Int {
@@ -97,10 +97,10 @@ pub fn Account.borrow(edit self, loan: Debt) {
   }
 
   match @debts.find_where(
-    debt => debt.deadline == loan.deadline and debt.repay_days == loan.repay_days
+    debt => debt.deadline == loan.deadline and debt.repay_days == repay_days
   ) {
-    some(at) => @debts[at].units += loan.units
-    none => @debts.push(loan)
+    some(at) => @debts[at].add(loan.holder, loan.units)
+    none => @debts.push(Debt.of(loan, repay_days))
   }
 }
 
@@ -179,5 +179,5 @@ pub fn Account.next_instalment_day(self, day: Int) -> Int? {
     if day < later < (result else later + 1) { is_quiet(@debts, later) }
   }
 
-  @debts.filter(debt => debt.last_day() > day).map(debt => max(debt.deadline, day) + 1).min()
+  @debts.filter_map(debt => debt.next_instalment_day(day)).min()
 }

@@ -2,7 +2,7 @@ const tenth = Policy { nightly_capacity: 0, fade_percent: 10 }
 
 test "usage fades day by day, in whole units" {
   var account = Account.new()
-  account.charge(1000)
+  account.charge(1000, on_loan: [], repay_days: 7)
   account.advance(tenth, 0, 0)
   expect account.usage == 1000
   account.advance(tenth, 0, 7)
@@ -11,7 +11,7 @@ test "usage fades day by day, in whole units" {
 
 test "any usage fades to nothing" (policy: Policy, units: Units) {
   var account = Account.new()
-  account.charge(units)
+  account.charge(units, on_loan: [], repay_days: 7)
   account.advance(policy, 0, 2_000_000)
   expect account.usage == 0
 }
@@ -22,7 +22,7 @@ test "credit fades at the policy's rate to within a unit, and ends at nothing" (
   credit: Units,
 ) {
   var account = Account.new()
-  account.charge(usage)
+  account.charge(usage, on_loan: [], repay_days: 7)
   account.reward(credit)
   account.advance(policy, 0, 1)
   expect (account.credit - policy.faded(credit)).abs() <= 1
@@ -32,7 +32,7 @@ test "credit fades at the policy's rate to within a unit, and ends at nothing" (
 
 test "instalments become usage, and then fade" {
   var account = Account.new()
-  account.borrow(Debt { units: 300, deadline: 1, repay_days: 2 })
+  account.borrow(Loan { holder: "fx", units: 300, deadline: 1 }, repay_days: 2)
   var seen = List<(Int, Int, Bool)>()
   for day in 1..=4 {
     account.advance(tenth, day - 1, day)
@@ -46,7 +46,7 @@ test "instalments become usage, and then fade" {
 test "small debts with one deadline are repaid as one" {
   var account = Account.new()
   for _ in 0..70 {
-    account.borrow(Debt { units: 1, deadline: 0, repay_days: 7 })
+    account.borrow(Loan { holder: "fx", units: 1, deadline: 0 }, repay_days: 7)
   }
 
   account.advance(tenth, 0, 1)
@@ -55,8 +55,8 @@ test "small debts with one deadline are repaid as one" {
 
 test "a long quiet stretch doesn't skip an instalment" {
   var account = Account.new()
-  account.borrow(Debt { units: 300, deadline: 2_000_000, repay_days: 2 })
-  account.borrow(Debt { units: 50, deadline: 5, repay_days: 2 })
+  account.borrow(Loan { holder: "fx", units: 300, deadline: 2_000_000 }, repay_days: 2)
+  account.borrow(Loan { holder: "fx", units: 50, deadline: 5 }, repay_days: 2)
   account.advance(tenth, 0, 2_000_001)
   expect account.totals(2_000_001) == Totals { usage: 150, credit: 0, owed: 150 }
 }

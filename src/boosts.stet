@@ -1,6 +1,6 @@
 // The emergency boosts that can still be drawn on.
-import ./debt { Debt, lent_until }
-import ./policy { Day, RepayDays, Units }
+import ./debt { Loan, loans_until }
+import ./policy { Day, Units }
 import ./studio { is_within, lies_in }
 
 // `holder` is the path of a show, a department or a person. The deadline is its last usable day.
@@ -55,25 +55,24 @@ pub fn Boosts.covers(self, path: Str) -> Bool {
   @open.any(boost => boost.covers(path))
 }
 
-// Takes as much of `wanted` as the boosts that cover this path have left, and returns the debts.
-pub fn Boosts.draw(edit self, path: Str, wanted: Units, repay_days: RepayDays) -> List<Debt> {
-  claim result.sum(debt => debt.units) == min(wanted, available(old @open, path))
-  claim every debt in result {
-    debt.units > 0 and any boost in old @open { debt.deadline == boost.deadline }
+// Takes as much of `wanted` as the boosts that cover this path have left, and returns the loans.
+pub fn Boosts.draw(edit self, path: Str, wanted: Units) -> List<Loan> {
+  claim result.sum(loan => loan.units) == min(wanted, available(old @open, path))
+  claim every loan in result {
+    loan.units > 0 and any boost in old @open { loan.deadline == boost.deadline }
   }
 
   claim (old self).lends_to(path, self)
 
   // What a boost loses is what's owed for it.
-  claim every debt in result { debt.repay_days == repay_days }
   claim every day: Int {
-    lent_until(result, day) == (old self).left_until(day) - @left_until(day)
+    loans_until(result, day) == (old self).left_until(day) - @left_until(day)
   }
 
-  var debts = List<Debt>(), needed = wanted
+  var loans = List<Loan>(), needed = wanted
   for done, edit boost in @open {
     invariant needed == max(wanted - available((old @open)[..done], path), 0)
-    invariant debts.sum(debt => debt.units) == wanted - needed
+    invariant loans.sum(loan => loan.units) == wanted - needed
     invariant needed == 0
       or every at in 0..done { @open[at].left == 0 or not lies_in(path, @open[at].holder) }
 
@@ -82,10 +81,10 @@ pub fn Boosts.draw(edit self, path: Str, wanted: Units, repay_days: RepayDays) -
     units = min(needed, boost.left)
     boost.left -= units
     needed -= units
-    debts.push(Debt { units, deadline: boost.deadline, repay_days })
+    loans.push(Loan { holder: boost.holder, units, deadline: boost.deadline })
   }
 
-  debts
+  loans
 }
 
 // Whatever is left of a boost lapses once its deadline has passed.

@@ -1,12 +1,36 @@
 // What someone used of a boost, and the daily instalments in which it is collected back.
 import ./policy { Day, RepayDays, Units }
 
-// A debt doesn't fade. Its instalments follow from the day alone, so no progress is stored.
-pub data Debt { units: Units, deadline: Day, repay_days: RepayDays }
+// What one job took from one boost.
+pub data Loan { holder: Text, units: Units, deadline: Day }
+
+// How much of a debt was lent by this holder's boosts.
+pub data Part { holder: Text, units: Units }
+
+// All of someone's loans that have one deadline. A debt doesn't fade. Its instalments follow from
+// the day alone, so no progress is stored.
+pub data Debt { units: Units, deadline: Day, repay_days: RepayDays, parts: List<Part> = [] }
+
+pub fn Debt.of(loan: Loan, repay_days: RepayDays) -> Debt {
+  parts: List<Part> = [Part { holder: loan.holder, units: loan.units }]
+  Debt { units: loan.units, deadline: loan.deadline, repay_days, parts }
+}
+
+pub fn Debt.add(edit self, holder: Str, units: Units) {
+  @units += units
+  match @parts.find_where(lent => lent.holder == holder) {
+    some(at) => @parts[at].units += units
+    none => @parts.push(Part { holder, units })
+  }
+}
 
 pub fn Debt.last_day(self) -> Int { @deadline + @repay_days }
 
 pub fn Debt.is_being_repaid(self, day: Int) -> Bool { @deadline < day <= @last_day() }
+
+pub fn Debt.next_instalment_day(self, day: Int) -> Int? {
+  if @last_day() > day { max(@deadline, day) + 1 } else { none }
+}
 
 // The schedule: nothing through the deadline, and then an even part each day until all is paid.
 // The odd units go one each to the last days. If they were spread out, their days would depend on
@@ -47,4 +71,8 @@ pub fn Debt.owed(self, day: Int) -> Units { @units - @collected_by(day) }
 // How much was borrowed against this deadline.
 pub spec fn lent_until(debts: [Debt], deadline: Int) -> Int {
   debts.sum(debt => if debt.deadline == deadline { debt.units } else { 0 })
+}
+
+pub spec fn loans_until(loans: [Loan], deadline: Int) -> Int {
+  loans.sum(loan => if loan.deadline == deadline { loan.units } else { 0 })
 }

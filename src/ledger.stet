@@ -137,8 +137,8 @@ pub fn Ledger.record_job(edit self, submitter: Str, units: Units, outcome: Outco
 
   // A boost covers only what's above the allowance, so a careful artist never runs up a debt.
   excess = if @studio.parties[id].has_left { 0 } else { account.excess(units, allowance) }
-  debts = @boosts.draw(submitter, excess, @studio.policy.repay_days)
-  account.charge(units, on_loan: debts)
+  loans = @boosts.draw(submitter, excess)
+  account.charge(units, on_loan: loans, repay_days: @studio.policy.repay_days)
 }
 
 // Records that others rendered this much on the lender's workstation today.

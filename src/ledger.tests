@@ -1,3 +1,4 @@
+import ./debt { Part }
 import ./fixtures { ann, bo, small_ledger }
 
 test "a finished job is charged to its seat alone" {
@@ -70,6 +71,15 @@ test "the boost with the earliest deadline is drawn on first" {
   ledger.grant_boost("aurora", 100, deadline: 2)
   ledger.record_job(ann, 1300, :finished)
   expect borrowed(ledger, 0) == [(100, 2), (200, 9)]
+}
+
+test "loans with one deadline make one debt, which knows whose boosts lent it" {
+  var ledger = small_ledger()
+  for holder in [ann, "aurora", ann] { ledger.grant_boost(holder, 100, deadline: 2) }
+  ledger.record_job(ann, 1250, :finished)
+  expect borrowed(ledger, 0) == [(250, 2)]
+  expect ledger.accounts[0].debts[0].parts
+    == [Part { holder: ann, units: 150 }, Part { holder: "aurora", units: 100 }]
 }
 
 test "a boost can be used on its deadline, and what's left then lapses for free" {

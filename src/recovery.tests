@@ -1,11 +1,11 @@
-import ./debt { Debt }
+import ./debt { Loan }
 import ./policy { Units }
 
 const tenth = Policy { nightly_capacity: 0, fade_percent: 10 }
 
 fn account_with(usage: Units, credit: Units = 0) -> Account {
   var account = Account.new()
-  account.charge(usage)
+  account.charge(usage, on_loan: [], repay_days: 7)
   account.reward(credit)
   account
 }
@@ -28,7 +28,7 @@ test "each member's usage is rounded by itself" {
 
 test "a repayment that's under way delays the recovery" {
   var account = account_with(1100)
-  account.borrow(Debt { units: 600, deadline: 0, repay_days: 3 })
+  account.borrow(Loan { holder: "fx", units: 600, deadline: 0 }, repay_days: 3)
 
   // 1190 1271 1343 1208 1087 978
   expect forecast([account], tenth, 0, allowance: 1000, nightly_share: 100) == on(6)
@@ -37,7 +37,7 @@ test "a repayment that's under way delays the recovery" {
 test "a later repayment is reported as a relapse, however far off it is" {
   deadline = each(20, 2_932_896)
   var account = account_with(1100)
-  account.borrow(Debt { units: 1050, deadline, repay_days: 1 })
+  account.borrow(Loan { holder: "fx", units: 1050, deadline }, repay_days: 1)
   lasting_day = if deadline == 20 { 23 } else { deadline + 2 }
   expect forecast([account], tenth, 0, allowance: 1000, nightly_share: 100)
     == Recovery { first_day: 1, lasting_day }
@@ -49,7 +49,7 @@ test "a forecast follows the allowance as it falls" {
 
 test "a later repayment is judged by the allowance of its own day" {
   var account = account_with(0)
-  account.borrow(Debt { units: 600, deadline: 1000, repay_days: 1 })
+  account.borrow(Loan { holder: "fx", units: 600, deadline: 1000 }, repay_days: 1)
   expect forecast([account], tenth, 0, allowance: 1000, nightly_share: 50)
     == Recovery { first_day: 0, lasting_day: 1003 }
 }
