@@ -104,6 +104,21 @@ pub fn Account.borrow(edit self, loan: Loan, repay_days: RepayDays) {
   }
 }
 
+// What's owed for this holder's boosts follows them to their new deadline. A debt whose deadline
+// has passed stays as it is.
+pub fn Account.put_off(edit self, holder: Str, today: Day, deadline: Day, repay_days: RepayDays) {
+  var units = 0
+  for edit debt in @debts {
+    if today <= debt.deadline < deadline { units += debt.take_out(holder) }
+  }
+
+  if units == 0 { return }
+
+  // An empty debt would count as being repaid.
+  @debts.retain(debt => debt.units > 0)
+  @borrow(Loan { holder, units, deadline }, repay_days)
+}
+
 // All that this account has to answer for: its usage, and what's still to be collected.
 pub spec fn Account.liability(self, today: Int) -> Int {
   @usage + @debts.sum(debt => debt.units - debt.due_by(today))

@@ -4,9 +4,14 @@ import ./policy { Day, Units }
 import ./studio { is_within, lies_in }
 
 // `holder` is the path of a show, a department or a person. The deadline is its last usable day.
-pub data Boost { holder: Text, left: Units, deadline: Day }
+pub data Boost { holder: Text, left: Units, deadline: Day, granted: Granted }
 
-// The earliest deadline comes first, so that as little as possible lapses unused.
+// The day on which a boost was granted, and how many were open then. None lapses during a day, so
+// each grant's is greater than all before it, with no counter that could run out.
+pub type Granted = (Day, Size)
+
+// The earliest deadline comes first, so that as little as possible lapses unused, and then the
+// boost that was granted first.
 pub type Boosts { pub readonly open: List<Boost> = [] }
   claim every at, boost in @open {
     every earlier in 0..at { @open[earlier].deadline <= boost.deadline }
@@ -21,6 +26,19 @@ pub fn Boosts.grant(edit self, take boost: Boost) {
 
   at = @open.partition_point(other => other.deadline <= boost.deadline)
   @open.insert(at, boost)
+}
+
+// Gives this deadline to each of the holder's own boosts that has an earlier one.
+pub fn Boosts.extend(edit self, holder: Str, deadline: Day) {
+  for edit boost in @open {
+    if boost.is_moved_by(holder, deadline) { boost.deadline = deadline }
+  }
+
+  @open.sort_by(boost => (boost.deadline, boost.granted))
+}
+
+pub fn Boost.is_moved_by(self, holder: Str, deadline: Day) -> Bool {
+  @deadline < deadline and @holder == holder
 }
 
 // How much can still be borrowed by whoever has this path.

@@ -24,6 +24,14 @@ pub fn Debt.add(edit self, holder: Str, units: Units) {
   }
 }
 
+// Takes out what this holder's boosts lent, and returns how much that was.
+pub fn Debt.take_out(edit self, holder: Str) -> Units {
+  units = @parts.sum(lent => if lent.holder == holder { lent.units } else { 0 })
+  @parts.retain(lent => lent.holder != holder)
+  @units -= units
+  units
+}
+
 pub fn Debt.last_day(self) -> Int { @deadline + @repay_days }
 
 pub fn Debt.is_being_repaid(self, day: Int) -> Bool { @deadline < day <= @last_day() }

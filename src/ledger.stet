@@ -38,6 +38,7 @@ pub type Refusal =
   | not_a_team(Text)
   | empty_name
   | deadline_passed
+  | nothing_to_extend(Text)
   | too_many_units
   | outside_calendar
 
@@ -51,6 +52,7 @@ Refusal is Shown {
       :not_a_team(path) => "{path} is a person, and only a show or a department can be joined"
       :empty_name => "a name can't be empty"
       :deadline_passed => "a boost's deadline can't be before the day it's granted"
+      :nothing_to_extend(path) => "{path} has no open boost of its own with an earlier deadline"
       :too_many_units => "the studio's units add up to more than can be counted"
       :outside_calendar => "the calendar ends with the year 9999"
     }
@@ -196,7 +198,21 @@ pub fn Ledger.grant_boost(edit self, holder: Str, units: Units, deadline: Day) f
 
   _ = @find_present(holder)
   if deadline < @today { fail Refusal.deadline_passed }
-  @boosts.grant(Boost { holder, left: units, deadline })
+  @boosts.grant(Boost { holder, left: units, deadline, granted: (@today, @boosts.open.size) })
+}
+
+// Gives a later deadline to each of the holder's own boosts whose deadline hasn't passed and is
+// earlier. What they have already lent isn't collected until the new one has passed.
+pub fn Ledger.extend_boosts(edit self, holder: Str, deadline: Day) fails Refusal {
+  id = @find_present(holder)
+  if not @boosts.open.any(boost => boost.is_moved_by(holder, deadline)) {
+    fail Refusal.nothing_to_extend(holder)
+  }
+
+  @boosts.extend(holder, deadline)
+  for seat in @studio.seats_in(id) {
+    @accounts[seat].put_off(holder, @today, deadline, @studio.policy.repay_days)
+  }
 }
 
 // Gives a show, a department or a person a new share, from now on.
@@ -233,6 +249,7 @@ pub fn Ledger.join(edit self, path: Str, share: Share) fails Refusal {
   claim if fails Refusal.not_a_team(_) { team_path(path) is some(team) and before.has_person(team) }
   claim never (fails Refusal.not_a_person(_)
     | Refusal.deadline_passed
+    | Refusal.nothing_to_extend(_)
     | Refusal.too_many_units
     | Refusal.outside_calendar)
   claim if fails { identical(self, old self) } else { before.gives_share(@studio, path, share) }

@@ -1,5 +1,5 @@
 import ./debt { Part }
-import ./fixtures { ann, bo, small_ledger }
+import ./fixtures { ann, bo, lighting, small_ledger }
 
 test "a finished job is charged to its seat alone" {
   var ledger = small_ledger()
@@ -183,5 +183,87 @@ test "leaving and joining again on one day leaves no trace" {
   before = ledger
   ledger.leave(ann)
   ledger.join(ann, 1)
+  expect ledger == before
+}
+
+test "an extension moves the holder's own earlier boosts, and keeps the order of granting" {
+  var ledger = small_ledger()
+  ledger.grant_boost(lighting, 1, deadline: 4)
+  ledger.grant_boost(ann, 2, deadline: 6)
+  ledger.advance(1)
+  ledger.grant_boost(lighting, 3, deadline: 9)
+  ledger.grant_boost(lighting, 4, deadline: 1)
+  ledger.grant_boost("aurora", 5, deadline: 3)
+  ledger.grant_boost(bo, 6, deadline: 6)
+  ledger.extend_boosts(lighting, 6)
+  expect ledger.boosts.open.map(boost => (boost.left, boost.deadline))
+    == [(5, 3), (1, 6), (2, 6), (4, 6), (6, 6), (3, 9)]
+}
+
+test "the order of granting outlasts boosts that have lapsed" {
+  var ledger = small_ledger()
+  for _ in 0..3 { ledger.grant_boost(bo, 9, deadline: 0) }
+  ledger.grant_boost(ann, 1, deadline: 5)
+  ledger.advance(1)
+  ledger.grant_boost(lighting, 2, deadline: 3)
+  ledger.extend_boosts(lighting, 5)
+  expect ledger.boosts.open.map(boost => boost.left) == [1, 2]
+}
+
+test "what a boost has lent moves with it, even if it's used up or the borrower has left" {
+  var ledger = small_ledger()
+  ledger.grant_boost(lighting, each(500, 5000), deadline: 3)
+  ledger.record_job(ann, 1300, :finished)
+  ledger.record_job(bo, 1200, :finished)
+  ledger.leave(bo)
+  ledger.advance(3)
+  ledger.extend_boosts(lighting, 6)
+  expect borrowed(ledger, 0) == [(300, 6)] and borrowed(ledger, 1) == [(200, 6)]
+}
+
+test "an extension takes only its holder's part of a debt, and joins it to the new deadline's" {
+  var ledger = small_ledger()
+  ledger.grant_boost(ann, 10, deadline: 3)
+  ledger.grant_boost(lighting, 20, deadline: 3)
+  ledger.grant_boost("aurora", 40, deadline: 6)
+  ledger.grant_boost(lighting, 80, deadline: 9)
+  ledger.record_job(ann, 1150, :finished)
+  ledger.extend_boosts(lighting, 6)
+  expect borrowed(ledger, 0) == [(10, 3), (60, 6), (80, 9)]
+  ledger.extend_boosts(lighting, 12)
+  expect borrowed(ledger, 0) == [(10, 3), (40, 6), (100, 12)]
+}
+
+test "an extension leaves the debt of a lapsed boost alone" {
+  var ledger = small_ledger()
+  ledger.grant_boost(ann, 70, deadline: 0)
+  ledger.grant_boost(ann, 140, deadline: 1)
+  ledger.record_job(ann, 1210, :finished)
+  ledger.advance(1)
+  ledger.extend_boosts(ann, 2_932_896)
+  expect borrowed(ledger, 0) == [(70, 0), (140, 2_932_896)]
+}
+
+// This is an open question in NOTES.md.
+test "a loan that's put off is repaid evenly with those that it joins" {
+  var ledger = small_ledger()
+  ledger.grant_boost(ann, 3, deadline: 0)
+  ledger.grant_boost(lighting, 4, deadline: 1)
+  ledger.record_job(ann, 1007, :finished)
+  ledger.extend_boosts(ann, 1)
+  expect [1, 2, 3, 8].map(day => ledger.accounts[0].totals(day).owed) == [7, 6, 5, 0]
+}
+
+test "an extension needs a holder who's present, and a boost of their own to move" {
+  var ledger = small_ledger()
+  ledger.grant_boost(ann, 1, deadline: 0)
+  for holder in [lighting, bo] { ledger.grant_boost(holder, 1, deadline: 3) }
+  ledger.leave(bo)
+  ledger.advance(1)
+  before = ledger
+  expect ledger.extend_boosts("auror", 6) fails :unknown("auror")
+  expect ledger.extend_boosts(bo, 6) fails :has_left("aurora/lighting/bo")
+  expect ledger.extend_boosts(each(ann, "aurora"), 6) fails :nothing_to_extend(_)
+  expect ledger.extend_boosts(lighting, each(0..=3)) fails :nothing_to_extend("aurora/lighting")
   expect ledger == before
 }
