@@ -84,6 +84,7 @@ type Step =
   | job(Pick, Amount, Outcome)
   | lend(Pick, Amount)
   | boost(Pick, Amount, Days)
+  | extend(Pick, Days)
   | wait(Days)
   | change(Change)
 
@@ -92,7 +93,10 @@ type Steps = List<Step> where it.size <= 24
 // `yesterday` is the allowance that it ended yesterday with.
 data Terms { share: Int, nightly_share: Int = 0, yesterday: Int = 0, has_left: Bool = false }
 
-data Grant { holder: Who, left: Int, deadline: Int }
+// `lent` is how much each seat has borrowed of it. Grants stay in the order that they were made.
+data Grant { holder: Who, left: Int, deadline: Int, lent: Map<Int, Int> = Map() }
+
+// What someone borrowed of all the boosts that ended on one day.
 data Loan { seat: Int, units: Int, deadline: Int, paid: Int = 0 }
 
 // A seat is a position in `people`.
@@ -228,6 +232,25 @@ pub fn Model.boost(edit self, holder: Who, units: Int, days: Int) {
   @grants.push(Grant { holder, left: units, deadline: @today + days })
 }
 
+// The holder of one of the boosts so far, since most others have nothing to extend.
+pub fn Model.boost_holder(self, pick: Pick) -> Who {
+  if @grants.is_empty() { @holder(pick) } else { @grants[pick % @grants.size].holder }
+}
+
+// Returns whether the extension is accepted.
+pub fn Model.extend(edit self, holder: Who, days: Int) -> Bool {
+  if not @is_present(holder) { return false }
+  var has_moved = false
+  for edit grant in @grants {
+    if grant.holder == holder and @today <= grant.deadline < @today + days {
+      grant.deadline = @today + days
+      has_moved = true
+    }
+  }
+
+  has_moved
+}
+
 // Takes the job one unit at a time.
 pub fn Model.render(edit self, seat: Int, units: Int) {
   who = @people[seat]
@@ -241,18 +264,28 @@ pub fn Model.render(edit self, seat: Int, units: Int) {
 
     if @balance([seat]) >= allowance and best is some(at) and @can_use(@grants[at], who) {
       @grants[at].left -= 1
-      deadline = @grants[at].deadline
-      match @loans.find_where(loan => loan.seat == seat and loan.deadline == deadline) {
-        some(found) => @loans[found].units += 1
-        none => @loans.push(Loan { seat, units: 1, deadline })
-      }
+      @grants[at].lent.increment(seat)
     } else {
       @usage[seat] += 1
     }
   }
 }
 
+// What this seat has borrowed of the boosts whose deadlines are from today through `last`.
+fn Model.borrowed(self, seat: Int, last: Int) -> Int {
+  @grants.sum(grant => if @today <= grant.deadline <= last {
+    grant.lent.get(seat) else 0
+  } else {
+    0
+  })
+}
+
 pub fn Model.next_day(edit self) {
+  for seat in 0..@people.size {
+    units = @borrowed(seat, last: @today)
+    if units > 0 { @loans.push(Loan { seat, units, deadline: @today }) }
+  }
+
   @today += 1
   for _, edit terms in @terms { terms.yesterday = terms.allowance(@fade) }
   for seat in 0..@people.size {
@@ -267,6 +300,11 @@ pub fn Model.next_day(edit self) {
     loan.paid += due
     @usage[loan.seat] += due
   }
+}
+
+fn Model.owed(self, seats: [Int]) -> Int {
+  seats.sum(seat => @borrowed(seat, last: Int.max_value()))
+    + @loans.filter(loan => seats.has(loan.seat)).sum(loan => loan.units - loan.paid)
 }
 
 fn Model.tier(self, who: Who, seats: [Int]) -> Tier {
@@ -284,7 +322,7 @@ fn Model.tier(self, who: Who, seats: [Int]) -> Tier {
 fn Model.recovery(self, who: Who, seats: [Int]) -> (Int, Int)? {
   if @tier(who, seats) != :throttled { return none }
   var idle = copy self, throttled = List<Bool>()
-  while idle.usage.sum() > 0 or idle.loans.any(loan => loan.paid < loan.units) {
+  while idle.usage.sum() > 0 or idle.owed(seats) > 0 {
     throttled.push(idle.tier(who, seats) == :throttled)
     idle.next_day()
   }
@@ -311,7 +349,7 @@ pub fn Model.row(self, who: Who) -> Row {
     usage: seats.sum(seat => @usage[seat]),
     credit: seats.sum(seat => @credit[seat]),
     allowance: @allowance(who),
-    owed: @loans.filter(loan => seats.has(loan.seat)).sum(loan => loan.units - loan.paid),
+    owed: @owed(seats),
     recovery: @recovery(who, seats),
   }
 }
@@ -371,6 +409,16 @@ fn expect_agreement(plan: Plan, steps: [Step]) {
           expect ledger.grant_boost(holder.path(), units, model.today + days) fails :has_left(_)
         }
       }
+      :extend(pick, days) => {
+        holder = model.boost_holder(pick)
+        if model.extend(holder, days) {
+          ledger.extend_boosts(holder.path(), deadline: model.today + days)
+        } else if model.is_present(holder) {
+          expect ledger.extend_boosts(holder.path(), model.today + days) fails :nothing_to_extend(_)
+        } else {
+          expect ledger.extend_boosts(holder.path(), model.today + days) fails :has_left(_)
+        }
+      }
       :wait(days) => {
         ledger.advance(days)
         for _ in 0..days { model.next_day() }
@@ -404,6 +452,28 @@ test "the library agrees with a plain model" (
 
 test "the library agrees with the model on any tree of shares" (shape: Shape, steps: Steps) {
   expect_agreement(shape.plan(), steps)
+}
+
+// Random steps seldom extend a boost that has lent, so here Ann and Bo have both borrowed, and she
+// from her show, her department and herself.
+type Soon = Days where it <= 3
+
+test "the library agrees with the model when boosts that have lent are extended" (
+  repay: Repay,
+  days: [Soon; 4],
+  extensions: [(Pick, Days, Soon); 4],
+  steps: Steps,
+) {
+  var plan = small_plan()
+  plan.policy.repay_days = repay
+  var history = List<Step>()
+  for at, holder in [0, 1, 2, 1] { history.push(:boost(holder, 101, days[at])) }
+  history += [:job(1, 1050, :finished), :job(0, 1270, :finished)]
+  for (pick, later, wait) in extensions {
+    history += [:extend(pick, later), :job(0, 130, :finished), :wait(wait)]
+  }
+
+  expect_agreement(plan, history + steps)
 }
 
 // Generated shapes lean toward small trees, so this one has every place filled.

@@ -101,6 +101,18 @@ test "a team is boosted through its deadline, repays for a week, and is then nor
   expect tiers == [Tier.boosted] + List.filled(7, Tier.repaying) + [Tier.normal]
 }
 
+test "extending a boost that's used up lifts no throttle, and puts off the relapse" {
+  var ledger = small_ledger()
+  ledger.grant_boost(lighting, 14_000, deadline: 30)
+  ledger.record_job(ann, 15_100, :finished)
+  before = of(ledger, ann)
+  ledger.extend_boosts(lighting, 900)
+  after = of(ledger, ann)
+  expect after.tier == :throttled and after.totals == before.totals
+  expect before.recovery == Recovery { first_day: 1, lasting_day: 60 }
+  expect after.recovery == Recovery { first_day: 1, lasting_day: 930 }
+}
+
 test "a boost lifts a throttle until it's used up" {
   var ledger = small_ledger()
   ledger.record_job(ann, 3000, :finished)
@@ -259,6 +271,7 @@ type Deed =
   | lending(Amount)
   | extra_lending(Amount)
   | boost(Level, Amount, Days)
+  | extend(Level, Days)
   | capacity(Amount)
   | leave
   | join
@@ -275,6 +288,11 @@ fn Deed.play(self, edit ledger: Ledger, is_generous: Bool) {
     :extra_lending(units) => if is_generous { ledger.record_lending(ann, units) }
     :boost(level, units, days) => if of(ledger, ann_and_her_teams[level]).tier != :left {
       ledger.grant_boost(ann_and_her_teams[level], units, ledger.today + days)
+    }
+    :extend(level, days) => {
+      holder = ann_and_her_teams[level]
+      ledger.extend_boosts(holder, ledger.today + days) catch :nothing_to_extend(_)
+        | :has_left(_) {}
     }
     :capacity(capacity) => ledger.set_capacity(capacity)
     :leave => if of(ledger, ann).tier != :left { ledger.leave(ann) }
