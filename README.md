@@ -41,6 +41,7 @@ reads them from standard input.
 | `killed` | show/department/person | What a job used before the workstation's owner killed it |
 | `lent` | show/department/person | What others rendered on this person's workstation |
 | `boost` | a show, show/department or show/department/person | What may be borrowed through the `deadline` |
+| `extend` | a boost's holder | Empty. The `deadline` is the new one |
 | `share` | a show, department or person, as for a boost | The new share |
 | `join` | the same | Its share |
 | `leave` | the same | Empty |
@@ -51,6 +52,11 @@ from lighting to comp:
 
     2027-01-09,leave,aurora/lighting/ann,,
     2027-01-09,join,brine/comp/ann,1,
+
+A day's extensions are applied along with its boosts and lending, before its jobs. This gives fx
+until the 6th:
+
+    2027-01-02,extend,aurora/fx,,2027-01-06
 
 ## How it counts
 
@@ -74,6 +80,9 @@ All amounts are whole units, such as core-minutes, and every division rounds dow
 - **A boost** covers the part of a job that would take its submitter above their allowance. That
   part is *owed*, and doesn't fade. From the day after the deadline it's added to their usage, in
   even instalments over `repay_days` (7 by default). Any odd units go one each to the last days.
+- **An extension** gives its deadline to each boost of exactly that holder whose own hasn't passed
+  and is earlier, and is refused if there's none. It adds no units. It's still the same boost, so
+  what it has already lent is collected from the day after the new deadline.
 
 Each show, department and person has the first tier that applies to it:
 
@@ -100,6 +109,7 @@ what happens (src/ledger.stet), and ask for all the `standings` or the `standing
 
 A ledger's `set_share`, `join`, `leave` and `set_capacity` change its studio as they're called. Jobs
 that are already recorded stay as they were charged, so make a day's changes before its jobs.
+`extend_boosts` extends a holder's boosts as it's called.
 
 ```stet
 import render_usage { Department, Ledger, Person, Plan, Policy, Show, Studio, standing_of }

@@ -1,4 +1,4 @@
-// Reads a CSV log of jobs, lending, boosts and changes to the studio, and plays it into a Ledger.
+// Reads a CSV log of jobs, lending, boosts, extensions and changes, and plays it into a Ledger.
 import csv
 import render_usage { Capacity, Day, Ledger, Outcome, Refusal, Share, Studio, Units, max_capacity }
 import time
@@ -11,6 +11,7 @@ pub type Action =
   | leave
   | capacity(Capacity)
   | boost(units: Units, deadline: Day)
+  | extend(deadline: Day)
   | lent(Units)
   | job(Units, Outcome)
 
@@ -22,6 +23,9 @@ pub type BadEvent =
   | who_unexpected(line: Size)
   | units_missing(line: Size)
   | units_unexpected(line: Size)
+  | new_deadline_missing(line: Size)
+  | holder_missing(line: Size)
+  | units_in_extension(line: Size)
   | share_too_large(line: Size)
   | capacity_too_large(line: Size)
   | refused(line: Size, refusal: Refusal)
@@ -31,11 +35,14 @@ BadEvent is Shown {
     match self {
       :header_missing => "the first line has to name the columns date, event, who and units"
       :deadline_missing(line) => "line {line}: a boost needs a deadline"
-      :deadline_unexpected(line) => "line {line}: only a boost has a deadline"
+      :deadline_unexpected(line) => "line {line}: only a boost or an extension has a deadline"
       :who_missing(line) => "line {line}: a share, a join or a leave needs a who"
       :who_unexpected(line) => "line {line}: a capacity has no who"
-      :units_missing(line) => "line {line}: every event but a leave needs units"
+      :units_missing(line) => "line {line}: every event but a leave or an extension needs units"
       :units_unexpected(line) => "line {line}: a leave has no units"
+      :new_deadline_missing(line) => "line {line}: an extension needs a deadline"
+      :holder_missing(line) => "line {line}: an extension needs a who"
+      :units_in_extension(line) => "line {line}: an extension has no units"
       :share_too_large(line) => "line {line}: a share can be at most {Share.max_value()}"
       :capacity_too_large(line) => "line {line}: a capacity can be at most {max_capacity}"
       :refused(line, refusal) => "line {line}: {refusal}"
@@ -43,7 +50,7 @@ BadEvent is Shown {
   }
 }
 
-type Kind = job | killed | lent | boost | share | join | leave | capacity
+type Kind = job | killed | lent | boost | extend | share | join | leave | capacity
 data Row { date: time.Date, event: Kind, who: Text, units: Units?, deadline: time.Date? }
 Row is csv.Csv
 
@@ -78,7 +85,10 @@ pub fn replay(take studio: Studio, take events: List<Event>, through: Day) -> Le
 }
 
 fn action_of(row: Row, line: Size) -> Action {
-  if row.event != :boost and row.deadline is not none { fail BadEvent.deadline_unexpected(line) }
+  if row.event is not :boost | :extend and row.deadline is not none {
+    fail BadEvent.deadline_unexpected(line)
+  }
+
   if row.event is :share | :join | :leave and row.who.is_empty() { fail BadEvent.who_missing(line) }
   if row.event == :capacity and not row.who.is_empty() { fail BadEvent.who_unexpected(line) }
   if row.event == :leave and row.units is not none { fail BadEvent.units_unexpected(line) }
@@ -90,12 +100,19 @@ fn action_of(row: Row, line: Size) -> Action {
       units_of(row, line),
       (row.deadline else fail BadEvent.deadline_missing(line)).day_number(),
     )
+    :extend => extension_of(row, line)
     :share => :share(share_of(row, line))
     :join => :join(share_of(row, line))
     :leave => :leave
     :capacity =>
       :capacity(Capacity.of(units_of(row, line)) else fail BadEvent.capacity_too_large(line))
   }
+}
+
+fn extension_of(row: Row, line: Size) -> Action {
+  if row.who.is_empty() { fail BadEvent.holder_missing(line) }
+  if row.units is not none { fail BadEvent.units_in_extension(line) }
+  :extend((row.deadline else fail BadEvent.new_deadline_missing(line)).day_number())
 }
 
 fn units_of(row: Row, line: Size) -> Units { row.units else fail BadEvent.units_missing(line) }
@@ -107,12 +124,12 @@ fn share_of(row: Row, line: Size) -> Share {
 const turns_per_day = 3
 type Turn = Int where 0 <= it < turns_per_day
 
-// A day's changes hold for all of that day, and its boosts and lending count toward its jobs,
-// wherever the log lists them.
+// A day's changes hold for all of that day, and its boosts, extensions and lending count toward its
+// jobs, wherever the log lists them.
 fn Action.turn(self) -> Turn {
   match self {
     :share(_) | :join(_) | :leave | :capacity(_) => 0
-    :boost(_, _) | :lent(_) => 1
+    :boost(_, _) | :extend(_) | :lent(_) => 1
     :job(_, _) => 2
   }
 }
@@ -124,6 +141,7 @@ fn apply(edit played: Ledger, event: Event) {
     :leave => played.leave(event.who)
     :capacity(capacity) => played.set_capacity(capacity)
     :boost(units, deadline) => played.grant_boost(event.who, units, deadline)
+    :extend(deadline) => played.extend_boosts(event.who, deadline)
     :lent(units) => played.record_lending(event.who, units)
     :job(units, outcome) => played.record_job(event.who, units, outcome)
   }

@@ -71,7 +71,7 @@ test "a mistake in a file exits with 1, and names the file" with scenarios {
 test "each kind of bad event is explained, with its line" with scenarios {
   (rows, message) = each(
     ("2027-01-02,boost,aurora,1,", "a boost needs a deadline"),
-    ("2027-01-02,lent,aurora/fx/cy,1,2027-01-02", "only a boost has a deadline"),
+    ("2027-01-02,lent,aurora/fx/cy,1,2027-01-02", "only a boost or an extension has a deadline"),
     (
       "2027-01-02,boost,aurora,1,2027-01-01",
       "a boost's deadline can't be before the day it's granted",
@@ -237,11 +237,23 @@ test "each kind of bad change is explained, with its line" with scenarios {
     ("01,leave,aurora/fx/ann,,", "02,boost,aurora/fx/ann,1,2027-01-05", `"aurora/fx/ann" has left`),
     ("01,leave,aurora,,", "02,join,aurora/fx/dee,1,", `"aurora/fx" has left`),
     ("01,capacity,,400,", "01,leave,aurora,0,", "a leave has no units"),
-    ("01,capacity,,400,", "01,share,aurora,,", "every event but a leave needs units"),
-    ("01,capacity,,400,", "01,job,aurora/fx/ann,,", "every event but a leave needs units"),
+    (
+      "01,capacity,,400,",
+      "01,share,aurora,,",
+      "every event but a leave or an extension needs units",
+    ),
+    (
+      "01,capacity,,400,",
+      "01,job,aurora/fx/ann,,",
+      "every event but a leave or an extension needs units",
+    ),
     ("01,capacity,,400,", "01,capacity,aurora,1,", "a capacity has no who"),
     ("01,capacity,,400,", "01,join,,1,", "a share, a join or a leave needs a who"),
-    ("01,capacity,,400,", "01,share,aurora,1,2027-01-05", "only a boost has a deadline"),
+    (
+      "01,capacity,,400,",
+      "01,share,aurora,1,2027-01-05",
+      "only a boost or an extension has a deadline",
+    ),
     (
       "01,share,aurora,4294967295,",
       "01,share,aurora,4294967296,",
@@ -260,6 +272,117 @@ test "each kind of bad change is explained, with its line" with scenarios {
   })
 }
 
+// These are the cases of the ticket "Extend a boost when a delivery slips".
+const fx_boost: Text = "01,boost,aurora/fx,5000,2027-01-03"
+
+fn tiers_on(on: Str, events: [Text]) -> List<Text> {
+  rows_on(on, events).map(row => row.words().list()[..2].join(" "))
+}
+
+test "an extended boost covers later jobs, and is repaid after its new deadline" with scenarios {
+  with_example(() => {
+    log: List<Text> = [fx_boost, "02,extend,aurora/fx,,2027-01-06", "05,job,aurora/fx/ann,1700,"]
+    expect rows_on("01-05", log)[2] == "ann boosted 1,000 0 1,000 700"
+    expect rows_on("01-07", log)[2] == "ann repaying 910 0 1,000 600"
+  })
+}
+
+test "a boost can be extended twice, and on its last day" with scenarios {
+  with_example(() => {
+    log: List<Text> = [
+      fx_boost,
+      "03,extend,aurora/fx,,2027-01-04",
+      "04,extend,aurora/fx,,2027-01-06",
+    ]
+    expect tiers_on("01-06", log)[1..4] == ["fx boosted", "ann boosted", "bo boosted"]
+    expect tiers_on("01-07", log)[1..4] == ["fx normal", "ann normal", "bo normal"]
+  })
+}
+
+test "only the holder's own boost is extended" with scenarios {
+  with_example(() => {
+    log: List<Text> = [
+      "01,boost,aurora,5000,2027-01-03",
+      "01,boost,aurora/fx,300,2027-01-03",
+      "01,boost,aurora/fx/ann,5000,2027-01-03",
+      "02,extend,aurora/fx,,2027-01-06",
+      "04,job,aurora/fx/ann,1700,",
+    ]
+    expect rows_on("01-04", log)[2] == "ann throttled 1,400 0 1,000 300 2027-01-08"
+    expect tiers_on("01-04", log)[..4]
+      == ["aurora normal", "fx normal", "ann throttled", "bo normal"]
+  })
+}
+
+test "one extension moves each of the holder's earlier boosts" with scenarios {
+  with_example(() => {
+    log: List<Text> = [
+      "01,boost,aurora/fx,70,2027-01-03",
+      "01,boost,aurora/fx,140,2027-01-04",
+      "01,boost,aurora/fx,490,2027-01-09",
+      "02,extend,aurora/fx,,2027-01-06",
+      "05,job,aurora/fx/ann,1700,",
+    ]
+    expect rows_on("01-05", log)[2] == "ann normal 1,000 0 1,000 700"
+    expect rows_on("01-07", log)[2] == "ann repaying 840 0 1,000 670"
+    expect rows_on("01-10", log)[2] == "ann repaying 763 0 1,000 510"
+  })
+}
+
+test "an extension comes before the day's jobs, and keeps the order of granting" with scenarios {
+  (deadline, others) = each(("2027-01-08", "normal"), ("2027-01-06", "boosted"))
+  with_example(() => {
+    log: List<Text> = [
+      "01,boost,aurora/fx/ann,500,2027-01-03",
+      "01,boost,aurora/fx,500,2027-01-06",
+      "02,job,aurora/fx/ann,1500,",
+      "02,extend,aurora/fx/ann,,{deadline}",
+    ]
+    expect rows_on("01-02", log)[1..4] == [
+      "fx {others} 1,000 0 2,000 500",
+      "ann boosted 1,000 0 1,000 500",
+      "bo {others} 0 0 1,000 0",
+    ]
+  })
+}
+
+test "each kind of bad extension is explained, with its line" with scenarios {
+  no_boost = "has no open boost of its own with an earlier deadline"
+  (event, message) = each(
+    ("04,extend,aurora/fx,,2027-01-06", `"aurora/fx" ` + no_boost),
+    ("02,extend,aurora/fx,,2027-01-03", `"aurora/fx" ` + no_boost),
+    ("02,extend,aurora/fx,,2027-01-02", `"aurora/fx" ` + no_boost),
+    ("02,extend,aurora,,2027-01-06", `"aurora" ` + no_boost),
+    ("02,extend,aurora/fx/ann,,2027-01-06", `"aurora/fx/ann" ` + no_boost),
+    ("02,extend,aurora/paint,,2027-01-06", `"aurora/paint" isn't in the studio`),
+    ("02,extend,aurora/fx,,2027-01-06\n2027-01-02,leave,aurora/fx,,", `"aurora/fx" has left`),
+    ("02,extend,aurora/fx,0,2027-01-06", "an extension has no units"),
+    ("02,extend,aurora/fx,,", "an extension needs a deadline"),
+    ("02,extend,,,2027-01-06", "an extension needs a who"),
+  )
+
+  with_example(() => {
+    expect run_two_shows([fx_boost, event], on: "01-04") == refusal(1, "-: line 3: {message}")
+  })
+}
+
+test "an extension moves only the day's boosts that are listed before it" with scenarios {
+  with_example(() => {
+    extension: Text = "01,extend,aurora/fx,,2027-01-06"
+    expect tiers_on("01-06", [fx_boost, extension])[1] == "fx boosted"
+    expect run_two_shows([extension, fx_boost], on: "01-06").exit_code == 1
+  })
+}
+
+test "an extension puts off what's already owed, and leaves earlier days alone" with scenarios {
+  with_example(() => {
+    log: List<Text> = [fx_boost, "01,job,aurora/fx/ann,1700,", "03,extend,aurora/fx,,2027-01-06"]
+    expect rows_on("01-02", log) == rows_on("01-02", log[..2])
+    expect rows_on("01-06", log)[2] == "ann boosted 590 0 1,000 700"
+    expect rows_on("01-07", log)[2] == "ann repaying 631 0 1,000 600"
+  })
+}
+
 test "a missing file or a wrong option exits with 2" with scenarios {
   with_example(() => {
     expect run_command("studio x") == refusal(2, `"x": no such file or folder`)
@@ -268,7 +391,7 @@ test "a missing file or a wrong option exits with 2" with scenarios {
 }
 
 // An entry of a generated log. Its day counts from `first_day`.
-type Deed = job | killed | lent | boost(Days) | change(Change)
+type Deed = job | killed | lent | boost(Days) | extend(Days) | change(Change)
 data Entry { day: Days, deed: Deed, pick: Pick, units: Amount }
 type Entries = List<Entry> where it.size <= 24
 type ReportDay = Int where 0 <= it <= last_report_day
@@ -278,11 +401,11 @@ const first_day = 21_239  // 2028-02-25, so that a log runs over a leap day.
 
 fn date(day: Int) -> Text { "{time.Date.from_day_number(day)}" }
 
-// A day's changes come first, then its boosts and lending, and then its jobs.
+// A day's changes come first, then its boosts, extensions and lending, and then its jobs.
 fn Deed.turn(self) -> Int {
   match self {
     :change(_) => 0
-    :boost(_) | :lent => 1
+    :boost(_) | :extend(_) | :lent => 1
     :job | :killed => 2
   }
 }
@@ -306,6 +429,11 @@ fn Entry.play(self, edit model: Model) -> Text? {
       if not model.is_present(holder) { return none }
       model.boost(holder, @units, days)
       ("boost", holder, "{@units}", date(model.today + days))
+    }
+    :extend(days) => {
+      holder = model.boost_holder(@pick)
+      if not model.extend(holder, days) { return none }
+      ("extend", holder, "", date(model.today + days))
     }
     :lent => {
       seat = try model.seat(@pick)
