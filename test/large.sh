@@ -75,3 +75,21 @@ check_sums report
 # The changes leave earlier days alone.
 "$PROGRAM" studio.json events.csv --on 2027-01-31 > january
 "$PROGRAM" studio.json changes.csv --on 2027-01-31 | cmp - january
+
+# Now every team's boosts are extended each month from February on, until the end of the year.
+awk 'BEGIN {
+  for (i = 0; i < 100; i++) {
+    team = sprintf("s%d/d%d", i % 10, i / 10)
+    printf "2027-02-01,boost,%s,0,2027-02-01\n", team
+    for (month = 2; month < 12; month++)
+      printf "2027-%02d-01,extend,%s,,2027-%02d-01\n", month, team, month + 1
+  }
+}' | cat events.csv - > extensions.csv
+
+timeout 60 "$PROGRAM" studio.json extensions.csv > report
+check_sums report
+
+# Without them some would be repaying by now. With them, no deadline has passed.
+"$PROGRAM" studio.json events.csv | grep -q repaying
+test "$(grep -c repaying report)" -eq 0
+"$PROGRAM" studio.json extensions.csv --on 2027-01-31 | cmp - january
