@@ -1,7 +1,7 @@
 // One person's usage, credit and debts in one department.
 part proofs/account
 
-import ./debt { Debt, Loan, lent_until, loans_until }
+import ./debt { Debt, Loan, lent_until, loans_from, loans_until, owed_between, owed_for }
 import ./policy { Day, Policy, RepayDays, Units }
 
 pub type Account {
@@ -9,6 +9,8 @@ pub type Account {
   pub readonly credit: Units = 0,
   pub readonly debts: List<Debt> = [],
 }
+  // Every unit of a debt was lent by some holder's boost.
+  claim every debt in @debts { debt.units == debt.parts.sum(lent => lent.units) }
 
 // The figures of one account, or the sums of a team's.
 pub data Totals { usage: Units, credit: Units, owed: Units }
@@ -60,6 +62,11 @@ pub fn Account.charge(edit self, units: Units, on_loan: [Loan], repay_days: Repa
     lent_until(@debts, day) == lent_until(old @debts, day) + loans_until(on_loan, day)
   }
 
+  claim every holder: Text, day: Int {
+    owed_for(@debts, holder, day)
+      == owed_for(old @debts, holder, day) + loans_from(on_loan, holder, day)
+  }
+
   claim every debt in @debts {
     debt.repay_days == repay_days or any other in old @debts { other.repay_days == debt.repay_days }
   }
@@ -71,6 +78,11 @@ pub fn Account.charge(edit self, units: Units, on_loan: [Loan], repay_days: Repa
   for at, loan in on_loan {
     invariant every day: Int {
       lent_until(@debts, day) == lent_until(old @debts, day) + loans_until(on_loan[..at], day)
+    }
+
+    invariant every holder: Text, day: Int {
+      owed_for(@debts, holder, day)
+        == owed_for(old @debts, holder, day) + loans_from(on_loan[..at], holder, day)
     }
 
     invariant every day: Int {
@@ -92,6 +104,15 @@ pub fn Account.borrow(edit self, loan: Loan, repay_days: RepayDays) {
     lent_until(@debts, day) == lent_until(old @debts, day) + loans_until([loan], day)
   }
 
+  claim every holder: Text, day: Int {
+    owed_for(@debts, holder, day)
+      == owed_for(old @debts, holder, day) + loans_from([loan], holder, day)
+  }
+
+  claim every debt in @debts {
+    debt.repay_days == repay_days or any other in old @debts { other.repay_days == debt.repay_days }
+  }
+
   claim every day: Int {
     day > loan.deadline or @liability(day) == (old self).liability(day) + loan.units
   }
@@ -107,16 +128,65 @@ pub fn Account.borrow(edit self, loan: Loan, repay_days: RepayDays) {
 // What's owed for this holder's boosts follows them to their new deadline. A debt whose deadline
 // has passed stays as it is.
 pub fn Account.put_off(edit self, holder: Str, today: Day, deadline: Day, repay_days: RepayDays) {
+  claim (old self).puts_off(self, holder, today, deadline)
+  claim every debt in @debts {
+    debt.repay_days == repay_days or any other in old @debts { other.repay_days == debt.repay_days }
+  }
+
   var units = 0
-  for edit debt in @debts {
+  for at, edit debt in @debts {
+    invariant units == owed_between((old @debts)[..at], holder, today, deadline)
+    invariant @liability(today) + units == (old self).liability(today)
+    invariant every done in 0..at { @debts[done].repay_days == (old @debts)[done].repay_days }
+    invariant every other: Text, day: Int {
+      is_moved = other == holder and today <= day < deadline
+      owed_for(@debts, other, day)
+        == owed_for((old @debts)[if is_moved { at } else { 0 }..], other, day)
+    }
+
     if today <= debt.deadline < deadline { units += debt.take_out(holder) }
   }
 
   if units == 0 { return }
 
   // An empty debt would count as being repaid.
+  spec emptied = @debts
   @debts.retain(debt => debt.units > 0)
+  prove every other: Text, day: Int {
+    owed_for(@debts, other, day) == owed_for(emptied, other, day)
+  } by {
+    empty_debts_add_nothing(emptied, other, day)
+  }
+
+  prove every debt in emptied {
+    any other in old @debts { other.repay_days == debt.repay_days }
+  }
+
+  prove every debt in @debts {
+    any other in old @debts { other.repay_days == debt.repay_days }
+  }
+
   @borrow(Loan { holder, units, deadline }, repay_days)
+}
+
+// Whether `later` differs only in that what's owed for this holder's boosts, against deadlines from
+// today until before `deadline`, is now owed against that.
+pub spec fn Account.puts_off(self, later: Account, holder: Str, today: Int, deadline: Int) -> Bool {
+  later.usage == @usage
+    and (not @debts.is_empty() or later.debts.is_empty())
+    and later.credit == @credit
+    and later.liability(today) == @liability(today)
+    and every other: Text, day: Int {
+      before = owed_for(@debts, other, day)
+      owed_for(later.debts, other, day)
+        == if other != holder or not today <= day <= deadline {
+          before
+        } else if day == deadline {
+          before + owed_between(@debts, holder, today, deadline)
+        } else {
+          0
+        }
+    }
 }
 
 // All that this account has to answer for: its usage, and what's still to be collected.

@@ -1,5 +1,5 @@
 // The emergency boosts that can still be drawn on.
-import ./debt { Loan, loans_until }
+import ./debt { Loan, loans_from, loans_until }
 import ./policy { Day, Units }
 import ./studio { is_within, lies_in }
 
@@ -14,12 +14,16 @@ pub type Granted = (Day, Size)
 // boost that was granted first.
 pub type Boosts { pub readonly open: List<Boost> = [] }
   claim every at, boost in @open {
-    every earlier in 0..at { @open[earlier].deadline <= boost.deadline }
+    every earlier in 0..at {
+      (@open[earlier].deadline, @open[earlier].granted) <= (boost.deadline, boost.granted)
+    }
   }
 
 pub fn Boosts.new() -> Boosts { Boosts {} }
 
 pub fn Boosts.grant(edit self, take boost: Boost) {
+  proved require every other in @open { other.granted < boost.granted }
+
   // It goes behind those that are due no later, and the others are left as they were.
   spec place = (old @open).count(other => other.deadline <= (old boost).deadline)
   claim @open == (old @open)[..place] + [old boost] + (old @open)[place..]
@@ -30,11 +34,19 @@ pub fn Boosts.grant(edit self, take boost: Boost) {
 
 // Gives this deadline to each of the holder's own boosts that has an earlier one.
 pub fn Boosts.extend(edit self, holder: Str, deadline: Day) {
+  claim is_permutation(@open, (old @open).map(boost => boost.extended(holder, deadline)))
+  claim every path: Text { available(@open, path) == available(old @open, path) }
+
   for edit boost in @open {
     if boost.is_moved_by(holder, deadline) { boost.deadline = deadline }
   }
 
   @open.sort_by(boost => (boost.deadline, boost.granted))
+}
+
+// What an extension makes of a boost.
+pub spec fn Boost.extended(self, holder: Str, deadline: Day) -> Boost {
+  if @holder == holder { Boost { ..self, deadline: max(@deadline, deadline) } } else { self }
 }
 
 pub fn Boost.is_moved_by(self, holder: Str, deadline: Day) -> Bool {
@@ -53,12 +65,22 @@ pub spec fn Boosts.left_until(self, deadline: Int) -> Int {
   @open.sum(boost => if boost.deadline == deadline { boost.left } else { 0 })
 }
 
+// The same, of this holder's alone.
+pub spec fn Boosts.left_with(self, holder: Str, deadline: Int) -> Int {
+  @open.sum(boost => if boost.holder == holder and boost.deadline == deadline {
+    boost.left
+  } else {
+    0
+  })
+}
+
 // Whether `later` differs only by what was lent to `path`. A boost lends only to those under its
 // holder, never more than it has left, and only once those ahead of it are used up.
 pub spec fn Boosts.lends_to(self, path: Str, later: Boosts) -> Bool {
   later.open.size == @open.size and every at, boost in @open {
     later.open[at].holder == boost.holder
       and later.open[at].deadline == boost.deadline
+      and later.open[at].granted == boost.granted
       and 0 <= later.open[at].left <= boost.left
       and (later.open[at].left == boost.left
         or lies_in(path, boost.holder) and every ahead in 0..at {
@@ -85,6 +107,10 @@ pub fn Boosts.draw(edit self, path: Str, wanted: Units) -> List<Loan> {
   // What a boost loses is what's owed for it.
   claim every day: Int {
     loans_until(result, day) == (old self).left_until(day) - @left_until(day)
+  }
+
+  claim every holder: Text, day: Int {
+    loans_from(result, holder, day) == (old self).left_with(holder, day) - @left_with(holder, day)
   }
 
   var loans = List<Loan>(), needed = wanted

@@ -26,6 +26,13 @@ pub fn Debt.add(edit self, holder: Str, units: Units) {
 
 // Takes out what this holder's boosts lent, and returns how much that was.
 pub fn Debt.take_out(edit self, holder: Str) -> Units {
+  claim result == (old self).lent_by(holder) and @units == old @units - result
+  claim @deadline == old @deadline and @repay_days == old @repay_days
+  claim @parts.sum(lent => lent.units) == (old @parts).sum(lent => lent.units) - result
+  claim every other: Text {
+    @lent_by(other) == if other == holder { 0 } else { (old self).lent_by(other) }
+  }
+
   units = @parts.sum(lent => if lent.holder == holder { lent.units } else { 0 })
   @parts.retain(lent => lent.holder != holder)
   @units -= units
@@ -83,4 +90,32 @@ pub spec fn lent_until(debts: [Debt], deadline: Int) -> Int {
 
 pub spec fn loans_until(loans: [Loan], deadline: Int) -> Int {
   loans.sum(loan => if loan.deadline == deadline { loan.units } else { 0 })
+}
+
+pub spec fn Debt.lent_by(self, holder: Str) -> Int {
+  claim result >= 0
+
+  @parts.sum(lent => if lent.holder == holder { lent.units } else { 0 })
+}
+
+// How much was borrowed of this holder's boosts, against this deadline.
+pub spec fn owed_for(debts: [Debt], holder: Str, deadline: Int) -> Int {
+  claim result >= 0
+
+  debts.sum(debt => if debt.deadline == deadline { debt.lent_by(holder) } else { 0 })
+}
+
+// The same, against any deadline from `from` until before `to`.
+pub spec fn owed_between(debts: [Debt], holder: Str, from: Int, to: Int) -> Int {
+  claim result >= 0
+
+  debts.sum(debt => if from <= debt.deadline < to { debt.lent_by(holder) } else { 0 })
+}
+
+pub spec fn loans_from(loans: [Loan], holder: Str, deadline: Int) -> Int {
+  loans.sum(loan => if loan.holder == holder and loan.deadline == deadline {
+    loan.units
+  } else {
+    0
+  })
 }

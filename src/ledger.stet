@@ -4,9 +4,9 @@ part proofs/ledger
 import ./account { Account }
 import ./allowances { Allowances }
 import ./boosts { Boost, Boosts, available }
-import ./debt { lent_until }
+import ./debt { lent_until, owed_for }
 import ./policy { Allowance, Capacity, Day, Units }
-import ./studio { Name, Party, PartyId, SeatId, Share, Studio, team_path }
+import ./studio { Name, Party, PartyId, SeatId, Share, Studio, no_seat_twice, team_path }
 
 pub type Ledger {
   pub readonly studio: Studio,
@@ -20,6 +20,7 @@ pub type Ledger {
   claim @accounts.size == @studio.seat_count
   claim @allowances.suit(@studio)
   claim every boost in @boosts.open { boost.deadline >= @today }
+  claim every boost in @boosts.open { boost.granted < (@today, @boosts.open.size) }
   claim every account in @accounts {
     account.liability(@today) <= @ever_rendered and account.credit <= @ever_credited
   }
@@ -129,6 +130,18 @@ pub fn Ledger.record_job(edit self, submitter: Str, units: Units, outcome: Outco
     }
   }
 
+  // It's owed for the boosts of the holder that lent it, so that an extension can find it.
+  claim if succeeds {
+    every seat, after in @accounts {
+      if @studio.is_seat(submitter, seat) {
+        every holder: Text, day: Int {
+          owed_for(after.debts, holder, day) - owed_for((old @accounts)[seat].debts, holder, day)
+            == (old @boosts).left_with(holder, day) - @boosts.left_with(holder, day)
+        }
+      }
+    }
+  }
+
   id = @find(submitter)
   seat = seat_of(@studio.parties[id])
   if outcome == :killed_by_owner { return }
@@ -194,6 +207,7 @@ pub fn Ledger.grant_boost(edit self, holder: Str, units: Units, deadline: Day) f
       and boost.left == units
       and boost.deadline == deadline
       and @boosts.open.without(place) == old @boosts.open
+      and every other in old @boosts.open { other.granted < boost.granted }
   }
 
   _ = @find_present(holder)
@@ -204,13 +218,52 @@ pub fn Ledger.grant_boost(edit self, holder: Str, units: Units, deadline: Day) f
 // Gives a later deadline to each of the holder's own boosts whose deadline hasn't passed and is
 // earlier. What they have already lent isn't collected until the new one has passed.
 pub fn Ledger.extend_boosts(edit self, holder: Str, deadline: Day) fails Refusal {
+  claim succeeds
+    == (@studio.has_present(holder)
+      and any boost in old @boosts.open { boost.holder == holder and boost.deadline < deadline })
+  claim (fails Refusal.unknown(_)) == not @studio.has_party(holder)
+  claim (fails Refusal.has_left(_)) == @studio.has_leaver(holder)
+  claim if fails and @studio.has_present(holder) { fails Refusal.nothing_to_extend(_) }
+  claim if fails { identical(self, old self) }
+  claim identical(self, Ledger { ..old self, boosts: @boosts, accounts: @accounts })
+
+  // They're still the same boosts, and nobody can borrow more than before.
+  claim if succeeds {
+    is_permutation(@boosts.open, (old @boosts.open).map(boost => boost.extended(holder, deadline)))
+  }
+
+  claim every path: Text {
+    available(@boosts.open, path) == available(old @boosts.open, path)
+  }
+
+  // What they've lent moves with them, for everyone under the holder.
+  claim if succeeds {
+    @studio.find(holder) is some(id) and every seat, before in old @accounts {
+      if @studio.seats_below(id).has(seat) {
+        before.puts_off(@accounts[seat], holder, @today, deadline)
+      } else {
+        @accounts[seat] == before
+      }
+    }
+  }
+
   id = @find_present(holder)
   if not @boosts.open.any(boost => boost.is_moved_by(holder, deadline)) {
     fail Refusal.nothing_to_extend(holder)
   }
 
   @boosts.extend(holder, deadline)
-  for seat in @studio.seats_in(id) {
+  seats = @studio.seats_in(id)
+  for done, seat in seats {
+    invariant every other, before in old @accounts {
+      if seats[..done].has(other) {
+        before.puts_off(@accounts[other], holder, @today, deadline)
+      } else {
+        @accounts[other] == before
+      }
+    }
+
+    proof no_seat_twice(@studio, id, seat)
     @accounts[seat].put_off(holder, @today, deadline, @studio.policy.repay_days)
   }
 }

@@ -10,6 +10,7 @@ pub type Call =
   | job(who: Text, units: Units, outcome: Outcome)
   | lending(who: Text, units: Units)
   | boost(holder: Text, units: Units, deadline: Day)
+  | extension(holder: Text, deadline: Day)
   | share(path: Text, share: Share)
   | join(path: Text, share: Share)
   | leave(path: Text)
@@ -25,6 +26,7 @@ fn Call.make(self, edit ledger: Ledger) {
     :job(who, units, outcome) => ledger.record_job(who, units, outcome)
     :lending(who, units) => ledger.record_lending(who, units)
     :boost(holder, units, deadline) => ledger.grant_boost(holder, units, deadline)
+    :extension(holder, deadline) => ledger.extend_boosts(holder, deadline)
     :share(path, share) => ledger.set_share(path, share)
     :join(path, share) => ledger.join(path, share)
     :leave(path) => ledger.leave(path)

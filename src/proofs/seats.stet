@@ -157,3 +157,26 @@ proof fn in_one_sibling(studio: Studio, id: PartyId, first: PartyId, second: Par
     in_one_sibling(studio, team, first, second)
   }
 }
+
+// Each of a party's seats is some person's.
+proof fn seat_is_taken(studio: Studio, id: Int, seat: SeatId) {
+  require studio.seats_below(id).has(seat)
+  claim any party in studio.parties { party.role == :seat(seat) }
+  decreases max(studio.parties.size - id, 0)
+
+  team_seats(studio, id)
+  if studio.parties.get(id)?.role is some(:team(members))
+      and members.first_where(member => studio.seats_below(member).has(seat)) is some(member) {
+    seat_is_taken(studio, member, seat)
+  }
+}
+
+pub proof fn no_seat_twice(studio: Studio, id: PartyId, seat: SeatId) {
+  require studio.seats_below(id).has(seat)
+  claim studio.seats_below(id).count_of(seat) == 1
+
+  seat_is_taken(studio, id, seat)
+  if studio.parties.find_where(party => party.role == :seat(seat)) is some(person) {
+    counted_once_after_any_change(studio, person, seat, id)
+  }
+}

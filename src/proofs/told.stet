@@ -58,6 +58,8 @@ pub spec fn Call.leaves_alone(self, studio: Studio, id: Int, path: Str) -> Bool 
       not studio.is_seat(who, seat)
     }
     :boost(holder, _, _) => not lies_in(path, holder)
+    :extension(holder, _) => studio.find(holder) is not some(held)
+      or every seat in studio.seats_below(id) { not studio.seats_below(held).has(seat) }
     :share(_, _) | :join(_, _) | :leave(_) | :capacity(_) => false
   }
 }
