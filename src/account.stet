@@ -172,6 +172,8 @@ pub fn Account.put_off(edit self, holder: Str, today: Day, deadline: Day, repay_
 // Whether `later` differs only in that what's owed for this holder's boosts, against deadlines from
 // today until before `deadline`, is now owed against that.
 pub spec fn Account.puts_off(self, later: Account, holder: Str, today: Int, deadline: Int) -> Bool {
+  opaque
+
   later.usage == @usage
     and (not @debts.is_empty() or later.debts.is_empty())
     and later.credit == @credit

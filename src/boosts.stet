@@ -1,5 +1,5 @@
 // The emergency boosts that can still be drawn on.
-import ./debt { Loan, loans_from, loans_until }
+import ./debt { Debt, Loan, loans_from, loans_until, owed_for }
 import ./policy { Day, Units }
 import ./studio { is_within, lies_in }
 
@@ -86,6 +86,16 @@ pub spec fn Boosts.lends_to(self, path: Str, later: Boosts) -> Bool {
         or lies_in(path, boost.holder) and every ahead in 0..at {
           later.open[ahead].left == 0 or not lies_in(path, @open[ahead].holder)
         })
+  }
+}
+
+// Whether all that `path` owes against today or later is owed for open boosts that it lies under.
+pub spec fn Boosts.stand_behind(self, debts: [Debt], path: Str, today: Int) -> Bool {
+  every holder: Text, day: Int {
+    if day >= today and owed_for(debts, holder, day) > 0 {
+      lies_in(path, holder)
+        and any boost in @open { boost.holder == holder and boost.deadline == day }
+    }
   }
 }
 

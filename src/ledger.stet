@@ -6,7 +6,7 @@ import ./allowances { Allowances }
 import ./boosts { Boost, Boosts, available }
 import ./debt { lent_until, owed_for }
 import ./policy { Allowance, Capacity, Day, Units }
-import ./studio { Name, Party, PartyId, SeatId, Share, Studio, no_seat_twice, team_path }
+import ./studio { Name, Party, PartyId, SeatId, Share, Studio, team_path }
 
 pub type Ledger {
   pub readonly studio: Studio,
@@ -26,6 +26,14 @@ pub type Ledger {
   }
   claim every account in @accounts {
     every debt in account.debts { debt.repay_days == @studio.policy.repay_days }
+  }
+
+  // A debt that isn't due yet has the deadline of an open boost of the holder that lent it, however
+  // that has been extended. So no extension leaves a loan behind.
+  claim every party in @studio.parties {
+    if party.role is :seat(seat) {
+      @boosts.stand_behind(@accounts[seat].debts, party.path, @today)
+    }
   }
 
 pub type Outcome = finished | killed_by_owner
@@ -264,7 +272,30 @@ pub fn Ledger.extend_boosts(edit self, holder: Str, deadline: Day) fails Refusal
     }
 
     proof no_seat_twice(@studio, id, seat)
+    prove not seats[..done].has(seat)
+    prove @accounts[seat] == (old @accounts)[seat]
     @accounts[seat].put_off(holder, @today, deadline, @studio.policy.repay_days)
+  }
+
+  prove every person, party in @studio.parties {
+    if party.role is :seat(seat) {
+      @boosts.stand_behind(@accounts[seat].debts, party.path, @today)
+    }
+  } by {
+    if party.role is :seat(seat) {
+      counted_once_after_any_change(@studio, person, seat, id)
+      paths_nest_after_any_change(@studio, person, id)
+      loans_follow_their_boosts(
+        old @boosts,
+        @boosts,
+        (old @accounts)[seat],
+        @accounts[seat],
+        party.path,
+        holder,
+        @today,
+        deadline,
+      )
+    }
   }
 }
 

@@ -2,6 +2,9 @@
 part of ledger
 
 import ../policy { a_day_behind, allowance_on, allowance_resumes }
+import ../studio {
+  counted_once_after_any_change, lies_in, no_seat_twice, paths_nest_after_any_change,
+}
 import ./lists { filter_twice }
 
 // Advancing a week, or any number of days, at once matches advancing that many single days.
@@ -65,6 +68,32 @@ proof fn stretches_join(first: Ledger, second: Ledger, third: Ledger) {
       third.today,
     )
   }
+}
+
+// Extending a holder's boosts, and putting off the debts of everyone under it, keeps the two in
+// step.
+proof fn loans_follow_their_boosts(
+  boosts: Boosts,
+  extended: Boosts,
+  before: Account,
+  after: Account,
+  path: Str,
+  holder: Str,
+  today: Day,
+  deadline: Day,
+) {
+  require is_permutation(extended.open, boosts.open.map(boost => boost.extended(holder, deadline)))
+  require any boost in boosts.open { boost.holder == holder and boost.deadline < deadline }
+  require if lies_in(path, holder) {
+    before.puts_off(after, holder, today, deadline)
+  } else {
+    after == before
+  }
+
+  require boosts.stand_behind(before.debts, path, today)
+  claim extended.stand_behind(after.debts, path, today)
+
+  prove every boost in boosts.open { extended.open.has(boost.extended(holder, deadline)) }
 }
 
 // While nothing changes, an allowance goes where a forecast says that it will.

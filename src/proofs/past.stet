@@ -22,6 +22,34 @@ pub fn a_change_alters_no_totals(
   proof_only(after.totals == before.totals)
 }
 
+// Nor does an extension, and it gives nobody more to borrow.
+pub fn an_extension_gives_no_units(
+  start: Ledger,
+  holder: Str,
+  deadline: Day,
+  path: Str,
+  id: PartyId,
+) -> ProofOnly<Bool> {
+  proved require start.studio.find(path) == id
+  claim if succeeds { result }
+
+  var next = copy start
+  next.extend_boosts(holder, deadline)
+  prove next.accounts_below(id).map(account => account.usage)
+    == start.accounts_below(id).map(account => account.usage)
+  prove next.accounts_below(id).map(account => account.credit)
+    == start.accounts_below(id).map(account => account.credit)
+  prove next.accounts_below(id).map(account => account.liability(start.today) - account.usage)
+    == start.accounts_below(id).map(account => account.liability(start.today) - account.usage)
+  before = of(start, path)
+  after = of(next, path)
+  proof_only(
+    after.totals == before.totals
+      and after.allowance == before.allowance
+      and available(next.boosts.open, path) == available(start.boosts.open, path)
+  )
+}
+
 proof fn sum_is_kept(before: Ledger, after: Ledger, id: PartyId, figure: fn(Account) -> Int) {
   require before.keeps_its_past(after) and figure(Account.new()) == 0
   claim after.accounts_below(id).sum(figure) == before.accounts_below(id).sum(figure)
