@@ -126,6 +126,8 @@ pub fn Boosts.draw(edit self, path: Str, wanted: Units) -> List<Loan> {
   var loans = List<Loan>(), needed = wanted
   for done, edit boost in @open {
     invariant needed == max(wanted - available((old @open)[..done], path), 0)
+
+    // Whatever is no longer needed has been lent.
     invariant loans.sum(loan => loan.units) == wanted - needed
     invariant needed == 0
       or every at in 0..done { @open[at].left == 0 or not lies_in(path, @open[at].holder) }

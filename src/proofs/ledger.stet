@@ -92,8 +92,6 @@ proof fn loans_follow_their_boosts(
 
   require boosts.stand_behind(before.debts, path, today)
   claim extended.stand_behind(after.debts, path, today)
-
-  prove every boost in boosts.open { extended.open.has(boost.extended(holder, deadline)) }
 }
 
 // While nothing changes, an allowance goes where a forecast says that it will.

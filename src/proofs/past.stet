@@ -1,4 +1,5 @@
-// A change never rewrites the past. Nothing runs these functions: they make the calls for a proof.
+// A change or an extension never rewrites the past. Nothing runs these functions: they make the
+// calls for a proof.
 part of standing
 
 // No change alters the usage, the credit or the debt of any show, department or person.
@@ -35,12 +36,9 @@ pub fn an_extension_gives_no_units(
 
   var next = copy start
   next.extend_boosts(holder, deadline)
-  prove next.accounts_below(id).map(account => account.usage)
-    == start.accounts_below(id).map(account => account.usage)
-  prove next.accounts_below(id).map(account => account.credit)
-    == start.accounts_below(id).map(account => account.credit)
-  prove next.accounts_below(id).map(account => account.liability(start.today) - account.usage)
-    == start.accounts_below(id).map(account => account.liability(start.today) - account.usage)
+  proof same_sum(start, next, id, account => account.usage)
+  proof same_sum(start, next, id, account => account.credit)
+  proof same_sum(start, next, id, account => account.liability(start.today) - account.usage)
   before = of(start, path)
   after = of(next, path)
   proof_only(
@@ -60,4 +58,10 @@ proof fn sum_is_kept(before: Ledger, after: Ledger, id: PartyId, figure: fn(Acco
     id,
     seat => figure(before.accounts.get(seat) else Account.new()),
   )
+}
+
+proof fn same_sum(before: Ledger, after: Ledger, id: PartyId, figure: fn(Account) -> Int) {
+  require identical(after.studio, before.studio)
+  require every seat, account in before.accounts { figure(after.accounts[seat]) == figure(account) }
+  claim after.accounts_below(id).sum(figure) == before.accounts_below(id).sum(figure)
 }

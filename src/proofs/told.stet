@@ -49,8 +49,8 @@ pub fn recovers_on_the_day_it_was_told(
   )
 }
 
-// Nobody in the party finishes a job or lends, no new boost covers the party as a whole, and the
-// studio stays as it is.
+// Nobody in the party finishes a job, lends or is under a holder whose boosts are extended. No new
+// boost covers the party as a whole, and the studio stays as it is.
 pub spec fn Call.leaves_alone(self, studio: Studio, id: Int, path: Str) -> Bool {
   match self {
     :job(_, _, :killed_by_owner) | :wait(_) => true
