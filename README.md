@@ -156,8 +156,15 @@ Proved of the library, for every call that returns:
   holder who haven't left, only through its deadline, and in all no more than was granted. Boosts
   cover as much as they can of the part of a job that's above the allowance, earliest deadline first
   and then oldest. What they lend is owed by the submitter. None of it is collected through that
-  boost's deadline, and all of it is within the `repay_days` that follow. That loans with one
-  deadline are joined, and so repaid evenly, is only tested.
+  boost's deadline, as extended, and all of it is within the `repay_days` that follow. That loans
+  with one deadline are joined, and so repaid evenly, is only tested.
+- **Extensions.** One is accepted exactly when its holder is present and has an open boost with an
+  earlier deadline. A refusal gives the right reason, and changes nothing. Those boosts get the new
+  deadline and keep their units and their place in the order of granting, and no other boost
+  changes. What's owed for them moves to the new deadline, and what's owed for other boosts keeps
+  its own. It alters nobody's usage, credit, total debt or allowance, or how much they can borrow
+  that day. That nobody counts as repaying on the old days, that refusals quote the right name, and
+  that the command's reports of earlier days stay the same, are only tested.
 - **Days.** Advancing any number of days at once gives the same ledger as advancing them one by one,
   even while allowances fall.
 - **Nightly shares.** A person whose finished jobs of the day never add up to more than their
@@ -172,22 +179,25 @@ Proved of the library, for every call that returns:
   instalments never gets the higher balance by waiting. That a lender stays no worse off through
   their later jobs is only tested, and can be false if colleagues share their boosts (see NOTES.md).
 - **Recovery.** Whoever is throttled is given a day. If none of their people finishes a job or
-  lends, no new boost covers them and the studio changes no further, they're throttled until that
-  day and not on it, whatever anyone else does and however their allowance is falling. They're
-  throttled on the eve of the `for good` day, and never from then on.
+  lends, no new boost covers them, no boost that any of their people is under is extended and the
+  studio changes no further, they're throttled until that day and not on it, whatever anyone else
+  does and however their allowance is falling. They're throttled on the eve of the `for good` day,
+  and never from then on.
 
 The command is only tested: reading the files, putting the log in order and printing the report.
 Besides examples, the library and the whole command are each compared with a plain model
 (src/model.tests), on generated trees with uneven shares, and on generated histories and unsorted
-logs with changes among them. Those start with up to 27 people, and have up to 24 events.
-test/large.sh runs a million events, with and without 5,000 changes.
+logs with changes and extensions among them. Those start with up to 27 people, and have up to 24
+random events. test/large.sh runs a million events: alone, with 5,000 changes, and with 1,000
+extensions.
 
-Checked at run time: indexes and overflow, in building or changing a studio, advancing days and
-working out standings. Building and advancing are proved to come to an end. That changes and
-standings do is only tested.
+Checked at run time: indexes and overflow, in building or changing a studio, extending boosts,
+advancing days and working out standings. Building and advancing are proved to come to an end. That
+changes, extensions and standings do is only tested.
 
 A million events for 5,000 people take about a second and 130 MB. With the slowest policy (1% fading
 and ten years to repay) and everyone throttled, they take about 15 seconds. A job above the
 allowance looks through the studio's open boosts, so with 10,000 open at once they take about 7.
 Each change divides the whole studio's shares afresh, so 5,000 of them add about 0.2 seconds, and a
-million take about 20.
+million take about 20. Each extension goes through the open boosts and its holder's people. A million
+take 2 to 5 seconds with 100 boosts open, and 10,000 take about a second with 10,000 open.
