@@ -134,57 +134,65 @@ Proved of the library, for every call that returns:
 
 - **The tree.** A new studio has exactly its plan's shows, departments and people, with their
   shares. Whatever has changed since, each has its slice of the capacity. Everyone has an account of
-  their own in each of their departments, which is counted once there and once in its show. That a
-  plan is refused only if two siblings have one name is only tested.
-- **Standings.** Every show, department and person has one, which lists its members in the plan's
-  order, and then in the order that they first joined. Its usage, credit and debt are the sums over
-  its own people's accounts, and over those members. Its allowance and its tier are the ones
-  described above.
-- **Changes.** A share or a leave is accepted exactly for someone who's present. A join is accepted
-  exactly for a show, or a name in a show or department that's present, that isn't empty or present
-  itself. A refusal gives a true reason, and changes nothing. A change does what's described above
-  and no more: it alters nobody's usage, credit or debt, no boost, and nobody's allowance of
-  yesterday. That the command's reports of earlier days stay the same is only tested.
-- **What's accepted.** A job or lending is accepted exactly when it names a person who is or was in
-  the studio, and the studio's lifetime usage or credit stays within 2^63 − 1. A boost is accepted
-  exactly when its holder is present and its deadline hasn't passed. None of the three calls can
-  panic. A refused call changes nothing, and nor does a killed job. A refusal gives the right
-  reason, though the name that it quotes is only tested, as it is for a change.
+  their own in each of their departments, which is counted once there and once in its show.
+- **Standings.** Every show, department and person has one. Its usage, credit and debt are the sums
+  of its own people's, and its allowance and tier are the ones described above. It lists its members
+  in the plan's order, and then in the order that they first joined.
+- **What's accepted.** Each of these calls is accepted exactly when the following holds. A refused
+  call gives a true reason, and changes nothing.
+  - A job or lending: it names a person who is or was in the studio, and the studio's lifetime usage
+    or credit stays within 2^63 − 1.
+  - A boost: its holder is present, and its deadline hasn't passed.
+  - An extension: its holder is present, and has a boost of their own, even a used-up one, whose
+    deadline is earlier and hasn't passed.
+  - A share or a leave: it names someone who's present.
+  - A join: the name isn't empty, and isn't already present in that team. Unless it's a show, it
+    joins a show or a department that's present.
+- **Changes.** A change does what's described above and no more. It alters nobody's usage, credit or
+  debt, no boost, and nobody's allowance of yesterday.
 - **Jobs.** A finished job adds exactly its units to its submitter's usage and debt together, and
-  changes nobody else's.
+  changes nobody else's. A killed job changes nothing.
 - **Boosts.** Granting one changes nobody's usage, credit or debt. It lends only to those under its
   holder who haven't left, only through its deadline, and in all no more than was granted. Boosts
   cover as much as they can of the part of a job that's above the allowance, earliest deadline first
-  and then oldest. What they lend is owed by the submitter. None of it is collected through that
-  boost's deadline, as extended, and all of it is within the `repay_days` that follow. That loans
-  with one deadline are joined, and so repaid evenly, is only tested.
-- **Extensions.** One is accepted exactly when its holder is present and has an open boost with an
-  earlier deadline. A refusal gives the right reason, and changes nothing. Those boosts get the new
-  deadline and keep their units and their place in the order of granting, and no other boost
-  changes. What's owed for them moves to the new deadline, and what's owed for other boosts keeps
-  its own. It alters nobody's usage, credit, total debt or allowance, or how much they can borrow
-  that day. That nobody counts as repaying on the old days, that refusals quote the right name, and
-  that the command's reports of earlier days stay the same, are only tested.
+  and then oldest. The submitter owes what they lend. None of it is collected through that boost's
+  deadline, as extended, and all of it is collected in the `repay_days` that follow.
+- **Extensions.** The holder's boosts with an earlier deadline get the new one, and so does what's
+  owed for them. They keep their units and their place in the order of granting. Other boosts and
+  loans keep their deadlines. Nobody's usage, credit, total debt or allowance changes, nor how much
+  they can borrow that day. That doesn't mean that every unit is repaid later: odd units can come
+  sooner, and so can a throttle (see NOTES.md and REVIEWS.md).
 - **Days.** Advancing any number of days at once gives the same ledger as advancing them one by one,
   even while allowances fall.
-- **Nightly shares.** A person whose finished jobs of the day never add up to more than their
-  nightly share, as it then stands, is never throttled and never owes anything, whatever anyone else
-  does and however the studio changes. The same goes for a team whose people all do that. They and
-  the team have to start free of debt and with room for that day's share, as everyone does in a new
-  ledger, and every newcomer does. A cut that follows the day's jobs can put those over the share
-  (see NOTES.md).
-- **Lending** adds its reward to the lender's credit, and changes nobody's usage or debt. It can't
-  throttle anyone or put off their recovery, as long as no more jobs follow. A smaller loan never
-  has a larger instalment, and of two accounts, the one with no higher a balance and no larger
-  instalments never gets the higher balance by waiting. That a lender stays no worse off through
-  their later jobs is only tested, and can be false if colleagues share their boosts (see NOTES.md).
-- **Recovery.** Whoever is throttled is given a day. If none of their people finishes a job or
-  lends, no new boost covers them, no boost that any of their people is under is extended and the
-  studio changes no further, they're throttled until that day and not on it, whatever anyone else
-  does and however their allowance is falling. They're throttled on the eve of the `for good` day,
-  and never from then on.
+- **Nightly shares.** A person who keeps each day's finished jobs within their nightly share is
+  never throttled and never owes anything, whatever anyone else does and however the studio changes.
+  The same goes for a team whose people all do that. This holds from a new ledger, from first
+  joining, or from any day begun with no debt and with usage no higher than yesterday's allowance,
+  faded. The share is the one that now stands, so a cut after the day's jobs can put them over it. A
+  leaver's is 0, so their last or late jobs can throttle their team.
+- **Lending** adds its reward to the lender's credit, and changes nobody's usage or debt. If only
+  time passes after it, it can't throttle anyone or put off their recovery. A smaller loan never has
+  a larger instalment, and daily rounding never puts a lender behind.
+- **Recovery.** Whoever is throttled is given a day. They're throttled until that day and not on it,
+  whatever others do and however their allowance is falling. They're throttled on the eve of the
+  `for good` day, and never from then on. This assumes that:
+  - none of their people finishes a job or lends, even one who has left;
+  - no new boost covers them, and no boost that any of their people is under is extended;
+  - the studio changes no further.
+- **No panics** in recording a job or lending, or in granting a boost.
 
-The command is only tested: reading the files, putting the log in order and printing the report.
+Only tested, of the library:
+
+- A plan is refused only if two siblings have one name.
+- A refusal quotes the right name.
+- Loans with one deadline are joined, and so are repaid evenly.
+- Once a loan has been put off, it makes nobody count as repaying on its old days.
+- A lender stays no worse off through their own later jobs. The test has nobody else rendering, and
+  it can be false if colleagues share their boosts (see NOTES.md).
+
+The command is only tested: reading the files, putting the log in order and printing the report. So
+is the rule that a change or an extension leaves the reports of earlier days as they were.
+
 Besides examples, the library and the whole command are each compared with a plain model
 (src/model.tests), on generated trees with uneven shares, and on generated histories and unsorted
 logs with changes and extensions among them. Those start with up to 27 people, and have up to 24
@@ -192,8 +200,8 @@ random events. test/large.sh runs a million events: alone, with 5,000 changes, a
 extensions.
 
 Checked at run time: indexes and overflow, in building or changing a studio, extending boosts,
-advancing days and working out standings. Building and advancing are proved to come to an end. That
-changes, extensions and standings do is only tested.
+advancing days and working out standings. Building a studio and advancing are proved to come to an
+end. That changes, extensions and standings do is only tested.
 
 A million events for 5,000 people take about a second and 130 MB. With the slowest policy (1% fading
 and ten years to repay) and everyone throttled, they take about 15 seconds. A job above the
