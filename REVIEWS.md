@@ -59,3 +59,54 @@ is the one in TICKET.md, and days are in January 2027.
    took 4.3 seconds, against 3.8 before extensions were added.
 
 The exception for lenders who share boosts is real, as NOTES.md describes it, and already accepted.
+
+## 2027-01-09, of 008fe11
+A second look at the same code, where the review above didn't go. I found no new bug. Its slow
+report hasn't been fixed.
+
+### What I tried
+- The library as another project's package, against a model of my own, on 2,000 histories of 300
+  calls in any order within a day. They had empty teams, shares of 0 and names that begin alike. All
+  180,000 standings agreed, and so did the wording and the name in each of 300,000 refusals.
+- 40,000 histories through the library, with and without one person's lending. Colleagues shared
+  several boosts with one deadline, among personal boosts, extensions and changes. The lender was
+  never worse off, so the exception in NOTES.md seems to be no wider than it says.
+- Files reached through links and pipes, pipes that stall for minutes, a log replaced while it's
+  read, a full disk, and both example files cut at every byte. Spreadsheet exports, odd dates, notes
+  of several lines, misspelt settings, and control characters in names. Each gave the right report
+  or a refusal, except that a log cut between lines reads as a shorter log.
+- 200,000 people in one department, 50,000 shows, 50,000 joins, ten million jobs over ten years, and
+  a million extensions of shows' boosts. Each took under 6 seconds, and the ten million took 1 GB.
+- Library times with one argument changed: days at once or singly, a job's size, and a deadline's
+  distance. None took a second.
+
+### For the owner to decide
+As above, each follows the documents, and the studio and the days are TICKET.md's.
+
+1. **An extension can give someone a colleague's units.** On the 1st ann gets a boost of 500 through
+   the 3rd, and fx one of 500 through the 6th. On the 2nd ann renders 1,500, bo 1,500, and ann 500.
+   Each borrows 500, and ann is throttled. If her boost is extended to the 8th that morning, she
+   draws on fx's first and borrows all 1,000, and bo is throttled in her place. The ticket asks for
+   that order of drawing, but also for "more time, and never more units".
+2. **A planned change in the log misleads the report.** ann renders 5,000 on the 1st. If the log
+   also has cy leaving on the 31st, that becomes the report's day, and ann is normal. With `--on`,
+   the forecast ignores the change. If bo's share is to become 9 on the 5th, the report of the 1st
+   says that she recovers on the 17th, but she's throttled until the 30th.
+3. **A raise for one day lasts for weeks.** After that job of 5,000, the capacity is 4,000 on the
+   2nd and 400 again on the 3rd. ann's throttle is gone for good: her allowance is 9,100 on the 3rd,
+   and still 1,419 on the 31st. A library caller can undo a mistyped raise only on the same day.
+4. **Leaving sheds a throttle or a debt onto the old team.** After that job, ann moves to brine/comp
+   on the 2nd. She's normal there at once, and fx is throttled until the 10th. If instead she
+   borrows 7,000 of her own boost through the 3rd and then leaves, her repayments keep fx throttled
+   until the 20th, though bo renders nothing. That boost can no longer be extended.
+5. **Lending has no limit.** ann leaves on the 1st, and on the 2nd is said to lend 1,000,000, which
+   is 2,500 nights of the whole studio. bo renders 400,000, and fx and aurora are in credit.
+6. **Small amounts are rounded away.** Lending 1 unit 1,000 times earns nothing, and lending 1,000
+   at once earns 500. With a capacity of 3, ann's allowance is 0, and a job of 1 throttles her. So
+   the unit has to be small, and README.md doesn't warn of that.
+7. **Nobody is told their nightly share.** Keeping to it is what makes them safe, but neither the
+   report nor a `Standing` has it. While an allowance falls, it overstates the share: in 3, ann's
+   9,100 suggests 910 a night, and her share is 100.
+8. **Used-up boosts slow jobs down until their deadlines.** 5,000 people each get a boost of 500
+   weekly for 28 weeks, and render 300 nightly for 172 days. That takes 35 seconds if all the boosts
+   last until day 200, and 3 if each lasts a week.
