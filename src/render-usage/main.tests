@@ -111,16 +111,18 @@ const two_shows = `{"policy": {"nightly_capacity": 400}, "shows": [`
   + `{"name": "cy", "share": 1}]}]}]}`
 
 // Each event starts with its day of January 2027, and `on` is a month and a day.
-fn run_two_shows(events: [Text], on: Str) -> CommandResult {
+fn run_two_shows(events: [Text], on: Str? = none) -> CommandResult {
   write_file("studio", two_shows)
   log = header + events.map(event => "2027-01-{event}\n").join("")
-  run_command("studio - --on 2027-{on}", input: log)
+  run_command("studio -" + (on.map(day => " --on 2027-{day}") else ""), input: log)
 }
 
 // The report's rows, whose columns are who, tier, usage, credit, allowance, owed and recovers.
-fn rows_on(on: Str, events: [Text]) -> List<Text> {
-  run_two_shows(events, on).stdout.lines()[3..].map(line => line.words().list().join(" "))
+fn rows_of(found: CommandResult) -> List<Text> {
+  found.stdout.lines()[3..].map(line => line.words().list().join(" "))
 }
+
+fn rows_on(on: Str, events: [Text]) -> List<Text> { rows_of(run_two_shows(events, on)) }
 
 test "a cut comes in gradually, and leaves earlier days alone" with scenarios {
   with_example(() => {
@@ -380,6 +382,69 @@ test "an extension puts off what's already owed, and leaves earlier days alone" 
     expect rows_on("01-02", log) == rows_on("01-02", log[..2])
     expect rows_on("01-06", log)[2] == "ann boosted 590 0 1,000 700"
     expect rows_on("01-07", log)[2] == "ann repaying 631 0 1,000 600"
+  })
+}
+
+// These are the cases of the ticket "Five faults from the reviews".
+const big_job: Text = "01,job,aurora/fx/ann,5000,"
+const cy_leaves: Text = "31,leave,brine/comp/cy,,"
+
+fn warning(from: Str) -> Text { "render-usage: changes from {from} on aren't counted\n" }
+
+test "a planned change doesn't hide today's throttles" with scenarios {
+  with_example(() => {
+    today = run_two_shows([big_job, cy_leaves])
+    expect today.stdout.starts_with("Standings on 2027-01-01\n")
+    expect rows_of(today)[2] == "ann throttled 5,000 0 1,000 0 2027-01-17"
+    expect rows_of(today)[6] == "cy normal 0 0 2,000 0"
+    expect today.exit_code == 0 and today.stderr == warning("2027-01-31")
+
+    later = run_two_shows([big_job, cy_leaves], on: "01-31")
+    expect rows_of(later)[2] == "ann normal 208 0 1,000 0"
+    expect rows_of(later)[6] == "cy left 0 0 1,800 0"
+    expect later.exit_code == 0 and later.stderr == ""
+  })
+}
+
+test "a bad planned change is refused, unless --on gives an earlier day" with scenarios {
+  with_example(() => {
+    log: List<Text> = [big_job, "31,leave,brine/comp/zed,,"]
+    expect run_two_shows(log) == refusal(1, `-: line 3: "brine/comp/zed" isn't in the studio`)
+    expect run_two_shows(log, on: "01-01").stderr == warning("2027-01-31")
+
+    // Each is judged by the studio that the ones before it leave.
+    expect run_two_shows([big_job, cy_leaves, "30,leave,brine,,"])
+      == refusal(1, `-: line 3: "brine/comp/cy" has left`)
+  })
+}
+
+test "the warning gives the earliest change that isn't counted" with scenarios {
+  (on, row, from) = each(
+    ("01-04", "ann throttled 3,645 0 1,000 0 2027-01-17", "2027-01-05"),
+    ("01-05", "ann throttled 3,280 0 920 0 2027-01-30", "2027-01-31"),
+  )
+
+  with_example(() => {
+    found = run_two_shows([big_job, cy_leaves, "05,share,aurora/fx/bo,9,"], on)
+    expect rows_of(found)[2] == row
+    expect found.exit_code == 0 and found.stderr == warning(from)
+  })
+}
+
+test "a change on the report's day counts" with scenarios {
+  with_example(() => {
+    found =
+      run_two_shows([big_job, "02,boost,aurora/fx/ann,500,2027-01-03", "02,join,aurora/fx/dee,2,"])
+    expect found.stdout.starts_with("Standings on 2027-01-02\n") and found.stderr == ""
+    expect rows_of(found)[2] == "ann boosted 4,500 0 950 0"
+    expect rows_of(found)[4] == "dee normal 0 0 1,000 0"
+  })
+}
+
+test "a log of changes alone is reported as of the latest" with scenarios {
+  with_example(() => {
+    found = run_two_shows(["02,share,aurora/fx/ann,3,", "05,leave,aurora/fx/bo,,"])
+    expect found.stdout.starts_with("Standings on 2027-01-05\n") and found.stderr == ""
   })
 }
 
