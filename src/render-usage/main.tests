@@ -553,16 +553,28 @@ fn unpadded(line: Str) -> Text {
   " ".repeat(line.size - line.trim_start().size) + line.words().list().join(" ")
 }
 
-fn expect_model_report(plan: Plan, entries: [Entry], on: ReportDay?) {
-  (evenings, lines) = play_all(plan, entries)
-  var log: Text = header, logged = List<Days>()
+// The log of the entries that were accepted, and their days.
+data Logged { text: Text = header, change_days: List<Days> = [], other_days: List<Days> = [] }
+
+fn log_of(entries: [Entry], lines: [Text?]) -> Logged {
+  var logged = Logged {}
   for at, entry in entries {
-    log.add(lines[at] else continue)
-    logged.push(entry.day)
+    logged.text.add(lines[at] else continue)
+    edit days = if entry.deed is :change(_) { logged.change_days } else { logged.other_days }
+    days.push(entry.day)
   }
 
-  model = evenings[on else logged.max() else 0]
-  option = if on is none and not logged.is_empty() { "" } else { " --on {date(model.today)}" }
+  logged
+}
+
+fn expect_model_report(plan: Plan, entries: [Entry], on: ReportDay?) {
+  (evenings, lines) = play_all(plan, entries)
+  logged = log_of(entries, lines)
+  latest = logged.other_days.max() else logged.change_days.max()
+  day = on else latest else 0
+  model = evenings[day]
+  option = if on is none and latest is not none { "" } else { " --on {date(model.today)}" }
+  planned = logged.change_days.filter(other => other > day).min()
   heading: List<Text> = [
     "Standings on {date(model.today)}",
     "",
@@ -571,10 +583,11 @@ fn expect_model_report(plan: Plan, entries: [Entry], on: ReportDay?) {
   scenarios.run(
     main,
     autostart: false,
-    files: [("studio", json.encode(plan)), ("log", log)],
+    files: [("studio", json.encode(plan)), ("log", logged.text)],
     () => {
       found = run_command("studio log{option}")
-      expect found.exit_code == 0 and found.stderr == ""
+      expect found.exit_code == 0
+      expect found.stderr == (planned.map(from => warning(date(first_day + from))) else "")
       expect found.stdout.lines().map(line => unpadded(line))
         == heading + model.everyone.map(who => expected_line(model, who))
     },
@@ -588,4 +601,25 @@ test "the report agrees with the model, for any studio and a log in any order" (
   on: ReportDay?,
 ) with scenarios {
   expect_model_report((if is_full { shape.filled() } else { shape }).plan(), entries, on)
+}
+
+test "once a log has a job, a change for a later day never alters the report" (
+  shape: Shape,
+  job: Entry,
+  entries: Entries,
+  change: Change,
+  wait: Days,
+) with scenarios {
+  plan = shape.filled().plan()
+  history = [Entry { ..job, deed: :job }] + entries
+  (evenings, lines) = play_all(plan, history)
+  log = log_of(history, lines).text
+
+  var model = copy evenings[last_report_day]
+  for _ in 0..wait { model.next_day() }
+  note = Entry { ..job, deed: :change(change) }.play(edit model) else return
+  scenarios.run(main, autostart: false, files: [("studio", json.encode(plan))], () => {
+    noted = run_command("studio -", input: log + note)
+    expect noted.exit_code == 0 and noted.stdout == run_command("studio -", input: log).stdout
+  })
 }
