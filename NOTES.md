@@ -24,7 +24,8 @@
    told.
 7. A boost lends no more than was granted, and only to those under its holder who haven't left.
 8. A change to the studio never rewrites the past. Earlier days' reports stay the same, and making
-   it alters nobody's usage, credit or debt.
+   it alters nobody's usage, credit or debt. Once a log has a job, noting a valid change for a later
+   day than all its events never alters the report that I get without `--on`.
 9. An extension gives me more time, and never more units. Reports of the days before it stay the
    same.
 
@@ -75,8 +76,8 @@ difference can be as large as the loan.
 - The day of a debt's last instalment still counts as repaying.
 - A forecast assumes no more lending, changes or extensions either. It includes the repayments that
   are still to come, and follows the allowance as it falls.
-- One bad event stops the report. Events after the `--on` day have to be well formed, but aren't
-  checked against the studio. Nor is the name in a `join`, or an empty `who` in a job, lending or
-  boost.
+- One bad event stops the report. Without `--on`, so does a bad change after the report's day.
+- Events after the `--on` day have to be well formed, but aren't checked against the studio. Nor is
+  the name in a `join`, or an empty `who` in a job, lending or boost.
 - Any other columns in a log are ignored.
 - A log with no events needs `--on`.

@@ -28,8 +28,9 @@ prints
         dee     boosted       960       0      5,000      0
         eli     in credit       0   2,240      5,000      0
 
-It reports the day of the latest event, or another with `--on 2027-01-15`. It exits with 1 for a
-mistake in a file, 2 for a wrong option or an unreadable file, and 3 if output was lost.
+It reports the day of the latest event that isn't a change (see below), or of the latest change if
+there's nothing else. `--on 2027-01-15` gives another day. It exits with 1 for a mistake in a file,
+2 for a wrong option or an unreadable file, and 3 if output was lost.
 
 [The studio](example/studio.json) says how things start: a policy, and a tree of shows, departments
 and people with their shares. [The events](example/events.csv) may be in any order of date, and `-`
@@ -52,6 +53,11 @@ from lighting to comp:
 
     2027-01-09,leave,aurora/lighting/ann,,
     2027-01-09,join,brine/comp/ann,1,
+
+A change after the report's day doesn't count in it, even toward recovery days. The command then
+gives the earliest such date on standard error, and still exits with 0:
+
+    render-usage: changes from 2027-01-31 on aren't counted
 
 A day's extensions are applied along with its boosts and lending, before its jobs. This gives fx
 until the 6th:
@@ -190,8 +196,9 @@ Only tested, of the library:
 - A lender stays no worse off through their own later jobs. The test has nobody else rendering, and
   it can be false if colleagues share their boosts (see NOTES.md).
 
-The command is only tested: reading the files, putting the log in order and printing the report. So
-is the rule that a change or an extension leaves the reports of earlier days as they were.
+The command is only tested: reading the files, choosing the day, putting the log in order and
+printing the report. So is the rule that a change or an extension leaves the reports of earlier days
+as they were, and that a planned change leaves today's alone.
 
 Besides examples, the library and the whole command are each compared with a plain model
 (src/model.tests), on generated trees with uneven shares, and on generated histories and unsorted

@@ -70,6 +70,28 @@ pub fn parse(text: Str) -> List<Event> {
   events
 }
 
+// The day of the latest event that isn't a change, since a change may only be planned. If there's
+// nothing else, it's that of the latest change.
+pub fn latest_day(events: [Event]) -> Day? {
+  events.filter_map(event => if event.action.is_change() { none } else { some(event.day) }).max()
+    else events.map(event => event.day).max()
+}
+
+// The changes for later days, in the order in which they would be made.
+pub fn changes_after(events: [Event], day: Day) -> List<Event> {
+  var changes = events.filter(event => event.day > day and event.action.is_change())
+  changes.sort_by_int(event => event.day)
+  changes
+}
+
+// Fails if one of these changes would be refused. That depends on the studio alone, so they're
+// tried on an empty ledger.
+pub fn check_changes(played: Ledger, changes: [Event]) {
+  if changes.is_empty() { return }
+  var trial = Ledger.new(played.studio, played.today)
+  for change in changes { apply(edit trial, change) }
+}
+
 // The ledger at the end of this day. Later events are left out.
 pub fn replay(take studio: Studio, take events: List<Event>, through: Day) -> Ledger {
   events.retain(event => event.day <= through)
@@ -77,7 +99,7 @@ pub fn replay(take studio: Studio, take events: List<Event>, through: Day) -> Le
   var played = Ledger.new(studio, events.first()?.day else through)
   for event in events {
     played.advance(event.day - played.today)
-    apply(edit played, event) catch refusal { fail BadEvent.refused(event.line, refusal) }
+    apply(edit played, event)
   }
 
   played.advance(through - played.today)
@@ -121,6 +143,8 @@ fn share_of(row: Row, line: Size) -> Share {
   Share.of(units_of(row, line)) else fail BadEvent.share_too_large(line)
 }
 
+fn Action.is_change(self) -> Bool { self is :share(_) | :join(_) | :leave | :capacity(_) }
+
 const turns_per_day = 3
 type Turn = Int where 0 <= it < turns_per_day
 
@@ -135,14 +159,20 @@ fn Action.turn(self) -> Turn {
 }
 
 fn apply(edit played: Ledger, event: Event) {
-  match event.action {
-    :share(share) => played.set_share(event.who, share)
-    :join(share) => played.join(event.who, share)
-    :leave => played.leave(event.who)
+  event.action.make(edit played, event.who) catch refusal {
+    fail BadEvent.refused(event.line, refusal)
+  }
+}
+
+fn Action.make(self, edit played: Ledger, who: Str) {
+  match self {
+    :share(share) => played.set_share(who, share)
+    :join(share) => played.join(who, share)
+    :leave => played.leave(who)
     :capacity(capacity) => played.set_capacity(capacity)
-    :boost(units, deadline) => played.grant_boost(event.who, units, deadline)
-    :extend(deadline) => played.extend_boosts(event.who, deadline)
-    :lent(units) => played.record_lending(event.who, units)
-    :job(units, outcome) => played.record_job(event.who, units, outcome)
+    :boost(units, deadline) => played.grant_boost(who, units, deadline)
+    :extend(deadline) => played.extend_boosts(who, deadline)
+    :lent(units) => played.record_lending(who, units)
+    :job(units, outcome) => played.record_job(who, units, outcome)
   }
 }

@@ -5,7 +5,7 @@
 import cli
 import io
 import json
-import render_usage { Plan, Studio }
+import render_usage { Day, Plan, Studio }
 import system
 import time
 import ./events
@@ -15,14 +15,17 @@ import ./report
 data Options {
   studio: cli.File,        // the policy and the tree of shares at the start, in JSON
   events: cli.FileOrDash,  // the jobs, lending, boosts and changes, in CSV, or - for standard input
-  on: time.Date?,          // the day to report on, if not that of the latest event
+  on: time.Date?,          // the day to report on, if not that of the latest event but a change
 }
 
 Options is cli.Cli { studio as "STUDIO", events as "EVENTS", on as "--on DATE" }
 
 data BadFile { name: Text, problem: Text }
 
-fn run(options: Options) -> Text {
+// `first_uncounted` is the day of the earliest change that comes after the report's.
+data Output { report: Text, first_uncounted: Day? }
+
+fn run(options: Options) -> Output {
   plan = io.read(options.studio.path())
   log = io.reader_or_stdin(options.events.path()).read_all()
   agreed = Studio.new(json.decode_strict<Plan>(plan)) catch e {
@@ -33,14 +36,19 @@ fn run(options: Options) -> Text {
   text = log.utf8() else fail BadFile { name, problem: "it isn't UTF-8" }
   history = events.parse(text) catch e { fail BadFile { name, problem: "{e}" } }
   day = options.on?.day_number()
-    else history.map(event => event.day).max()
+    else events.latest_day(history)
     else fail BadFile { name, problem: "it has no events, so --on has to give the day" }
 
+  planned = events.changes_after(history, day)
   ledger = events.replay(agreed, history, through: day) catch e {
     fail BadFile { name, problem: "{e}" }
   }
 
-  report.text(ledger)
+  if options.on is none {
+    events.check_changes(ledger, planned) catch e { fail BadFile { name, problem: "{e}" } }
+  }
+
+  Output { report: report.text(ledger), first_uncounted: planned.first()?.day }
 }
 
 fn complain(exit_code: u8, message: Str) -> u8 {
@@ -56,6 +64,7 @@ fn main() -> u8 {
     }
   }
 
-  io.write_stdout(output) catch e { return complain(3, "output was lost: {e}") }
-  0
+  io.write_stdout(output.report) catch e { return complain(3, "output was lost: {e}") }
+  day = output.first_uncounted else return 0
+  complain(0, "changes from {time.Date.from_day_number(day)} on aren't counted")
 }
