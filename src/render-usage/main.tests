@@ -448,6 +448,65 @@ test "a log of changes alone is reported as of the latest" with scenarios {
   })
 }
 
+test "an extension gets nobody throttled sooner" with scenarios {
+  var log: List<Text> = [
+    "01,boost,aurora/fx/ann,3,2027-01-03",
+    "01,boost,aurora/fx,4,2027-01-04",
+    "01,job,aurora/fx/ann,1007,",
+    "02,extend,aurora/fx/ann,,2027-01-04",
+  ]
+  for day in 2..=12 { log.push("{day.zero_pad(2)},job,aurora/fx/ann,100,") }
+  with_example(() => {
+    expect rows_on("01-05", log)[2] == "ann repaying 1,000 0 1,000 7"
+    expect rows_on("01-07", log)[2] == "ann repaying 1,000 0 1,000 7"
+    expect rows_on("01-08", log)[2] == "ann throttled 1,001 0 1,000 6 2027-01-09"
+    expect rows_on("01-11", log)[2] == "ann throttled 1,004 0 1,000 0 2027-01-12"
+  })
+}
+
+test "loans are joined only if they were granted and extended together" with scenarios {
+  // Ann has a boost of 3, and borrows that and 4 more. She owes this on the 5th and the 8th.
+  (events, owed) = each(
+    ("01,boost,aurora/fx,4,2027-01-03", ["5", "2"]),
+    (
+      "01,boost,aurora/fx,4,2027-01-03 02,extend,aurora/fx/ann,,2027-01-04 "
+        + "02,extend,aurora/fx,,2027-01-04",
+      ["7", "6"],
+    ),
+    ("01,boost,aurora/fx/ann,4,2027-01-03 02,extend,aurora/fx/ann,,2027-01-04", ["6", "3"]),
+
+    // One extension moves both, but they were granted with different deadlines.
+    ("01,boost,aurora/fx/ann,4,2027-01-02 02,extend,aurora/fx/ann,,2027-01-04", ["7", "6"]),
+
+    // They have one holder and the same deadlines, but the first extension moved only one.
+    (
+      "01,extend,aurora/fx/ann,,2027-01-04 01,boost,aurora/fx/ann,4,2027-01-03 "
+        + "01,extend,aurora/fx/ann,,2027-01-04",
+      ["7", "6"],
+    ),
+  )
+
+  var log: List<Text> = ["01,boost,aurora/fx/ann,3,2027-01-03", "01,job,aurora/fx/ann,1007,"]
+  for event in events.words() { log.push(event) }
+  with_example(() => {
+    expect rows_on("01-05", log)[2].ends_with(" {owed[0]}")
+    expect rows_on("01-08", log)[2].ends_with(" {owed[1]}")
+  })
+}
+
+test "what one boost lends before and after an extension is repaid as one" with scenarios {
+  with_example(() => {
+    log: List<Text> = [
+      "01,boost,aurora/fx/ann,7,2027-01-03",
+      "01,job,aurora/fx/ann,1003,",
+      "02,extend,aurora/fx/ann,,2027-01-04",
+      "02,job,aurora/fx/ann,104,",
+    ]
+    expect rows_on("01-05", log)[2] == "ann repaying 730 0 1,000 6"
+    expect rows_on("01-08", log)[2] == "ann repaying 534 0 1,000 3"
+  })
+}
+
 test "a missing file or a wrong option exits with 2" with scenarios {
   with_example(() => {
     expect run_command("studio x") == refusal(2, `"x": no such file or folder`)
