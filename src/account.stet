@@ -1,7 +1,7 @@
 // One person's usage, credit and debts in one department.
 part proofs/account
 
-import ./debt { Debt, Loan, lent_until, loans_from, loans_until, owed_between, owed_for }
+import ./debt { Debt, Loan, lent_until, loans_from, loans_until, owed_between, owed_for, owed_on }
 import ./policy { Day, Policy, RepayDays, Units }
 
 pub type Account {
@@ -189,6 +189,11 @@ pub spec fn Account.puts_off(self, later: Account, holder: Str, today: Int, dead
           0
         }
     }
+}
+
+// Whether `other` has at least as much left to repay, on every day.
+pub spec fn Account.is_repaid_no_later_than(self, other: Account) -> Bool {
+  every day: Int { owed_on(@debts, day) <= owed_on(other.debts, day) }
 }
 
 // All that this account has to answer for: its usage, and what's still to be collected.

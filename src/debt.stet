@@ -83,6 +83,11 @@ pub fn Debt.instalment(self, day: Int) -> Units {
 
 pub fn Debt.owed(self, day: Int) -> Units { @units - @collected_by(day) }
 
+// How much is still to be collected at the end of this day.
+pub spec fn owed_on(debts: [Debt], day: Int) -> Int {
+  debts.sum(debt => debt.units - debt.due_by(day))
+}
+
 // How much was borrowed against this deadline.
 pub spec fn lent_until(debts: [Debt], deadline: Int) -> Int {
   debts.sum(debt => if debt.deadline == deadline { debt.units } else { 0 })

@@ -244,6 +244,9 @@ pub fn Ledger.extend_boosts(edit self, holder: Str, deadline: Day) fails Refusal
     available(@boosts.open, path) == available(old @boosts.open, path)
   }
 
+  // No repayment comes forward.
+  claim every seat, before in old @accounts { before.is_repaid_no_later_than(@accounts[seat]) }
+
   // What they've lent moves with them, for everyone under the holder.
   claim if succeeds {
     @studio.find(holder) is some(id) and every seat, before in old @accounts {

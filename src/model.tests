@@ -94,9 +94,12 @@ type Steps = List<Step> where it.size <= 24
 data Terms { share: Int, nightly_share: Int = 0, yesterday: Int = 0, has_left: Bool = false }
 
 // `lent` is how much each seat has borrowed of it. Grants stay in the order that they were made.
-data Grant { holder: Who, left: Int, deadline: Int, lent: Map<Int, Int> = Map() }
+data Grant { holder: Who, left: Int, deadline: Int, past: Past, lent: Map<Int, Int> = Map() }
 
-// What someone borrowed of all the boosts that ended on one day.
+// The deadline that a boost was granted with, and every extension that has moved it.
+data Past { first_deadline: Int, extensions: List<Int> = [] }
+
+// What someone borrowed of all the boosts that had one past.
 data Loan { seat: Int, units: Int, deadline: Int, paid: Int = 0 }
 
 // A seat is a position in `people`.
@@ -113,6 +116,7 @@ pub type Model {
   credit: List<Int>,
   grants: List<Grant> = [],
   loans: List<Loan> = [],
+  extensions: Int = 0,
 }
 
 pub fn Model.new(plan: Plan, today: Int) -> Model {
@@ -229,7 +233,8 @@ fn Model.can_use(self, grant: Grant, who: Who) -> Bool {
 pub fn Model.lend(edit self, seat: Int, units: Int) { @credit[seat] += units * @reward / 100 }
 
 pub fn Model.boost(edit self, holder: Who, units: Int, days: Int) {
-  @grants.push(Grant { holder, left: units, deadline: @today + days })
+  deadline = @today + days
+  @grants.push(Grant { holder, left: units, deadline, past: Past { first_deadline: deadline } })
 }
 
 // The holder of one of the boosts so far, since most others have nothing to extend.
@@ -241,9 +246,11 @@ pub fn Model.boost_holder(self, pick: Pick) -> Who {
 pub fn Model.extend(edit self, holder: Who, days: Int) -> Bool {
   if not @is_present(holder) { return false }
   var has_moved = false
+  @extensions += 1
   for edit grant in @grants {
     if grant.holder == holder and @today <= grant.deadline < @today + days {
       grant.deadline = @today + days
+      grant.past.extensions.push(@extensions)
       has_moved = true
     }
   }
@@ -271,19 +278,16 @@ pub fn Model.render(edit self, seat: Int, units: Int) {
   }
 }
 
-// What this seat has borrowed of the boosts whose deadlines are from today through `last`.
-fn Model.borrowed(self, seat: Int, last: Int) -> Int {
-  @grants.sum(grant => if @today <= grant.deadline <= last {
-    grant.lent.get(seat) else 0
-  } else {
-    0
-  })
-}
+// What this seat has borrowed of these boosts.
+fn borrowed(grants: [Grant], seat: Int) -> Int { grants.sum(grant => grant.lent.get(seat) else 0) }
 
 pub fn Model.next_day(edit self) {
-  for seat in 0..@people.size {
-    units = @borrowed(seat, last: @today)
-    if units > 0 { @loans.push(Loan { seat, units, deadline: @today }) }
+  ending = @grants.filter(grant => grant.deadline == @today)
+  for _, together in ending.group_by(grant => grant.past) {
+    for seat in 0..@people.size {
+      units = borrowed(together, seat)
+      if units > 0 { @loans.push(Loan { seat, units, deadline: @today }) }
+    }
   }
 
   @today += 1
@@ -303,7 +307,8 @@ pub fn Model.next_day(edit self) {
 }
 
 fn Model.owed(self, seats: [Int]) -> Int {
-  seats.sum(seat => @borrowed(seat, last: Int.max_value()))
+  open = @grants.filter(grant => grant.deadline >= @today)
+  seats.sum(seat => borrowed(open, seat))
     + @loans.filter(loan => seats.has(loan.seat)).sum(loan => loan.units - loan.paid)
 }
 
@@ -474,6 +479,26 @@ test "the library agrees with the model when boosts that have lent are extended"
   }
 
   expect_agreement(plan, history + steps)
+}
+
+// Here Ann's own boosts and her department's are granted between extensions, and often have the
+// same deadlines.
+type Holder = Pick where 1 <= it <= 2
+type Turn = grant(Holder, Soon) | extend(Holder, Soon) | borrow
+type Turns = List<Turn> where it.size <= 12
+
+test "the library agrees with the model on which loans are joined" (turns: Turns) {
+  var history: List<Step> = [:job(0, 1000, :finished)]
+  for turn in turns {
+    history.push(match turn {
+      :grant(holder, days) => :boost(holder, 4, days)
+      :extend(holder, days) => :extend(holder, days + 1)
+      :borrow => :job(0, 3, :finished)
+    })
+  }
+
+  history += [:job(0, 50, :finished), :extend(0, 4), :extend(1, 4)]
+  expect_agreement(small_plan(), history + List.filled(11, Step.wait(1)))
 }
 
 // Generated shapes lean toward small trees, so this one has every place filled.

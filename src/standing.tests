@@ -330,3 +330,29 @@ test "lending more never leaves an artist or her teams worse off" (
     for path in ann_and_her_teams { expect_no_worse(of(generous, path), of(other, path)) }
   }
 }
+
+test "if nobody renders after an extension, they owe at least as much on every day" (
+  repay: Repay,
+  boosts: [(Level, Amount, Days); 3],
+  earlier: Deeds,
+  extension: (Level, Days),
+  later: Deeds,
+) {
+  var plan = small_plan()
+  plan.policy = Policy { nightly_capacity: 0, repay_days: repay }
+  var other = Ledger.new(Studio.new(plan), today: 0)
+
+  // Every history starts with three boosts that Ann uses up, and runs until all is repaid.
+  for (level, units, days) in boosts {
+    for deed in [Deed.boost(level, units, days), :job(units)] { deed.play(edit other, false) }
+  }
+
+  for deed in earlier { deed.play(edit other, is_generous: false) }
+  var extended = copy other
+  Deed.extend(extension.0, extension.1).play(edit extended, is_generous: false)
+  for deed in later.filter(deed => deed is not :job(_)) + List.filled(14, Deed.night) {
+    deed.play(edit extended, is_generous: false)
+    deed.play(edit other, is_generous: false)
+    expect of(extended, ann).totals.owed >= of(other, ann).totals.owed
+  }
+}
