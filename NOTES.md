@@ -1,13 +1,7 @@
 # Notes
 
 ## Open questions
-- **Does an extension also put off what was already borrowed?** Yes. The ticket doesn't say, but
-  it's still the same boost, and rule 4 forbids collecting before its deadline. The alternative is
-  for earlier loans to keep the old deadline, which would need a change to rule 4.
-- **Is a loan that's put off joined with others that have its new deadline?** Yes, as any loans with
-  one deadline are. Nothing is collected through that deadline, but joining evens out the odd units,
-  so a few can come sooner. Over 7 days, loans of 3 and 4 are each repaid on the last days, and
-  together at 1 a day. The alternative is to repay each by itself, less evenly.
+None.
 
 ## Rules that must always hold
 1. My department's total is exactly the sum of its members' usage there, and my show's total is the
@@ -26,14 +20,16 @@
 8. A change to the studio never rewrites the past. Earlier days' reports stay the same, and making
    it alters nobody's usage, credit or debt. Once a log has a job, noting a valid change for a later
    day than all its events never alters the report that I get without `--on`.
-9. An extension gives me more time, and never more units. Reports of the days before it stay the
-   same.
+9. An extension gives me more time, and never more units: no boost lends more than it was granted,
+   though who gets a shared boost's units may change. It never brings a repayment forward. If nobody
+   renders after it, everyone owes at least as much on every day as they would without it. Reports
+   of the days before it stay the same.
 
 **The exception to rule 5,** which the owner has accepted. Credit is spent before a shared boost, so
-a lender borrows less. But if colleagues draw on the same boosts, and those have different
-deadlines, as granted or as extended, that can move the lender's loan to another boost. They then
-repay on other days, and can be throttled on one of those where they otherwise wouldn't be. The
-difference can be as large as the loan.
+a lender borrows less. But if colleagues draw on the same boosts, and those boosts' loans are repaid
+apart, that can move the lender's loan to another boost. They then repay on other days, and can be
+throttled on one of those where they otherwise wouldn't be. The difference can be as large as the
+loan.
 
 ## Other rules
 - A share is a slice of the nightly capacity, and not of what everyone used.

@@ -89,6 +89,9 @@ All amounts are whole units, such as core-minutes, and every division rounds dow
 - **An extension** gives its deadline to each boost of exactly that holder whose own hasn't passed
   and is earlier, and is refused if there's none. It adds no units. It's still the same boost, so
   what it has already lent is collected from the day after the new deadline.
+- **A person's loans are joined,** and repaid as one, only if their boosts were granted with one
+  deadline, and every extension that moved one also moved the others. Other loans are repaid apart,
+  each in its own instalments, even when their deadlines have become the same.
 
 Each show, department and person has the first tier that applies to it:
 
@@ -166,8 +169,7 @@ Proved of the library, for every call that returns:
 - **Extensions.** The holder's boosts with an earlier deadline get the new one, and so does what's
   owed for them. They keep their units and their place in the order of granting. Other boosts and
   loans keep their deadlines. Nobody's usage, credit, total debt or allowance changes, nor how much
-  they can borrow that day. That doesn't mean that every unit is repaid later: odd units can come
-  sooner, and so can a throttle (see NOTES.md and REVIEWS.md).
+  they can borrow that day.
 - **Days.** Advancing any number of days at once gives the same ledger as advancing them one by one,
   even while allowances fall.
 - **Nightly shares.** A person who keeps each day's finished jobs within their nightly share is
@@ -191,7 +193,9 @@ Only tested, of the library:
 
 - A plan is refused only if two siblings have one name.
 - A refusal quotes the right name.
-- Loans with one deadline are joined, and so are repaid evenly.
+- Which loans are joined, and which are repaid apart.
+- An extension still brings no repayment forward if lending, boosts, changes or other extensions
+  follow it.
 - Once a loan has been put off, it makes nobody count as repaying on its old days.
 - A lender stays no worse off through their own later jobs. The test has nobody else rendering, and
   it can be false if colleagues share their boosts (see NOTES.md).

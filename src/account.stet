@@ -118,7 +118,9 @@ pub fn Account.borrow(edit self, loan: Loan, repay_days: RepayDays) {
   }
 
   match @debts.find_where(
-    debt => debt.deadline == loan.deadline and debt.repay_days == repay_days
+    debt => debt.deadline == loan.deadline
+      and debt.batch == loan.batch
+      and debt.repay_days == repay_days
   ) {
     some(at) => @debts[at].add(loan.holder, loan.units)
     none => @debts.push(Debt.of(loan, repay_days))
@@ -126,47 +128,23 @@ pub fn Account.borrow(edit self, loan: Loan, repay_days: RepayDays) {
 }
 
 // What's owed for this holder's boosts follows them to their new deadline. A debt whose deadline
-// has passed stays as it is.
-pub fn Account.put_off(edit self, holder: Str, today: Day, deadline: Day, repay_days: RepayDays) {
+// has passed stays as it is. None is joined with another, since that would bring odd units forward.
+pub fn Account.put_off(edit self, holder: Str, today: Day, deadline: Day, extension: Size) {
   claim (old self).puts_off(self, holder, today, deadline)
+  claim (old self).is_repaid_no_later_than(self)
   claim every debt in @debts {
-    debt.repay_days == repay_days or any other in old @debts { other.repay_days == debt.repay_days }
+    any other in old @debts { other.repay_days == debt.repay_days }
   }
 
-  var units = 0
-  for at, edit debt in @debts {
-    invariant units == owed_between((old @debts)[..at], holder, today, deadline)
-    invariant @liability(today) + units == (old self).liability(today)
-    invariant every done in 0..at { @debts[done].repay_days == (old @debts)[done].repay_days }
-    invariant every other: Text, day: Int {
-      is_moved = other == holder and today <= day < deadline
-      owed_for(@debts, other, day)
-        == owed_for((old @debts)[if is_moved { at } else { 0 }..], other, day)
+  var split_off = List<Debt>()
+  for edit debt in @debts {
+    if today <= debt.deadline < deadline
+        and debt.put_off(holder, deadline, extension) is some(part) {
+      split_off.push(part)
     }
-
-    if today <= debt.deadline < deadline { units += debt.take_out(holder) }
   }
 
-  if units == 0 { return }
-
-  // An empty debt would count as being repaid.
-  spec emptied = @debts
-  @debts.retain(debt => debt.units > 0)
-  prove every other: Text, day: Int {
-    owed_for(@debts, other, day) == owed_for(emptied, other, day)
-  } by {
-    empty_debts_add_nothing(emptied, other, day)
-  }
-
-  prove every debt in emptied {
-    any other in old @debts { other.repay_days == debt.repay_days }
-  }
-
-  prove every debt in @debts {
-    any other in old @debts { other.repay_days == debt.repay_days }
-  }
-
-  @borrow(Loan { holder, units, deadline }, repay_days)
+  @debts.append(split_off)
 }
 
 // Whether `later` differs only in that what's owed for this holder's boosts, against deadlines from

@@ -1,10 +1,10 @@
 // The emergency boosts that can still be drawn on.
-import ./debt { Debt, Loan, loans_from, loans_until, owed_for }
+import ./debt { Batch, Debt, Loan, loans_from, loans_until, owed_for }
 import ./policy { Day, Units }
 import ./studio { is_within, lies_in }
 
 // `holder` is the path of a show, a department or a person. The deadline is its last usable day.
-pub data Boost { holder: Text, left: Units, deadline: Day, granted: Granted }
+pub data Boost { holder: Text, left: Units, deadline: Day, granted: Granted, batch: Batch? = none }
 
 // The day on which a boost was granted, and how many were open then. None lapses during a day, so
 // each grant's is greater than all before it, with no counter that could run out.
@@ -12,7 +12,10 @@ pub type Granted = (Day, Size)
 
 // The earliest deadline comes first, so that as little as possible lapses unused, and then the
 // boost that was granted first.
-pub type Boosts { pub readonly open: List<Boost> = [] }
+pub type Boosts {
+  pub readonly open: List<Boost> = [],
+  pub readonly extensions: Size = 0,  // How many there have been, which is the latest one's number.
+}
   claim every at, boost in @open {
     every earlier in 0..at {
       (@open[earlier].deadline, @open[earlier].granted) <= (boost.deadline, boost.granted)
@@ -34,19 +37,29 @@ pub fn Boosts.grant(edit self, take boost: Boost) {
 
 // Gives this deadline to each of the holder's own boosts that has an earlier one.
 pub fn Boosts.extend(edit self, holder: Str, deadline: Day) {
-  claim is_permutation(@open, (old @open).map(boost => boost.extended(holder, deadline)))
+  claim @extensions == old @extensions + 1
+  claim is_permutation(
+    @open,
+    (old @open).map(boost => boost.extended(holder, deadline, @extensions)),
+  )
   claim every path: Text { available(@open, path) == available(old @open, path) }
 
+  @extensions += 1
   for edit boost in @open {
-    if boost.is_moved_by(holder, deadline) { boost.deadline = deadline }
+    if boost.is_moved_by(holder, deadline) {
+      boost.batch = boost.batch
+        else Batch { extension: @extensions, first_deadline: boost.deadline }
+      boost.deadline = deadline
+    }
   }
 
   @open.sort_by(boost => (boost.deadline, boost.granted))
 }
 
 // What an extension makes of a boost.
-pub spec fn Boost.extended(self, holder: Str, deadline: Day) -> Boost {
-  if @holder == holder { Boost { ..self, deadline: max(@deadline, deadline) } } else { self }
+pub spec fn Boost.extended(self, holder: Str, deadline: Day, extension: Size) -> Boost {
+  if @holder != holder or @deadline >= deadline { return self }
+  Boost { ..self, deadline, batch: @batch else Batch { extension, first_deadline: @deadline } }
 }
 
 pub fn Boost.is_moved_by(self, holder: Str, deadline: Day) -> Bool {
@@ -81,6 +94,7 @@ pub spec fn Boosts.lends_to(self, path: Str, later: Boosts) -> Bool {
     later.open[at].holder == boost.holder
       and later.open[at].deadline == boost.deadline
       and later.open[at].granted == boost.granted
+      and later.open[at].batch == boost.batch
       and 0 <= later.open[at].left <= boost.left
       and (later.open[at].left == boost.left
         or lies_in(path, boost.holder) and every ahead in 0..at {
@@ -137,7 +151,7 @@ pub fn Boosts.draw(edit self, path: Str, wanted: Units) -> List<Loan> {
     units = min(needed, boost.left)
     boost.left -= units
     needed -= units
-    loans.push(Loan { holder: boost.holder, units, deadline: boost.deadline })
+    loans.push(Loan { holder: boost.holder, units, deadline: boost.deadline, batch: boost.batch })
   }
 
   loans

@@ -1,19 +1,30 @@
 // What someone used of a boost, and the daily instalments in which it is collected back.
 import ./policy { Day, RepayDays, Units }
 
+// Boosts that were granted with one deadline, and first moved by one extension. They have one
+// holder, so every later extension moves all of them or none. A boost that has never been moved is
+// in no batch.
+pub data Batch { extension: Size, first_deadline: Day }
+
 // What one job took from one boost.
-pub data Loan { holder: Text, units: Units, deadline: Day }
+pub data Loan { holder: Text, units: Units, deadline: Day, batch: Batch? = none }
 
 // How much of a debt was lent by this holder's boosts.
 pub data Part { holder: Text, units: Units }
 
-// All of someone's loans that have one deadline. A debt doesn't fade. Its instalments follow from
-// the day alone, so no progress is stored.
-pub data Debt { units: Units, deadline: Day, repay_days: RepayDays, parts: List<Part> = [] }
+// All of someone's loans that have one deadline and one batch. A debt doesn't fade. Its instalments
+// follow from the day alone, so no progress is stored.
+pub data Debt {
+  units: Units,
+  deadline: Day,
+  repay_days: RepayDays,
+  batch: Batch? = none,
+  parts: List<Part> = [],
+}
 
 pub fn Debt.of(loan: Loan, repay_days: RepayDays) -> Debt {
   parts: List<Part> = [Part { holder: loan.holder, units: loan.units }]
-  Debt { units: loan.units, deadline: loan.deadline, repay_days, parts }
+  Debt { units: loan.units, deadline: loan.deadline, repay_days, batch: loan.batch, parts }
 }
 
 pub fn Debt.add(edit self, holder: Str, units: Units) {
@@ -24,8 +35,23 @@ pub fn Debt.add(edit self, holder: Str, units: Units) {
   }
 }
 
+// Gives a later deadline to what this holder's boosts lent. If others' boosts lent some too, that
+// splits the debt, and the part that moved is returned.
+pub fn Debt.put_off(edit self, holder: Str, deadline: Day, extension: Size) -> Debt? {
+  batch = @batch else Batch { extension, first_deadline: @deadline }
+  if @parts.all(lent => lent.holder == holder) {
+    @deadline = deadline
+    @batch = batch
+    return none
+  }
+
+  units = @take_out(holder)
+  if units == 0 { return none }
+  Debt.of(Loan { holder, units, deadline, batch }, @repay_days)
+}
+
 // Takes out what this holder's boosts lent, and returns how much that was.
-pub fn Debt.take_out(edit self, holder: Str) -> Units {
+fn Debt.take_out(edit self, holder: Str) -> Units {
   claim result == (old self).lent_by(holder) and @units == old @units - result
   claim @deadline == old @deadline and @repay_days == old @repay_days
   claim @parts.sum(lent => lent.units) == (old @parts).sum(lent => lent.units) - result

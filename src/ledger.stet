@@ -237,7 +237,10 @@ pub fn Ledger.extend_boosts(edit self, holder: Str, deadline: Day) fails Refusal
 
   // They're still the same boosts, and nobody can borrow more than before.
   claim if succeeds {
-    is_permutation(@boosts.open, (old @boosts.open).map(boost => boost.extended(holder, deadline)))
+    is_permutation(
+      @boosts.open,
+      (old @boosts.open).map(boost => boost.extended(holder, deadline, @boosts.extensions)),
+    )
   }
 
   claim every path: Text {
@@ -269,6 +272,7 @@ pub fn Ledger.extend_boosts(edit self, holder: Str, deadline: Day) fails Refusal
     invariant every other, before in old @accounts {
       if seats[..done].has(other) {
         before.puts_off(@accounts[other], holder, @today, deadline)
+          and before.is_repaid_no_later_than(@accounts[other])
       } else {
         @accounts[other] == before
       }
@@ -277,7 +281,7 @@ pub fn Ledger.extend_boosts(edit self, holder: Str, deadline: Day) fails Refusal
     proof no_seat_twice(@studio, id, seat)
     prove not seats[..done].has(seat)
     prove @accounts[seat] == (old @accounts)[seat]
-    @accounts[seat].put_off(holder, @today, deadline, @studio.policy.repay_days)
+    @accounts[seat].put_off(holder, @today, deadline, @boosts.extensions)
   }
 
   prove every person, party in @studio.parties {

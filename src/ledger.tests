@@ -221,7 +221,7 @@ test "what a boost has lent moves with it, even if it's used up or the borrower 
   expect borrowed(ledger, 0) == [(300, 6)] and borrowed(ledger, 1) == [(200, 6)]
 }
 
-test "an extension takes only its holder's part of a debt, and joins it to the new deadline's" {
+test "an extension takes only its holder's part of a debt, and joins it to no other" {
   var ledger = small_ledger()
   ledger.grant_boost(ann, 10, deadline: 3)
   ledger.grant_boost(lighting, 20, deadline: 3)
@@ -229,9 +229,9 @@ test "an extension takes only its holder's part of a debt, and joins it to the n
   ledger.grant_boost(lighting, 80, deadline: 9)
   ledger.record_job(ann, 1150, :finished)
   ledger.extend_boosts(lighting, 6)
-  expect borrowed(ledger, 0) == [(10, 3), (60, 6), (80, 9)]
+  expect borrowed(ledger, 0) == [(10, 3), (40, 6), (80, 9), (20, 6)]
   ledger.extend_boosts(lighting, 12)
-  expect borrowed(ledger, 0) == [(10, 3), (40, 6), (100, 12)]
+  expect borrowed(ledger, 0) == [(10, 3), (40, 6), (80, 12), (20, 12)]
 }
 
 test "an extension leaves the debt of a lapsed boost alone" {
@@ -244,14 +244,13 @@ test "an extension leaves the debt of a lapsed boost alone" {
   expect borrowed(ledger, 0) == [(70, 0), (140, 2_932_896)]
 }
 
-// This is an open question in NOTES.md.
-test "a loan that's put off is repaid evenly with those that it joins" {
+test "a loan that's put off is repaid apart from one that has its new deadline" {
   var ledger = small_ledger()
   ledger.grant_boost(ann, 3, deadline: 0)
   ledger.grant_boost(lighting, 4, deadline: 1)
   ledger.record_job(ann, 1007, :finished)
   ledger.extend_boosts(ann, 1)
-  expect [1, 2, 3, 8].map(day => ledger.accounts[0].totals(day).owed) == [7, 6, 5, 0]
+  expect [1, 2, 3, 5, 6, 8].map(day => ledger.accounts[0].totals(day).owed) == [7, 7, 7, 6, 4, 0]
 }
 
 test "an extension needs a holder who's present, and a boost of their own to move" {

@@ -54,7 +54,6 @@ test "a team that keeps to each day's share is never throttled, and never owes" 
   }
 }
 
-// This is the open question in NOTES.md.
 test "a cut after the day's jobs judges them by the new share" {
   var ledger = small_ledger()
   ledger.record_job(ann, 1000, :finished)

@@ -109,12 +109,3 @@ proof fn waiting_adds_nothing(day: Int, account: Account, policy: Policy, from: 
 
   if from < day { waiting_adds_nothing(day - 1, account, policy, from) }
 }
-
-proof fn empty_debts_add_nothing(debts: [Debt], holder: Str, day: Int) {
-  require every debt in debts { debt.units == debt.parts.sum(lent => lent.units) }
-  claim owed_for(debts.filter(debt => debt.units > 0), holder, day) == owed_for(debts, holder, day)
-
-  if debts.size > 0 {
-    empty_debts_add_nothing(debts[..debts.size - 1], holder, day)
-  }
-}

@@ -82,7 +82,10 @@ proof fn loans_follow_their_boosts(
   today: Day,
   deadline: Day,
 ) {
-  require is_permutation(extended.open, boosts.open.map(boost => boost.extended(holder, deadline)))
+  require is_permutation(
+    extended.open,
+    boosts.open.map(boost => boost.extended(holder, deadline, extended.extensions)),
+  )
   require any boost in boosts.open { boost.holder == holder and boost.deadline < deadline }
   require if lies_in(path, holder) {
     before.puts_off(after, holder, today, deadline)
