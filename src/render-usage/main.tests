@@ -507,6 +507,25 @@ test "what one boost lends before and after an extension is repaid as one" with 
   })
 }
 
+const padded = "can't begin or end with a space or a tab"
+
+test "a stray space doesn't make a second person" with scenarios {
+  who = each("aurora/fx/ann ", "aurora/ paint", "cirrus\t")
+  with_example(() => {
+    expect run_two_shows(["01,join,{who},1,"]) == refusal(1, "-: line 2: a name {padded}")
+
+    write_file("studio", two_shows.replace(`"bo"`, `"bo "`))
+    expect run_command("studio log")
+      == refusal(1, `studio: "shows[0].departments[0].people[1].name": ` + padded)
+  })
+}
+
+test "a name may have a space inside it" with scenarios {
+  with_example(() => {
+    expect rows_on("01-01", ["01,join,aurora/fx/mary jo,1,"])[4] == "mary jo normal 0 0 660 0"
+  })
+}
+
 test "a missing file or a wrong option exits with 2" with scenarios {
   with_example(() => {
     expect run_command("studio x") == refusal(2, `"x": no such file or folder`)
