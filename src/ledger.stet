@@ -6,7 +6,7 @@ import ./allowances { Allowances }
 import ./boosts { Boost, Boosts, available }
 import ./debt { lent_until, owed_for }
 import ./policy { Allowance, Capacity, Day, Units }
-import ./studio { Name, Party, PartyId, SeatId, Share, Studio, team_path }
+import ./studio { Name, Party, PartyId, SeatId, Share, Studio, has_padded_name, team_path }
 
 pub type Ledger {
   pub readonly studio: Studio,
@@ -326,11 +326,13 @@ pub fn Ledger.set_share(edit self, path: Str, share: Share) fails Refusal {
 // Adds a show, a department or a person, who starts empty. Whoever has left comes back with their
 // totals and allowance as those now stand, but without their members.
 pub fn Ledger.join(edit self, path: Str, share: Share) fails Refusal {
-  // It needs a name, a team that's present unless it's a show, and not to be present itself.
+  // It needs a name with no stray space, a team that's present unless it's a show, and not to be
+  // present itself.
   spec before = old @studio
   spec is_named = path.size > 0 and path[path.size - 1] != '/'
   claim succeeds
     == (is_named
+      and not has_padded_name(path)
       and not before.has_present(path)
       and (team_path(path) is not some(team) or before.has_present(team) and before.has_team(team)))
   claim (fails Refusal.empty_name) == not is_named

@@ -39,6 +39,9 @@ pub type Studio {
   claim every id, party in @parties { @by_path.get(party.path) == id }
   claim every path, id in @by_path { @parties.get(id)?.path == path }
 
+  // No stray space or tab makes one name look like another, however it got here.
+  claim every party in @parties { not has_padded_name(party.path) }
+
   // Nobody shares a seat.
   claim every id, party in @parties {
     if party.role is :seat(seat) {
@@ -85,6 +88,12 @@ spec fn lists(parties: [Party], members: [PartyId], team: Int?) -> Bool {
 
 // What comes before a path's last slash. A show's path has none.
 pub spec fn team_path(path: [u8]) -> [u8]? { path[..try path.find_last('/')] }
+
+// Whether what comes after a path's last slash begins or ends with a space or a tab.
+pub spec fn has_padded_name(path: [u8]) -> Bool {
+  start = (path.find_last('/') else -1) + 1
+  start < path.size and (path[start] is ' ' | '\t' or path[path.size - 1] is ' ' | '\t')
+}
 
 spec fn is_team_of(parties: [Party], team: PartyId?, path: [u8]) -> Bool {
   id = team else return team_path(path) is none
