@@ -53,8 +53,7 @@ loan.
   covers those who join after it was granted.
 - A `share`, `leave`, boost or extension needs someone who's present. A `join` needs someone who
   isn't, in a team that is. A job or lending needs someone who has joined by that day.
-- Names are compared exactly, spaces included. They can't be empty or hold a `/`, and siblings can't
-  have the same one.
+- Siblings can't have the same name.
 - `fade_percent` is 1 to 100, `reward_percent` is 0 to 100, and `repay_days` is 1 to 3,650. A share
   is at most 4,294,967,295, and the capacity 92,233,720,368,547,758.
 - A day's events count in full on that day, and first fade on the next.

@@ -36,6 +36,10 @@ there's nothing else. `--on 2027-01-15` gives another day. It exits with 1 for a
 and people with their shares. [The events](example/events.csv) may be in any order of date, and `-`
 reads them from standard input.
 
+A name can't be empty, hold a `/`, or begin or end with a space or a tab. Names are otherwise
+compared exactly, so other look-alikes aren't caught, such as `Ann` beside `ann`, a doubled or
+no-break space, or an accent that's encoded in another way.
+
 | `event` | `who` | `units` |
 |-|-|-|
 | `job` | show/department/person | What a finished job used |
@@ -143,7 +147,8 @@ Proved of the library, for every call that returns:
 
 - **The tree.** A new studio has exactly its plan's shows, departments and people, with their
   shares. Whatever has changed since, each has its slice of the capacity. Everyone has an account of
-  their own in each of their departments, which is counted once there and once in its show.
+  their own in each of their departments, which is counted once there and once in its show. No name
+  in it begins or ends with a space or a tab.
 - **Standings.** Every show, department and person has one. Its usage, credit and debt are the sums
   of its own people's, and its allowance and tier are the ones described above. It lists its members
   in the plan's order, and then in the order that they first joined.
@@ -155,8 +160,8 @@ Proved of the library, for every call that returns:
   - An extension: its holder is present, and has a boost of their own, even a used-up one, whose
     deadline is earlier and hasn't passed.
   - A share or a leave: it names someone who's present.
-  - A join: the name isn't empty, and isn't already present in that team. Unless it's a show, it
-    joins a show or a department that's present.
+  - A join: the name isn't empty, has no space or tab at either end, and isn't already present in
+    that team. Unless it's a show, it joins a show or a department that's present.
 - **Changes.** A change does what's described above and no more. It alters nobody's usage, credit or
   debt, no boost, and nobody's allowance of yesterday.
 - **Jobs.** A finished job adds exactly its units to its submitter's usage and debt together, and

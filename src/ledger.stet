@@ -6,7 +6,7 @@ import ./allowances { Allowances }
 import ./boosts { Boost, Boosts, available }
 import ./debt { lent_until, owed_for }
 import ./policy { Allowance, Capacity, Day, Units }
-import ./studio { Name, Party, PartyId, SeatId, Share, Studio, has_padded_name, team_path }
+import ./studio { Party, PartyId, SeatId, Share, Studio, has_padded_name, is_padded, team_path }
 
 pub type Ledger {
   pub readonly studio: Studio,
@@ -46,6 +46,7 @@ pub type Refusal =
   | not_a_person(Text)
   | not_a_team(Text)
   | empty_name
+  | padded_name
   | deadline_passed
   | nothing_to_extend(Text)
   | too_many_units
@@ -60,6 +61,7 @@ Refusal is Shown {
       :not_a_person(path) => "{path} is a team, and a show/department/person is needed"
       :not_a_team(path) => "{path} is a person, and only a show or a department can be joined"
       :empty_name => "a name can't be empty"
+      :padded_name => "a name can't begin or end with a space or a tab"
       :deadline_passed => "a boost's deadline can't be before the day it's granted"
       :nothing_to_extend(path) => "{path} has no open boost of its own with an earlier deadline"
       :too_many_units => "the studio's units add up to more than can be counted"
@@ -336,6 +338,7 @@ pub fn Ledger.join(edit self, path: Str, share: Share) fails Refusal {
       and not before.has_present(path)
       and (team_path(path) is not some(team) or before.has_present(team) and before.has_team(team)))
   claim (fails Refusal.empty_name) == not is_named
+  claim (fails Refusal.padded_name) == has_padded_name(path)
   claim if fails Refusal.already_present(_) { before.has_present(path) }
   claim if fails Refusal.unknown(_) { team_path(path) is some(team) and not before.has_party(team) }
   claim if fails Refusal.has_left(_) { team_path(path) is some(team) and before.has_leaver(team) }
@@ -466,7 +469,9 @@ fn Ledger.find_present(self, path: Str) -> PartyId {
 // A show joins no team.
 fn Ledger.team_to_join(self, path: Str) -> PartyId? {
   (before, after) = path.cut_last('/')
-  if Name.of(after else before) is none { fail Refusal.empty_name }
+  name = after else before
+  if name.is_empty() { fail Refusal.empty_name }
+  if is_padded(name) { fail Refusal.padded_name }
   if after is none { return none }
   team = @find_present(before)
   if @studio.parties[team].role is :seat(_) { fail Refusal.not_a_team(before) }

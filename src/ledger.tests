@@ -167,6 +167,8 @@ test "a join needs a name, a team that's present, and someone who isn't" {
   ledger.leave("brine")
   before = ledger
   expect ledger.join(each("", "aurora/", "aurora/fx/"), 1) fails :empty_name
+  expect ledger.join(each(" ", "\tcove", "aurora/fx ", "aurora/fx/ ann"), 1) fails :padded_name
+  expect ledger.join("aurora /paint", 1) fails :unknown("aurora ")
   expect ledger.join("/dee", 1) fails :unknown("")
   expect ledger.join("aurora//dee", 1) fails :unknown("aurora/")
   expect ledger.join("aurora/paint/dee", 1) fails :unknown("aurora/paint")

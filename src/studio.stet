@@ -5,7 +5,14 @@ import json { Json }
 import ./policy { Capacity, Policy }
 
 // A name can't hold a slash, since a path such as "aurora/lighting/ann" has to have one meaning.
-pub type Name = Text where not it.is_empty() and not it.contains("/"), "can't be empty or have a /"
+// A stray space would make a second person who looks like the first.
+pub type Name = Text
+  where not it.is_empty() and not it.contains("/"), "can't be empty or have a /",
+    not is_padded(it), "can't begin or end with a space or a tab"
+
+pub fn is_padded(name: Str) -> Bool {
+  not name.is_empty() and (name[0] is ' ' | '\t' or name[name.size - 1] is ' ' | '\t')
+}
 
 // A weight, which counts against those of its siblings.
 pub type Share = u32

@@ -38,6 +38,11 @@ test "two siblings can't have one name" {
   expect Studio.new(plan) fails ListedTwice { path: "aurora" }
 }
 
+test "a name may have spaces and tabs inside it, but not at either end" {
+  expect Name.of(each(" ", "\t", " bo", "bo ", "\tbo", "bo\t")) is none
+  expect Name.of(each("b", "mary jo", "mary\tjo")) is not none
+}
+
 // With only three names, siblings often clash, and cousins often share one.
 type Label = a | ab | b
 type Labels = List<Label> where it.size <= 3

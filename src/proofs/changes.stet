@@ -44,7 +44,8 @@ internal spec fn Studio.sees_off(self, later: Studio, path: Str) -> Bool {
 
 // Whether a party with this path could be in this team.
 internal spec fn Studio.has_place_for(self, path: Str, team: PartyId?) -> Bool {
-  is_team_of(@parties, team, path)
+  not has_padded_name(path)
+    and is_team_of(@parties, team, path)
     and (team is not some(id)
       or @parties.get(id) is some(party) and party.role is :team(_) and not party.has_left)
 }
