@@ -1,0 +1,45 @@
+#!/bin/sh
+# Many loans and a long repayment mustn't make a report slow. This takes a few seconds.
+set -eu
+
+scratch=$(mktemp -d)
+trap 'rm -rf "$scratch"' EXIT
+cd "$scratch"
+
+awk 'BEGIN {
+  printf "{\"policy\":{\"nightly_capacity\":500000,\"fade_percent\":1,\"repay_days\":3650},\"shows\":["
+  for (s = 0; s < 10; s++) {
+    printf "%s{\"name\":\"s%d\",\"share\":1,\"departments\":[", s ? "," : "", s
+    for (d = 0; d < 10; d++) {
+      printf "%s{\"name\":\"d%d\",\"share\":1,\"people\":[", d ? "," : "", d
+      for (p = 0; p < 50; p++) printf "%s{\"name\":\"p%d\",\"share\":1}", p ? "," : "", p
+      printf "]}"
+    }
+    printf "]}"
+  }
+  print "]}"
+}' > studio.json
+
+# Day 0 is 2027-01-01.
+calendar='function date(day,  year, month, days) {
+  for (year = 2027; ; year++) for (month = 1; month <= 12; month++) {
+    days = month == 2 ? 28 + (year % 4 == 0) : 30 + (month + (month > 7)) % 2
+    if (day < days) return sprintf("%d-%02d-%02d", year, month, day + 1)
+    day -= days
+  }
+}'
+
+# Everyone renders on each of 200 days, and each show has a boost of its own for all but the last.
+awk "$calendar"'BEGIN {
+  print "date,event,who,units,deadline"
+  for (day = 0; day < 200; day++) {
+    today = date(day)
+    for (s = 0; s < 10 && day < 199; s++) printf "%s,boost,s%d,10000000,%s\n", today, s, today
+    for (p = 0; p < 5000; p++) printf "%s,job,s%d/d%d/p%d,1000,\n", today, p / 500, p / 50 % 10, p % 50
+  }
+}' > events.csv
+
+timeout 15 "$PROGRAM" studio.json events.csv > report
+grep -q '^Standings on 2027-07-19$' report
+row=' throttled +10,900 +0 +10,000 +169,663 +2027-07-28, for good 2037-06-27$'
+test "$(grep -cE "^    p[0-9]+ +$row" report)" -eq 5000
