@@ -60,3 +60,35 @@ test "a long quiet stretch doesn't skip an instalment" {
   account.advance(tenth, 0, 2_000_001)
   expect account.totals(2_000_001) == Totals { usage: 150, credit: 0, owed: 150 }
 }
+
+// Each row is a loan's units and the days until its deadline, and then how many days go by.
+type Term = Int where 0 <= it <= 40
+type Repay = RepayDays where it <= 90
+type Loans = List<(u16, Term, Term)> where it.size <= 30
+
+test "many loans are each collected on their own days, however the days are grouped" (
+  loans: Loans,
+  repay_days: Repay,
+) {
+  var account = Account.new(), debts = List<Debt>(), usage = 0, today = 0
+  for (units, days, wait) in loans + [(0, 0, 40), (0, 0, 40), (0, 0, 40), (0, 0, 40)] {
+    if units > 0 {
+      batch = debt.Batch { extension: debts.size, first_deadline: today }
+      account.borrow(Loan { holder: "fx", units, deadline: today + days, batch }, repay_days)
+      debts.push(Debt { units, deadline: today + days, repay_days })
+    }
+
+    var singly = copy account
+    account.advance(tenth, today, today + wait)
+    for _ in 0..wait {
+      singly.advance(tenth, today, today + 1)
+      today += 1
+      usage = usage * 90 / 100 + debts.sum(owed => owed.instalment(today))
+      expect singly.usage == usage
+    }
+
+    expect account.usage == usage and (wait == 0 or account == singly)
+  }
+
+  expect account.debts.is_empty()
+}

@@ -1,5 +1,5 @@
 #!/bin/sh
-# Many loans and a long repayment mustn't make a report slow. This takes a few seconds.
+# Many loans and a long repayment mustn't make a report slow. This takes about 20 seconds.
 set -eu
 
 scratch=$(mktemp -d)
@@ -43,3 +43,29 @@ timeout 15 "$PROGRAM" studio.json events.csv > report
 grep -q '^Standings on 2027-07-19$' report
 row=' throttled +10,900 +0 +10,000 +169,663 +2027-07-28, for good 2037-06-27$'
 test "$(grep -cE "^    p[0-9]+ +$row" report)" -eq 5000
+
+# Nor may the time be loans times days in any other way. The report can be ten years off...
+timeout 15 "$PROGRAM" studio.json events.csv --on 2037-07-15 > report
+test "$(grep -cE '^    p[0-9]+ +[a-z]+ +[0-9,]+ +0 +10,000 +0$' report)" -eq 5000
+
+# ...or the log can run on for those years, a day at a time, which has to give the same report.
+awk "$calendar"'BEGIN {
+  for (day = 200; day <= 3848; day++) printf "%s,job,s0/d0/p0,0,\n", date(day)
+}' | cat events.csv - > daily.csv
+
+timeout 40 "$PROGRAM" studio.json daily.csv | cmp - report
+
+# A few people can have thousands of loans each, of uneven sizes.
+awk "$calendar"'BEGIN {
+  srand(1)
+  print "date,event,who,units,deadline"
+  for (day = 0; day < 2000; day++) {
+    today = date(day)
+    printf "%s,boost,s0,10000000,%s\n", today, today
+    for (p = 0; p < 100; p++) printf "%s,job,s0/d%d/p%d,%d,\n", today, p / 50, p % 50, 12000 + rand() * 9000
+  }
+  printf "%s,job,s0/d0/p0,1,\n", date(day)
+}' > uneven.csv
+
+timeout 15 "$PROGRAM" studio.json uneven.csv > report
+test "$(grep -cE '^    p[0-9]+ +throttled' report)" -eq 100
