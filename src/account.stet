@@ -1,16 +1,20 @@
 // One person's usage, credit and debts in one department.
 part proofs/account
 
+import ./course { Course }
 import ./debt { Debt, Loan, lent_until, loans_from, loans_until, owed_between, owed_for, owed_on }
+import ./instalments { Instalments, Steady, next_step_day }
 import ./policy { Day, Policy, RepayDays, Units }
 
 pub type Account {
   pub readonly usage: Units = 0,
   pub readonly credit: Units = 0,
   pub readonly debts: List<Debt> = [],
+  pub readonly steady: Steady? = none,  // Spares most days a pass over the debts.
 }
   // Every unit of a debt was lent by some holder's boost.
   claim every debt in @debts { debt.units == debt.parts.sum(lent => lent.units) }
+  claim @steady is not some(known) or known.is_of(@debts)
 
 // The figures of one account, or the sums of a team's.
 pub data Totals { usage: Units, credit: Units, owed: Units }
@@ -117,6 +121,7 @@ pub fn Account.borrow(edit self, loan: Loan, repay_days: RepayDays) {
     day > loan.deadline or @liability(day) == (old self).liability(day) + loan.units
   }
 
+  @steady = none
   match @debts.find_where(
     debt => debt.deadline == loan.deadline
       and debt.batch == loan.batch
@@ -136,6 +141,7 @@ pub fn Account.put_off(edit self, holder: Str, today: Day, deadline: Day, extens
     any other in old @debts { other.repay_days == debt.repay_days }
   }
 
+  @steady = none
   var split_off = List<Debt>()
   for edit debt in @debts {
     if today <= debt.deadline < deadline
@@ -199,7 +205,11 @@ pub spec fn Account.becomes(self, later: Account, policy: Policy, from: Int, to:
   later.usage == total_on(to, @usage, @debts, policy, from)
     and later.usage - later.credit == total_on(to, @usage - @credit, @debts, policy, from)
     and later.debts == unsettled(@debts, to)
+    and later.steady?.day == if later.debts.is_empty() { none } else { some(to) }
 }
+
+// Whether none of the debts takes anything on this day.
+pub spec fn is_free(debts: [Debt], day: Int) -> Bool { debts.sum(debt => debt.due_on(day)) == 0 }
 
 // Whether none of the debts is being repaid on this day.
 pub spec fn is_quiet(debts: [Debt], day: Int) -> Bool {
@@ -213,41 +223,26 @@ pub fn Account.advance(edit self, policy: Policy, from: Int, to: Int) {
   claim (old self).becomes(self, policy, from, to)
   claim @liability(to) <= (old self).liability(from) and @credit <= old @credit
 
-  var day = from
-  while day < to {
-    decreases to - day
-    invariant from <= day <= to and @debts == old @debts
-    invariant @usage == total_on(day, old @usage, @debts, policy, from)
-    invariant @usage - @credit == total_on(day, old @usage - old @credit, @debts, policy, from)
-
-    // An empty account stays empty until its next instalment, however far off that is.
-    if @usage == 0 and @credit == 0 {
-      next_day = min(@next_instalment_day(day) else to, to)
-      proof zero_stays_zero(next_day - 1, day, old @usage, @debts, policy, from)
-      proof zero_stays_zero(next_day - 1, day, old @usage - old @credit, @debts, policy, from)
-      day = next_day
-    } else {
-      day += 1
-    }
-
-    // The balance is rounded as one number, and credit makes up the difference. Rounding credit by
-    // itself could leave a lender above someone who had the same balance without lending.
-    kept = policy.faded(@usage)
-    @credit = kept - policy.faded_balance(@usage, @credit)
-    @usage = kept + @debts.sum(debt => debt.instalment(day))
+  lasting = @steady_through(from, to)
+  instalments = match lasting {
+    some(known) => Instalments.even(known.amount)
+    none => Instalments.of(@debts, from, last: to)
   }
+
+  var course = Course { usage: @usage, credit: @credit, instalments }
+  course.advance(policy, from, to, proof_only(self), proof_only(from), proof_only(to))
+  @usage = course.usage
+  @credit = course.credit
+  proof waiting_adds_nothing(to, old self, policy, from)
 
   // A debt is kept through the day of its last instalment, which still counts as repaying.
-  @debts.retain(debt => debt.last_day() >= to)
-  proof waiting_adds_nothing(to, old self, policy, from)
+  if lasting is none { @debts.retain(debt => debt.last_day() >= to) }
+  next_step = lasting?.until else next_step_day(@debts, to)
+  @steady = next_step.map(until => Steady { day: to, amount: course.instalments.amount, until })
 }
 
-// The first day after this one on which a debt is being repaid.
-pub fn Account.next_instalment_day(self, day: Int) -> Int? {
-  claim if result is some(next) { next > day }
-  claim every later: Int {
-    if day < later < (result else later + 1) { is_quiet(@debts, later) }
-  }
-
-  @debts.filter_map(debt => debt.next_instalment_day(day)).min()
+// What's known of the instalments, if it holds for all of these days.
+fn Account.steady_through(self, from: Int, to: Int) -> Steady? {
+  known = try @steady
+  if known.day == from and to < known.until { known } else { none }
 }

@@ -83,7 +83,7 @@ test "many loans are each collected on their own days, however the days are grou
     for _ in 0..wait {
       singly.advance(tenth, today, today + 1)
       today += 1
-      usage = usage * 90 / 100 + debts.sum(owed => owed.instalment(today))
+      usage = usage * 90 / 100 + debts.sum(owing => owing.owed(today - 1) - owing.owed(today))
       expect singly.usage == usage
     }
 

@@ -69,10 +69,6 @@ pub fn Debt.last_day(self) -> Int { @deadline + @repay_days }
 
 pub fn Debt.is_being_repaid(self, day: Int) -> Bool { @deadline < day <= @last_day() }
 
-pub fn Debt.next_instalment_day(self, day: Int) -> Int? {
-  if @last_day() > day { max(@deadline, day) + 1 } else { none }
-}
-
 // The schedule: nothing through the deadline, and then an even part each day until all is paid.
 // The odd units go one each to the last days. If they were spread out, their days would depend on
 // how many there are, and a smaller loan could cost more on some day.
@@ -99,12 +95,6 @@ pub fn Debt.collected_by(self, day: Int) -> Units {
   if day >= @last_day() { return @units }
   odd_units = max(@units % @repay_days - (@last_day() - day), 0)
   @units / @repay_days * (day - @deadline) + odd_units
-}
-
-pub fn Debt.instalment(self, day: Int) -> Units {
-  claim result == @due_on(day)
-
-  @collected_by(day) - @collected_by(day - 1)
 }
 
 pub fn Debt.owed(self, day: Int) -> Units { @units - @collected_by(day) }

@@ -1,7 +1,8 @@
 // When a throttled team would recover, if it neither rendered nor lent anything more.
 part proofs/recovery
 
-import ./account { Account, Totals, total_on }
+import ./account { Account, total_on }
+import ./course { Course }
 import ./policy { Allowance, Capacity, Policy, allowance_on, allowance_resumes }
 
 // The two days differ if the team would go over its allowance again, as a later repayment can make
@@ -56,36 +57,32 @@ internal spec fn Recovery.is_exact(
 // Runs the team's accounts and its allowance forward. Each one is rounded by itself, so no formula
 // on the team's total would give the right day.
 pub fn forecast(
-  take accounts: List<Account>,
+  accounts: [Account],
   policy: Policy,
   today: Int,
   allowance: Allowance,
   nightly_share: Capacity,
 ) -> Recovery {
-  claim result.is_exact(old accounts, policy, today, allowance, nightly_share)
+  claim result.is_exact(accounts, policy, today, allowance, nightly_share)
 
-  spec start = accounts
+  var courses = accounts.map(account => Course.of(account, today))
   var day = today, first_day = today, lasting_day = today, limit = allowance
   loop {
     invariant today <= first_day <= lasting_day <= day
-    invariant every later: Int {
-      later < day
-        or balance_on(later, accounts, policy, day) == balance_on(later, start, policy, today)
-    }
-
+    invariant all_follow(courses, accounts, policy, today, day)
     invariant limit == allowance_on(day, allowance, nightly_share, policy, today)
 
     // `first_day` and `lasting_day` are right for the days so far.
     invariant every past in today..first_day {
-      is_over_on(past, start, policy, today, allowance, nightly_share)
+      is_over_on(past, accounts, policy, today, allowance, nightly_share)
     }
 
     invariant first_day == day
-      or not is_over_on(first_day, start, policy, today, allowance, nightly_share)
+      or not is_over_on(first_day, accounts, policy, today, allowance, nightly_share)
     invariant lasting_day == today
-      or is_over_on(lasting_day - 1, start, policy, today, allowance, nightly_share)
+      or is_over_on(lasting_day - 1, accounts, policy, today, allowance, nightly_share)
     invariant every past in lasting_day..day {
-      not is_over_on(past, start, policy, today, allowance, nightly_share)
+      not is_over_on(past, accounts, policy, today, allowance, nightly_share)
     }
 
     prove every later: Int {
@@ -98,23 +95,35 @@ pub fn forecast(
       }
     }
 
-    totals = Totals.sum(accounts.map(account => account.totals(day)))
-    prove totals.usage - totals.credit == balance_on(day, accounts, policy, day)
-    if totals.is_over(limit) {
+    usage = courses.sum(course => course.usage)
+    balance = usage - courses.sum(course => course.credit)
+    prove usage == usage_on(day, accounts, policy, today)
+    prove balance == balance_on(day, accounts, policy, today)
+    if balance > limit {
       if first_day == day { first_day = day + 1 }
       lasting_day = day + 1
     }
 
     // Once the usage is within the allowance without any credit, only an instalment can take it
     // over, since an allowance falls no faster than usage fades.
-    next_day = if totals.usage > limit {
+    next_day = if usage > limit {
       day + 1
     } else {
-      proof quiet_days_are_safe(accounts, policy, day, limit, nightly_share)
-      next_instalment_day(accounts, day) else break
+      proof quiet_days_are_safe(accounts, policy, today, day, allowance, nightly_share)
+      courses.filter_map(course => course.instalments.next_day(day)).min() else break
     }
 
-    advance_all(edit accounts, policy, day, next_day)
+    for at, edit course in courses {
+      course.advance(
+        policy,
+        day,
+        next_day,
+        proof_only(accounts[at]),
+        proof_only(today),
+        proof_only(none),
+      )
+    }
+
     limit = policy.later_allowance(limit, nightly_share, day, next_day)
     day = next_day
   }
@@ -122,25 +131,13 @@ pub fn forecast(
   Recovery { first_day, lasting_day }
 }
 
-fn next_instalment_day(accounts: [Account], today: Int) -> Int? {
-  claim if result is some(next) { next > today }
-  claim every day: Int {
-    if day < (result else day + 1) { all_quiet(accounts, today, day) }
-  }
-
-  accounts.filter_map(account => account.next_instalment_day(today)).min()
-}
-
-fn advance_all(edit accounts: List<Account>, policy: Policy, from: Int, to: Int) {
-  require from <= to
-  claim every day: Int {
-    day < to or balance_on(day, accounts, policy, to) == balance_on(day, old accounts, policy, from)
-  }
-
-  for edit account in accounts { account.advance(policy, from, to) }
-  prove every day: Int {
-    day < to or balance_on(day, accounts, policy, to) == balance_on(day, old accounts, policy, from)
-  } by {
-    if day >= to { same_future(day, old accounts, accounts, policy, from, to) }
-  }
+spec fn all_follow(
+  courses: [Course],
+  accounts: [Account],
+  policy: Policy,
+  start: Int,
+  day: Int,
+) -> Bool {
+  courses.size == accounts.size
+    and every at, course in courses { course.follows(accounts[at], policy, start, day, none) }
 }

@@ -20,7 +20,7 @@ pub proof fn usage_falls(
   if early < late { usage_falls(late - 1, early, usage, debts, policy, from) }
 }
 
-proof fn zero_stays_zero(
+pub proof fn zero_stays_zero(
   late: Int,
   early: Int,
   total: Int,
@@ -29,7 +29,7 @@ proof fn zero_stays_zero(
   from: Int,
 ) {
   require from <= early <= late and total_on(early, total, debts, policy, from) == 0
-  require every day in early + 1..late + 1 { is_quiet(debts, day) }
+  require every day in early + 1..late + 1 { is_free(debts, day) }
   claim total_on(late, total, debts, policy, from) == 0
   decreases late - early
 

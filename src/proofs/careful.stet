@@ -213,6 +213,7 @@ proof fn clear_wakes_with_room(before: Ledger, after: Ledger, id: PartyId) {
     accounts,
     policy,
     before.today,
+    before.today,
     before.due_allowance(id),
     before.due_share(id),
   )

@@ -34,7 +34,7 @@ pub fn lending_raises_no_balance(
 // Under a boost, credit makes a loan smaller. That raises no day's instalment.
 pub proof fn a_smaller_loan_is_never_dearer(loan: Debt, fewer: Units, day: Day) {
   require fewer <= loan.units
-  claim Debt { ..loan, units: fewer }.instalment(day) <= loan.instalment(day)
+  claim Debt { ..loan, units: fewer }.due_on(day) <= loan.due_on(day)
 }
 
 // Whoever has the lower balance and no larger instalments keeps the lower balance, however it's

@@ -35,41 +35,43 @@ pub spec fn usage_on(day: Int, accounts: [Account], policy: Policy, today: Int) 
   accounts.sum(member => total_on(day, member.usage, member.debts, policy, today))
 }
 
-pub spec fn all_quiet(accounts: [Account], after: Int, through: Int) -> Bool {
+pub spec fn all_free(accounts: [Account], after: Int, through: Int) -> Bool {
   every member in accounts {
-    every between in after + 1..through + 1 { account.is_quiet(member.debts, between) }
+    every between in after + 1..through + 1 { account.is_free(member.debts, between) }
   }
 }
 
-// Until the next instalment, usage that's within an allowance fades at least as fast as it does. So
-// each later day starts with room for that day's share.
+// From day `from` until the next instalment, usage that's within an allowance fades at least as
+// fast as it does. So each later day starts with room for that day's share.
 pub proof fn usage_stays_within(
   day: Int,
   accounts: [Account],
   policy: Policy,
   today: Int,
+  from: Int,
   allowance: Int,
   nightly_share: Int,
 ) {
-  require today <= day and nightly_share >= 0 and all_quiet(accounts, today, day)
-  require accounts.sum(member => member.usage) <= allowance
+  require today <= from <= day and nightly_share >= 0 and all_free(accounts, from, day)
+  require usage_on(from, accounts, policy, today)
+    <= allowance_on(from, allowance, nightly_share, policy, today)
   claim usage_on(day, accounts, policy, today)
     <= allowance_on(day, allowance, nightly_share, policy, today)
-  claim day == today
+  claim day == from
     or usage_on(day, accounts, policy, today)
       <= allowance_on(day - 1, allowance, nightly_share, policy, today)
         * (100 - policy.fade_percent) / 100
-  decreases day - today
+  decreases day - from
 
-  if today < day {
-    usage_stays_within(day - 1, accounts, policy, today, allowance, nightly_share)
+  if from < day {
+    usage_stays_within(day - 1, accounts, policy, today, from, allowance, nightly_share)
     usage_fades(day, accounts, policy, today)
   }
 }
 
 // Each member's usage is rounded down, so a team's fades no slower than one number would.
 proof fn usage_fades(day: Int, accounts: [Account], policy: Policy, today: Int) {
-  require today < day and every member in accounts { account.is_quiet(member.debts, day) }
+  require today < day and every member in accounts { account.is_free(member.debts, day) }
   claim usage_on(day, accounts, policy, today) * 100
     <= usage_on(day - 1, accounts, policy, today) * (100 - policy.fade_percent)
 
@@ -96,22 +98,26 @@ proof fn balance_is_within_usage(day: Int, accounts: [Account], policy: Policy, 
   }
 }
 
-// Until the next instalment, a team whose usage is within its allowance can't go over it.
+// From day `from` until the next instalment, a team whose usage is within its allowance can't go
+// over it.
 proof fn quiet_days_are_safe(
   accounts: [Account],
   policy: Policy,
   today: Int,
+  from: Int,
   allowance: Int,
   nightly_share: Int,
 ) {
-  require nightly_share >= 0 and accounts.sum(member => member.usage) <= allowance
+  require today <= from and nightly_share >= 0
+  require usage_on(from, accounts, policy, today)
+    <= allowance_on(from, allowance, nightly_share, policy, today)
   claim every day: Int {
-    if today <= day and all_quiet(accounts, today, day) {
+    if from <= day and all_free(accounts, from, day) {
       not is_over_on(day, accounts, policy, today, allowance, nightly_share)
     }
   } by {
-    if today <= day and all_quiet(accounts, today, day) {
-      usage_stays_within(day, accounts, policy, today, allowance, nightly_share)
+    if from <= day and all_free(accounts, from, day) {
+      usage_stays_within(day, accounts, policy, today, from, allowance, nightly_share)
       balance_is_within_usage(day, accounts, policy, today)
     }
   }
