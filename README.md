@@ -174,7 +174,8 @@ Proved of the library, for every call that returns:
 - **Extensions.** The holder's boosts with an earlier deadline get the new one, and so does what's
   owed for them. They keep their units and their place in the order of granting. Other boosts and
   loans keep their deadlines. Nobody's usage, credit, total debt or allowance changes, nor how much
-  they can borrow that day.
+  they can borrow that day. No repayment comes forward: if only time passes, every show, department
+  and person owes at least as much on every day as they would without the extension.
 - **Days.** Advancing any number of days at once gives the same ledger as advancing them one by one,
   even while allowances fall.
 - **Nightly shares.** A person who keeps each day's finished jobs within their nightly share is

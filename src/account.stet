@@ -135,6 +135,7 @@ pub fn Account.borrow(edit self, loan: Loan, repay_days: RepayDays) {
 // What's owed for this holder's boosts follows them to their new deadline. A debt whose deadline
 // has passed stays as it is. None is joined with another, since that would bring odd units forward.
 pub fn Account.put_off(edit self, holder: Str, today: Day, deadline: Day, extension: Size) {
+  proved require today <= deadline
   claim (old self).puts_off(self, holder, today, deadline)
   claim (old self).is_repaid_no_later_than(self)
   claim every debt in @debts {
@@ -143,14 +144,51 @@ pub fn Account.put_off(edit self, holder: Str, today: Day, deadline: Day, extens
 
   @steady = none
   var split_off = List<Debt>()
-  for edit debt in @debts {
+  for at, edit debt in @debts {
+    invariant every other in @debts + split_off {
+      other.units == other.parts.sum(lent => lent.units)
+        and any was in old @debts { was.repay_days == other.repay_days }
+    }
+
+    invariant @debts.size == old @debts.size and @debts[at..] == (old @debts)[at..]
+    invariant owed_on(@debts, today) + owed_on(split_off, today) == owed_on(old @debts, today)
+    invariant every day: Int {
+      owed_on(old @debts, day) <= owed_on(@debts, day) + owed_on(split_off, day)
+    }
+
+    invariant every other: Text, day: Int {
+      owed_for(@debts[..at], other, day) + owed_for(split_off, other, day)
+        == owed_once_put_off((old @debts)[..at], other, day, holder, today, deadline)
+    }
+
+    spec was = debt
+    spec earlier = split_off
     if today <= debt.deadline < deadline
-        and debt.put_off(holder, deadline, extension) is some(part) {
-      split_off.push(part)
+        and debt.put_off(holder, deadline, extension) is some(moved) {
+      split_off.push(moved)
+    }
+
+    prove every other: Text, day: Int {
+      owed_for([debt], other, day) + owed_for(split_off, other, day)
+        == owed_for(earlier, other, day)
+          + owed_once_put_off([was], other, day, holder, today, deadline)
+    }
+
+    prove was == (old @debts)[at]
+    prove every other: Text, day: Int {
+      owed_once_put_off((old @debts)[..at + 1], other, day, holder, today, deadline)
+        == owed_once_put_off((old @debts)[..at], other, day, holder, today, deadline)
+          + owed_once_put_off([was], other, day, holder, today, deadline)
+    } by {
+      one_more_put_off(old @debts, at, other, day, holder, today, deadline)
     }
   }
 
   @debts.append(split_off)
+  prove every other: Text, day: Int {
+    owed_for(@debts, other, day)
+      == owed_once_put_off(old @debts, other, day, holder, today, deadline)
+  }
 }
 
 // Whether `later` differs only in that what's owed for this holder's boosts, against deadlines from

@@ -1,4 +1,6 @@
 // What someone used of a boost, and the daily instalments in which it is collected back.
+part proofs/debt
+
 import ./policy { Day, RepayDays, Units }
 
 // Boosts that were granted with one deadline, and first moved by one extension. They have one
@@ -38,6 +40,27 @@ pub fn Debt.add(edit self, holder: Str, units: Units) {
 // Gives a later deadline to what this holder's boosts lent. If others' boosts lent some too, that
 // splits the debt, and the part that moved is returned.
 pub fn Debt.put_off(edit self, holder: Str, deadline: Day, extension: Size) -> Debt? {
+  proved require @units == @parts.sum(lent => lent.units) and @deadline < deadline
+
+  spec before = old self
+  claim every debt in @along_with(result) {
+    debt.units == debt.parts.sum(lent => lent.units)
+      and debt.repay_days == before.repay_days
+      and debt.deadline >= before.deadline
+  }
+
+  claim @along_with(result).sum(debt => debt.units) == before.units
+  claim every other: Text, day: Int {
+    owed_for(@along_with(result), other, day)
+      == if day == (if other == holder { deadline } else { before.deadline }) {
+        before.lent_by(other)
+      } else {
+        0
+      }
+  }
+
+  claim every day: Int { owed_on([before], day) <= owed_on(@along_with(result), day) }
+
   batch = @batch else Batch { extension, first_deadline: @deadline }
   if @parts.all(lent => lent.holder == holder) {
     @deadline = deadline
@@ -47,7 +70,16 @@ pub fn Debt.put_off(edit self, holder: Str, deadline: Day, extension: Size) -> D
 
   units = @take_out(holder)
   if units == 0 { return none }
-  Debt.of(Loan { holder, units, deadline, batch }, @repay_days)
+  moved = Debt.of(Loan { holder, units, deadline, batch }, @repay_days)
+  prove every day: Int { @due_by(day) + moved.due_by(day) <= before.due_by(day) } by {
+    apart_is_no_sooner(before, self, moved, day)
+  }
+
+  moved
+}
+
+spec fn Debt.along_with(self, other: Debt?) -> [Debt] {
+  if other is some(debt) { [self, debt] } else { [self] }
 }
 
 // Takes out what this holder's boosts lent, and returns how much that was.

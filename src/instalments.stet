@@ -47,7 +47,8 @@ pub fn Instalments.of(debts: [Debt], today: Int, last: Int?) -> Instalments {
     }
   }
 
-  steps.sort_by_int(step => -step.day)
+  steps.sort_by_int(step => step.day)
+  steps.reverse()
   Instalments { amount, steps }
 }
 

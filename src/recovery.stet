@@ -110,7 +110,12 @@ pub fn forecast(
       day + 1
     } else {
       proof quiet_days_are_safe(accounts, policy, today, day, allowance, nightly_share)
-      courses.filter_map(course => course.instalments.next_day(day)).min() else break
+      next = next_instalment_day(courses, day)
+      prove every later: Int {
+        if later < (next else later + 1) { all_free(accounts, day, later) }
+      }
+
+      next else break
     }
 
     for at, edit course in courses {
@@ -129,6 +134,17 @@ pub fn forecast(
   }
 
   Recovery { first_day, lasting_day }
+}
+
+fn next_instalment_day(courses: [Course], today: Int) -> Int? {
+  claim if result is some(next) { next > today }
+  claim every course in courses {
+    every day: Int {
+      if today < day < (result else day + 1) { course.instalments.on(day) == 0 }
+    }
+  }
+
+  courses.filter_map(course => course.instalments.next_day(today)).min()
 }
 
 spec fn all_follow(

@@ -109,3 +109,42 @@ proof fn waiting_adds_nothing(day: Int, account: Account, policy: Policy, from: 
 
   if from < day { waiting_adds_nothing(day - 1, account, policy, from) }
 }
+
+// What's owed for `other`'s boosts against `day`, once the holder's are put off to `deadline`.
+spec fn owed_once_put_off(
+  debts: [Debt],
+  other: Str,
+  day: Int,
+  holder: Str,
+  today: Int,
+  deadline: Int,
+) -> Int {
+  claim result
+    == if other != holder or not today <= day <= deadline {
+      owed_for(debts, other, day)
+    } else if day == deadline {
+      owed_for(debts, other, day) + owed_between(debts, holder, today, deadline)
+    } else {
+      0
+    }
+
+  debts.sum(debt => {
+    is_moved = other == holder and today <= debt.deadline < deadline
+    if day == (if is_moved { deadline } else { debt.deadline }) { debt.lent_by(other) } else { 0 }
+  })
+}
+
+proof fn one_more_put_off(
+  debts: [Debt],
+  at: Int,
+  other: Str,
+  day: Int,
+  holder: Str,
+  today: Int,
+  deadline: Int,
+) {
+  require 0 <= at < debts.size
+  claim owed_once_put_off(debts[..at + 1], other, day, holder, today, deadline)
+    == owed_once_put_off(debts[..at], other, day, holder, today, deadline)
+      + owed_once_put_off([debts[at]], other, day, holder, today, deadline)
+}

@@ -2,6 +2,8 @@
 // calls for a proof.
 part of standing
 
+import ../debt { owed_on }
+
 // No change alters the usage, the credit or the debt of any show, department or person.
 pub fn a_change_alters_no_totals(
   start: Ledger,
@@ -46,6 +48,43 @@ pub fn an_extension_gives_no_units(
       and after.allowance == before.allowance
       and available(next.boosts.open, path) == available(start.boosts.open, path)
   )
+}
+
+// If only time passes after an extension, everyone owes at least as much as they would without it.
+pub fn an_extension_brings_no_repayment_forward(
+  start: Ledger,
+  holder: Str,
+  deadline: Day,
+  days: Size,
+  path: Str,
+  id: PartyId,
+) -> ProofOnly<Bool> {
+  proved require start.studio.find(path) == id
+  claim if succeeds { result }
+
+  var extended = copy start, other = copy start
+  extended.extend_boosts(holder, deadline)
+  spec at_first = extended
+  extended.advance(days)
+  other.advance(days)
+  spec day = other.today
+  prove every seat, account in other.accounts {
+    owed_on(account.debts, day) <= owed_on(extended.accounts[seat].debts, day)
+  } by {
+    prove owed_on(account.debts, day) == owed_on(start.accounts[seat].debts, day)
+    prove owed_on(extended.accounts[seat].debts, day) == owed_on(at_first.accounts[seat].debts, day)
+  }
+
+  proof no_smaller_sum(other, extended, id, account => account.liability(day) - account.usage)
+  with_it = of(extended, path)
+  without = of(other, path)
+  proof_only(with_it.totals.owed >= without.totals.owed)
+}
+
+proof fn no_smaller_sum(low: Ledger, high: Ledger, id: PartyId, figure: fn(Account) -> Int) {
+  require identical(high.studio, low.studio)
+  require every seat, account in low.accounts { figure(high.accounts[seat]) >= figure(account) }
+  claim high.accounts_below(id).sum(figure) >= low.accounts_below(id).sum(figure)
 }
 
 proof fn sum_is_kept(before: Ledger, after: Ledger, id: PartyId, figure: fn(Account) -> Int) {
