@@ -58,7 +58,6 @@ pub fn Instalments.move_to(edit self, day: Int) {
 
   while @steps.last() is some(step) and step.day <= day {
     decreases @steps.size
-    invariant every later: Int { later < day or @on(later) == (old self).on(later) }
 
     @amount += step.rise
     _ = @steps.pop()

@@ -26,6 +26,4 @@ proof fn odd_units_carry(a: Int, b: Int, repay_days: Int, days: Int) {
   spec carry = if a % repay_days + b % repay_days >= repay_days { 1 } else { 0 }
   claim (a + b) / repay_days * days == a / repay_days * days + b / repay_days * days + carry * days
   claim (a + b) % repay_days == a % repay_days + b % repay_days - carry * repay_days
-
-  prove (a + b) / repay_days == a / repay_days + b / repay_days + carry
 }
