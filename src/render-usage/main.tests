@@ -526,6 +526,18 @@ test "a name may have a space inside it" with scenarios {
   })
 }
 
+test "two extra columns may have one name, but a column that's read can't be repeated"
+    with scenarios {
+  with_example(() => {
+    write_file("studio", two_shows)
+    job = "2027-01-01,job,aurora/fx/ann,5"
+    found = run_command("studio -", input: "date,event,who,units,note,note\n{job},a,b\n")
+    expect found.stderr == "" and rows_of(found)[2] == "ann normal 5 0 1,000 0"
+    expect run_command("studio -", input: "date,event,who,units,units\n{job},6\n")
+      == refusal(1, "-: two columns have the same name, on line 1")
+  })
+}
+
 test "a missing file or a wrong option exits with 2" with scenarios {
   with_example(() => {
     expect run_command("studio x") == refusal(2, `"x": no such file or folder`)
