@@ -54,3 +54,33 @@ test "a bad event is refused, with its line" {
 test "a log with no header isn't mistaken for an empty one" {
   expect parse(each("", "1970-01-02,lent,a/b/c,5\n")) fails :header_missing
 }
+
+// An extra column's place and name. The names are few, so they often repeat.
+const other_names: List<Text> = ["note", "", "Date", "0 note", `"a,b"`, "\"two\nlines\""]
+type Place = Int where 0 <= it <= 12
+type OtherName = Int where 0 <= it <= 5
+type Extras = List<(Place, OtherName)> where it.size <= 6
+
+fn log_with(extras: [(Place, Text)]) -> Text {
+  var header: List<Text> = ["date", "event", "who", "units", "deadline"]
+  var row: List<Text> = ["1970-01-02", "boost", "aurora", "5", "1970-01-04"]
+  for (place, name) in extras {
+    at = place % (header.size + 1)
+    header.insert(at, name)
+    row.insert(at, "7")
+  }
+
+  "{header.join(",")}\n{row.join(",")}\n"
+}
+
+test "other columns are ignored, whatever their names and places" (extras: Extras) {
+  log = log_with(extras.map(((place, name)) => (place, other_names[name])))
+  expect parse(log)
+    == [Event { line: log.count("\n"), day: 1, who: "aurora", action: :boost(5, 3) }]
+}
+
+test "a column that's read can't be repeated" (extras: Extras, place: Place) {
+  repeated: Text = each("date", "event", "who", "units", "deadline")
+  log = log_with(extras.map(((at, name)) => (at, other_names[name])) + [(place, repeated)])
+  expect parse(log) fails csv.ParseError { line: 1, kind: :duplicate_column }
+}
