@@ -74,5 +74,6 @@ loan.
 - One bad event stops the report. Without `--on`, so does a bad change after the report's day.
 - Events after the `--on` day have to be well formed, but aren't checked against the studio. Nor is
   the name in a `join`, or an empty `who` in a job, lending or boost.
-- Any other columns in a log are ignored.
+- Any other columns in a log are ignored, whatever their names. A log that repeats `date`, `event`,
+  `who`, `units` or `deadline` is refused.
 - A log with no events needs `--on`.

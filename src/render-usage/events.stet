@@ -55,7 +55,8 @@ data Row { date: time.Date, event: Kind, who: Text, units: Units?, deadline: tim
 Row is csv.Csv
 
 pub fn parse(text: Str) -> List<Event> {
-  var reader = csv.named_reader(text, ','), events = List<Event>()
+  renamed = with_other_columns_numbered(text)
+  var reader = csv.named_reader(renamed else text, ','), events = List<Event>()
   if not ["date", "event", "who", "units"].all(name => reader.names.has(name)) {
     fail BadEvent.header_missing
   }
@@ -104,6 +105,25 @@ pub fn replay(take studio: Studio, take events: List<Event>, through: Day) -> Le
 
   played.advance(through - played.today)
   played
+}
+
+// The reader refuses a repeated name, unless it's empty. So if the header has one, this puts each
+// ignored column's number in front of its name, which leaves every line where it was.
+fn with_other_columns_numbered(text: Str) -> Text? {
+  var header = csv.reader(text, ',')
+  if not header.next() { return none }
+  names = header.row.filter(name => not name.is_empty())
+  if Set.of(names).size == names.size { return none }
+
+  wanted = csv.column_names<Row>()
+  var changes = List<csv.Change>()
+  for column, name in header.row {
+    if not wanted.has(name) {
+      changes.push(:set(header.row_number, column, "{column} {name}"))
+    }
+  }
+
+  csv.with_changes(text, csv.Writer.for_programs(','), changes)
 }
 
 fn action_of(row: Row, line: Size) -> Action {
