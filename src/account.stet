@@ -264,6 +264,7 @@ pub fn Account.advance(edit self, policy: Policy, from: Int, to: Int) {
   lasting = @steady_through(from, to)
   instalments = match lasting {
     some(known) => Instalments.even(known.amount)
+    none if @debts.is_empty() => Instalments.even(0)
     none => Instalments.of(@debts, from, last: to)
   }
 
@@ -272,6 +273,7 @@ pub fn Account.advance(edit self, policy: Policy, from: Int, to: Int) {
   @usage = course.usage
   @credit = course.credit
   proof waiting_adds_nothing(to, old self, policy, from)
+  if @debts.is_empty() { return }
 
   // A debt is kept through the day of its last instalment, which still counts as repaying.
   if lasting is none { @debts.retain(debt => debt.last_day() >= to) }

@@ -27,7 +27,7 @@ pub fn Course.of(account: Account, today: Int) -> Course {
   Course { usage: account.usage, credit: account.credit, instalments }
 }
 
-pub fn Course.advance(
+pub inline fn Course.advance(
   edit self,
   policy: Policy,
   from: Int,
