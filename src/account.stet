@@ -3,7 +3,7 @@ part proofs/account
 
 import ./course { Course }
 import ./debt { Debt, Loan, lent_until, loans_from, loans_until, owed_between, owed_for, owed_on }
-import ./instalments { Instalments, Steady, next_step_day }
+import ./instalments { Instalments, Steady, next_step_day, stays_steady }
 import ./policy { Day, Policy, RepayDays, Units }
 
 pub type Account {
@@ -274,6 +274,8 @@ pub fn Account.advance(edit self, policy: Policy, from: Int, to: Int) {
   @credit = course.credit
   proof waiting_adds_nothing(to, old self, policy, from)
   if @debts.is_empty() { return }
+
+  proof if lasting is some(known) { stays_steady(known, @debts, to) }
 
   // A debt is kept through the day of its last instalment, which still counts as repaying.
   if lasting is none { @debts.retain(debt => debt.last_day() >= to) }

@@ -84,6 +84,11 @@ pub spec fn Steady.is_of(self, debts: [Debt]) -> Bool {
     and next_step_day(debts, @day) == @until
 }
 
+pub proof fn stays_steady(known: Steady, debts: [Debt], day: Int) {
+  require known.is_of(debts) and known.day <= day < known.until
+  claim Steady { ..known, day }.is_of(debts)
+}
+
 // The first day after this one on which any of these unsettled debts has a step.
 pub fn next_step_day(debts: [Debt], day: Int) -> Int? {
   debts.map(debt => next_step_of(debt, day)).min()
