@@ -20,6 +20,9 @@ awk 'BEGIN {
   print "]}"
 }' > studio.json
 
+# The limit is in seconds of processor time, since other scripts run beside this one.
+report_within() { (ulimit -t "$1"; shift; exec "$PROGRAM" studio.json "$@"); }
+
 # Day 0 is 2027-01-01.
 calendar='function date(day,  year, month, days) {
   for (year = 2027; ; year++) for (month = 1; month <= 12; month++) {
@@ -39,13 +42,13 @@ awk "$calendar"'BEGIN {
   }
 }' > events.csv
 
-timeout 15 "$PROGRAM" studio.json events.csv > report
+report_within 15 events.csv > report
 grep -q '^Standings on 2027-07-19$' report
 row=' throttled +10,900 +0 +10,000 +169,663 +2027-07-28, for good 2037-06-27$'
 test "$(grep -cE "^    p[0-9]+ +$row" report)" -eq 5000
 
 # Nor may the time be loans times days in any other way. The report can be ten years off...
-timeout 15 "$PROGRAM" studio.json events.csv --on 2037-07-15 > report
+report_within 15 events.csv --on 2037-07-15 > report
 test "$(grep -cE '^    p[0-9]+ +[a-z]+ +[0-9,]+ +0 +10,000 +0$' report)" -eq 5000
 
 # ...or the log can run on for those years, a day at a time, which has to give the same report.
@@ -53,7 +56,7 @@ awk "$calendar"'BEGIN {
   for (day = 200; day <= 3848; day++) printf "%s,job,s0/d0/p0,0,\n", date(day)
 }' | cat events.csv - > daily.csv
 
-timeout 40 "$PROGRAM" studio.json daily.csv | cmp - report
+report_within 40 daily.csv | cmp - report
 
 # A few people can have thousands of loans each, of uneven sizes.
 awk "$calendar"'BEGIN {
@@ -67,5 +70,5 @@ awk "$calendar"'BEGIN {
   printf "%s,job,s0/d0/p0,1,\n", date(day)
 }' > uneven.csv
 
-timeout 15 "$PROGRAM" studio.json uneven.csv > report
+report_within 15 uneven.csv > report
 test "$(grep -cE '^    p[0-9]+ +throttled' report)" -eq 100
