@@ -214,15 +214,26 @@ Besides examples, the library and the whole command are each compared with a pla
 (src/model.tests), on generated trees with uneven shares, and on generated histories and unsorted
 logs with changes and extensions among them. Those start with up to 27 people, and have up to 24
 random events. test/large.sh runs a million events: alone, with 5,000 changes, and with 1,000
-extensions.
+extensions. test/many-loans.sh times reports with up to a million loans and ten years to repay.
 
 Checked at run time: indexes and overflow, in building or changing a studio, extending boosts,
 advancing days and working out standings. Building a studio and advancing are proved to come to an
 end. That changes, extensions and standings do is only tested.
 
-A million events for 5,000 people take about a second and 130 MB. With the slowest policy (1% fading
-and ten years to repay) and everyone throttled, they take about 15 seconds. A job above the
-allowance looks through the studio's open boosts, so with 10,000 open at once they take about 7.
-Each change divides the whole studio's shares afresh, so 5,000 of them add about 0.2 seconds, and a
-million take about 20. Each extension goes through the open boosts and its holder's people. A million
-take 2 to 5 seconds with 100 boosts open, and 10,000 take about a second with 10,000 open.
+## How long it takes
+
+A million events for 5,000 people take under a second and about 130 MB.
+
+- With the slowest policy (1% fading and ten years to repay), everyone throttled and 200 loans each,
+  they take about 4 seconds and 250 MB, or about 7 seconds if the log runs on daily for ten years.
+- Someone's loans are gone through when they borrow, and on each day that one's instalment changes.
+  So if only 270 people share those million loans, a new one each day for ten years, it's about 45
+  seconds.
+- A job above the allowance looks through the studio's open boosts, so with 10,000 open at once they
+  take 6 to 10 seconds.
+- Each change divides the whole studio's shares afresh, so 5,000 of them add about 0.2 seconds, and
+  a million take 30 to 50.
+- Each extension goes through the open boosts and its holder's people's loans. A million take 2 to 5
+  seconds if 100 departments have a boost each, and 10,000 take about 2 with 10,000 boosts open. If
+  everyone has 200 loans that are repaid apart, and all are extended daily, the report takes about
+  10.
