@@ -36,9 +36,9 @@ there's nothing else. `--on 2027-01-15` gives another day. It exits with 1 for a
 and people with their shares. [The events](example/events.csv) may be in any order of date, and `-`
 reads them from standard input.
 
-A name can't be empty, hold a `/`, or begin or end with a space or a tab. Names are otherwise
-compared exactly, so other look-alikes aren't caught, such as `Ann` beside `ann`, a doubled or
-no-break space, or an accent that's encoded in another way.
+A name can't be empty, hold a `/`, or begin or end with a space or a tab, and siblings can't have
+the same one. Names are otherwise compared exactly, so other look-alikes aren't caught, such as
+`Ann` beside `ann`, a doubled or no-break space, or an accent that's encoded in another way.
 
 | `event` | `who` | `units` |
 |-|-|-|
@@ -52,8 +52,9 @@ no-break space, or an accent that's encoded in another way.
 | `leave` | the same | Empty |
 | `capacity` | empty | The new nightly capacity |
 
-The last four are *changes*. A day's changes are applied first, in the log's order. This moves ann
-from lighting to comp:
+The last four are *changes*, and count from their date on. A day's changes are applied first, then
+its boosts, extensions and lending, and then its jobs, each in the log's order. So a boost or an
+extension on the day that its holder leaves is refused. This moves ann from lighting to comp:
 
     2027-01-09,leave,aurora/lighting/ann,,
     2027-01-09,join,brine/comp/ann,1,
@@ -63,8 +64,7 @@ gives the earliest such date on standard error, and still exits with 0:
 
     render-usage: changes from 2027-01-31 on aren't counted
 
-A day's extensions are applied along with its boosts and lending, before its jobs. This gives fx
-until the 6th:
+This gives fx until the 6th:
 
     2027-01-02,extend,aurora/fx,,2027-01-06
 
@@ -81,8 +81,9 @@ All amounts are whole units, such as core-minutes, and every division rounds dow
 - **The allowance** is where rendering one's share every night levels off: the nightly share × 100 ÷
   `fade_percent`. A raise counts at once, but a cut comes in gradually, since the allowance is never
   less than yesterday's, faded by a day, plus the nightly share.
-- **A newcomer** starts empty, and is listed after its siblings. Whoever left can join again, and
-  gets back their place, totals and allowance. A returning team's members each have to join again.
+- **A newcomer** starts empty, with no allowance from yesterday, and is listed after its siblings.
+  Whoever left can join again, and gets back their place, totals and allowance. A returning team's
+  members each have to join again.
 - **A leaver's** share becomes 0, and everyone in a leaving team leaves too. Their totals go on
   fading and their debts are collected, and all of it still counts in their teams. So do their late
   jobs and lending, but no boost covers them.
@@ -92,7 +93,7 @@ All amounts are whole units, such as core-minutes, and every division rounds dow
   even instalments over `repay_days` (7 by default). Any odd units go one each to the last days.
 - **An extension** gives its deadline to each boost of exactly that holder whose own hasn't passed
   and is earlier, and is refused if there's none. It adds no units. It's still the same boost, so
-  what it has already lent is collected from the day after the new deadline.
+  what it has already lent is collected from the day after the new deadline, even from a leaver.
 - **A person's loans are joined,** and repaid as one, only if their boosts were granted with one
   deadline, and every extension that moved one also moved the others. Other loans are repaid apart,
   each in its own instalments, even when their deadlines have become the same.
