@@ -3,7 +3,7 @@ part proofs/account
 
 import ./course { Course }
 import ./debt { Debt, Loan, lent_until, loans_from, loans_until, owed_between, owed_for, owed_on }
-import ./instalments { Instalments, Steady, next_step_day, stays_steady }
+import ./instalments { Instalments, Steady, stays_steady, steady_until }
 import ./policy { Day, Policy, RepayDays, Units }
 
 pub type Account {
@@ -247,11 +247,14 @@ pub spec fn Account.becomes(self, later: Account, policy: Policy, from: Int, to:
 }
 
 // Whether none of the debts takes anything on this day.
-pub spec fn is_free(debts: [Debt], day: Int) -> Bool { debts.sum(debt => debt.due_on(day)) == 0 }
+pub spec fn nothing_is_due(debts: [Debt], day: Int) -> Bool {
+  debts.sum(debt => debt.due_on(day)) == 0
+}
 
-// Whether none of the debts is being repaid on this day.
-pub spec fn is_quiet(debts: [Debt], day: Int) -> Bool {
-  every debt in debts { not debt.deadline < day <= debt.deadline + debt.repay_days }
+// A debt can be being repaid on a day when nothing is due, since a small one's first instalments
+// are 0.
+pub spec fn any_is_being_repaid(debts: [Debt], day: Int) -> Bool {
+  any debt in debts { debt.deadline < day <= debt.deadline + debt.repay_days }
 }
 
 // Moves the account from day `from` to day `to`. Each day is rounded by itself, so the result
@@ -279,7 +282,7 @@ pub fn Account.advance(edit self, policy: Policy, from: Int, to: Int) {
 
   // A debt is kept through the day of its last instalment, which still counts as repaying.
   if lasting is none { @debts.retain(debt => debt.last_day() >= to) }
-  next_step = lasting?.until else next_step_day(@debts, to)
+  next_step = lasting?.until else steady_until(@debts, to)
   @steady = next_step.map(until => Steady { day: to, amount: course.instalments.amount, until })
 }
 

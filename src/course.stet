@@ -47,7 +47,7 @@ pub inline fn Course.advance(
 
     // An empty account stays empty until its next instalment, however far off that is.
     if @usage == 0 and @credit == 0 {
-      next_day = min(@instalments.next_day(day) else to, to)
+      next_day = min(@instalments.next_due_day(day) else to, to)
       spec balance = account.usage - account.credit
       proof zero_stays_zero(next_day - 1, day, account.usage, account.debts, policy, start)
       proof zero_stays_zero(next_day - 1, day, balance, account.debts, policy, start)

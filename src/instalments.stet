@@ -64,8 +64,8 @@ pub fn Instalments.move_to(edit self, day: Int) {
   }
 }
 
-// A day after this one, before which nothing more is due. It's none if nothing more ever is.
-pub fn Instalments.next_day(self, day: Int) -> Int? {
+// The next day on which something may be due. Nothing is before then, or ever if it's none.
+pub fn Instalments.next_due_day(self, day: Int) -> Int? {
   claim if result is some(next) { next > day }
   claim every later: Int {
     if day < later < (result else later + 1) { @on(later) == 0 }
@@ -81,7 +81,7 @@ pub data Steady { day: Int, amount: Int, until: Int }
 pub spec fn Steady.is_of(self, debts: [Debt]) -> Bool {
   @amount == debts.sum(debt => debt.due_on(@day))
     and (every debt in debts { debt.deadline + debt.repay_days >= @day })
-    and next_step_day(debts, @day) == @until
+    and steady_until(debts, @day) == @until
 }
 
 pub proof fn stays_steady(known: Steady, debts: [Debt], day: Int) {
@@ -89,8 +89,8 @@ pub proof fn stays_steady(known: Steady, debts: [Debt], day: Int) {
   claim Steady { ..known, day }.is_of(debts)
 }
 
-// The first day after this one on which any of these unsettled debts has a step.
-pub fn next_step_day(debts: [Debt], day: Int) -> Int? {
+// The first day after this one on which the instalment of any of these unsettled debts may change.
+pub fn steady_until(debts: [Debt], day: Int) -> Int? {
   debts.map(debt => next_step_of(debt, day)).min()
 }
 

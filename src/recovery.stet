@@ -109,10 +109,10 @@ pub fn forecast(
     next_day = if usage > limit {
       day + 1
     } else {
-      proof quiet_days_are_safe(accounts, policy, today, day, allowance, nightly_share)
-      next = next_instalment_day(courses, day)
+      proof safe_while_nothing_is_due(accounts, policy, today, day, allowance, nightly_share)
+      next = earliest_due_day(courses, day)
       prove every later: Int {
-        if later < (next else later + 1) { all_free(accounts, day, later) }
+        if later < (next else later + 1) { nothing_is_due_between(accounts, day, later) }
       }
 
       next else break
@@ -136,7 +136,8 @@ pub fn forecast(
   Recovery { first_day, lasting_day }
 }
 
-fn next_instalment_day(courses: [Course], today: Int) -> Int? {
+// The earliest of the courses' next due days.
+fn earliest_due_day(courses: [Course], today: Int) -> Int? {
   claim if result is some(next) { next > today }
   claim every course in courses {
     every day: Int {
@@ -144,7 +145,7 @@ fn next_instalment_day(courses: [Course], today: Int) -> Int? {
     }
   }
 
-  courses.filter_map(course => course.instalments.next_day(today)).min()
+  courses.filter_map(course => course.instalments.next_due_day(today)).min()
 }
 
 spec fn all_follow(

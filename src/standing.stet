@@ -1,7 +1,7 @@
 // Where each show, department and person stands today.
 part proofs/calls, proofs/careful, proofs/lending, proofs/past, proofs/standing, proofs/told
 
-import ./account { Account, Totals, is_quiet }
+import ./account { Account, Totals, any_is_being_repaid }
 import ./boosts { available }
 import ./ledger { Ledger }
 import ./policy { Units }
@@ -46,7 +46,7 @@ pub spec fn due_tier(ledger: Ledger, id: Int) -> Tier {
   if available(ledger.boosts.open, party.path) > 0 { return :boosted }
   if balance > ledger.due_allowance(id) { return :throttled }
 
-  if accounts.any(account => not is_quiet(account.debts, ledger.today)) { return :repaying }
+  if accounts.any(account => any_is_being_repaid(account.debts, ledger.today)) { return :repaying }
   if balance < 0 { :in_credit } else { :normal }
 }
 

@@ -13,7 +13,7 @@ pub proof fn usage_falls(
   from: Int,
 ) {
   require usage >= 0 and from <= early <= late
-  require every day in early + 1..late + 1 { is_quiet(debts, day) }
+  require every day in early + 1..late + 1 { not any_is_being_repaid(debts, day) }
   claim total_on(late, usage, debts, policy, from) <= total_on(early, usage, debts, policy, from)
   decreases late - early
 
@@ -29,7 +29,7 @@ pub proof fn zero_stays_zero(
   from: Int,
 ) {
   require from <= early <= late and total_on(early, total, debts, policy, from) == 0
-  require every day in early + 1..late + 1 { is_free(debts, day) }
+  require every day in early + 1..late + 1 { nothing_is_due(debts, day) }
   claim total_on(late, total, debts, policy, from) == 0
   decreases late - early
 

@@ -35,9 +35,10 @@ pub spec fn usage_on(day: Int, accounts: [Account], policy: Policy, today: Int) 
   accounts.sum(member => total_on(day, member.usage, member.debts, policy, today))
 }
 
-pub spec fn all_free(accounts: [Account], after: Int, through: Int) -> Bool {
+// Whether none of the accounts has anything due after day `after`, up to and including `through`.
+pub spec fn nothing_is_due_between(accounts: [Account], after: Int, through: Int) -> Bool {
   every member in accounts {
-    every between in after + 1..through + 1 { account.is_free(member.debts, between) }
+    every between in after + 1..through + 1 { account.nothing_is_due(member.debts, between) }
   }
 }
 
@@ -52,7 +53,9 @@ pub proof fn usage_stays_within(
   allowance: Int,
   nightly_share: Int,
 ) {
-  require today <= from <= day and nightly_share >= 0 and all_free(accounts, from, day)
+  require today <= from <= day
+    and nightly_share >= 0
+    and nothing_is_due_between(accounts, from, day)
   require usage_on(from, accounts, policy, today)
     <= allowance_on(from, allowance, nightly_share, policy, today)
   claim usage_on(day, accounts, policy, today)
@@ -71,7 +74,7 @@ pub proof fn usage_stays_within(
 
 // Each member's usage is rounded down, so a team's fades no slower than one number would.
 proof fn usage_fades(day: Int, accounts: [Account], policy: Policy, today: Int) {
-  require today < day and every member in accounts { account.is_free(member.debts, day) }
+  require today < day and every member in accounts { account.nothing_is_due(member.debts, day) }
   claim usage_on(day, accounts, policy, today) * 100
     <= usage_on(day - 1, accounts, policy, today) * (100 - policy.fade_percent)
 
@@ -100,7 +103,7 @@ proof fn balance_is_within_usage(day: Int, accounts: [Account], policy: Policy, 
 
 // From day `from` until the next instalment, a team whose usage is within its allowance can't go
 // over it.
-proof fn quiet_days_are_safe(
+proof fn safe_while_nothing_is_due(
   accounts: [Account],
   policy: Policy,
   today: Int,
@@ -112,11 +115,11 @@ proof fn quiet_days_are_safe(
   require usage_on(from, accounts, policy, today)
     <= allowance_on(from, allowance, nightly_share, policy, today)
   claim every day: Int {
-    if from <= day and all_free(accounts, from, day) {
+    if from <= day and nothing_is_due_between(accounts, from, day) {
       not is_over_on(day, accounts, policy, today, allowance, nightly_share)
     }
   } by {
-    if from <= day and all_free(accounts, from, day) {
+    if from <= day and nothing_is_due_between(accounts, from, day) {
       usage_stays_within(day, accounts, policy, today, from, allowance, nightly_share)
       balance_is_within_usage(day, accounts, policy, today)
     }
