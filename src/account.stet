@@ -258,36 +258,45 @@ pub spec fn any_is_being_repaid(debts: [Debt], day: Int) -> Bool {
 }
 
 // Moves the account from day `from` to day `to`. Each day is rounded by itself, so the result
-// doesn't depend on how the days are grouped into calls.
+// doesn't depend on how the days are grouped into calls. course.stet says how the parts fit.
 pub fn Account.advance(edit self, policy: Policy, from: Int, to: Int) {
   require from <= to
   claim (old self).becomes(self, policy, from, to)
   claim @liability(to) <= (old self).liability(from) and @credit <= old @credit
 
-  lasting = @steady_through(from, to)
-  instalments = match lasting {
-    some(known) => Instalments.even(known.amount)
-    none if @debts.is_empty() => Instalments.even(0)
-    none => Instalments.of(@debts, from, last: to)
+  proof waiting_adds_nothing(to, self, policy, from)
+  if @debts.is_empty() {
+    _ = @fade_and_collect(Instalments.even(0), policy, from, to)
+  } else if @steady is some(known) and known.lasts(from, to) {
+    proof stays_steady(known, @debts, to)
+    _ = @fade_and_collect(Instalments.even(known.amount), policy, from, to)
+    @steady = Steady { ..known, day: to }
+  } else {
+    amount = @fade_and_collect(Instalments.of(@debts, from, last: to), policy, from, to)
+    @drop_settled_debts(to)
+    @steady = steady_until(@debts, to).map(until => Steady { day: to, amount, until })
   }
+}
+
+// Runs the usage and the credit on to day `to`, and returns what the debts take on that day.
+inline fn Account.fade_and_collect(
+  edit self,
+  take instalments: Instalments,
+  policy: Policy,
+  from: Int,
+  to: Int,
+) -> Int {
+  proved require from <= to and instalments.are_of(@debts, from, to)
 
   var course = Course { usage: @usage, credit: @credit, instalments }
   course.advance(policy, from, to, proof_only(self), proof_only(from), proof_only(to))
   @usage = course.usage
   @credit = course.credit
-  proof waiting_adds_nothing(to, old self, policy, from)
-  if @debts.is_empty() { return }
-
-  proof if lasting is some(known) { stays_steady(known, @debts, to) }
-
-  // A debt is kept through the day of its last instalment, which still counts as repaying.
-  if lasting is none { @debts.retain(debt => debt.last_day() >= to) }
-  next_step = lasting?.until else steady_until(@debts, to)
-  @steady = next_step.map(until => Steady { day: to, amount: course.instalments.amount, until })
+  course.instalments.amount
 }
 
-// What's known of the instalments, if it holds for all of these days.
-fn Account.steady_through(self, from: Int, to: Int) -> Steady? {
-  known = try @steady
-  if known.day == from and to < known.until { known } else { none }
+// A debt is kept through the day of its last instalment, which still counts as repaying.
+fn Account.drop_settled_debts(edit self, today: Int) {
+  @steady = none
+  @debts.retain(debt => debt.last_day() >= today)
 }

@@ -1,4 +1,11 @@
 // An account as it runs on by itself. A day takes no longer with many debts than with one.
+//
+// Three types move an account through time:
+// - `Instalments` says what its debts take on each day to come. Making one goes through them all.
+// - A `Course` is its usage and credit with those instalments, and is where each day is worked out.
+//   `Account.advance` runs one and keeps the result. A forecast runs one and throws it away.
+// - `Steady` is all that the account remembers between advances: the daily instalment, and how long
+//   that stays the same. Until then, `Instalments.even` stands in for going through the debts.
 import ./account { Account, total_on, zero_stays_zero }
 import ./instalments { Instalments }
 import ./policy { Policy, Units }
@@ -27,6 +34,11 @@ pub fn Course.of(account: Account, today: Int) -> Course {
   Course { usage: account.usage, credit: account.credit, instalments }
 }
 
+// Each day the totals fade, and then that day's instalments are added. The last three parameters
+// are those of `follows`, and only the proof has them.
+//
+// It's inline for speed. A daily log runs it for every account on every day, mostly for one day of
+// even instalments, and as a call it makes such a log take about a sixth longer.
 pub inline fn Course.advance(
   edit self,
   policy: Policy,

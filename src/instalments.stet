@@ -78,6 +78,9 @@ pub fn Instalments.next_due_day(self, day: Int) -> Int? {
 // What the debts take on `day`. That stays the same, and none of them is settled, before `until`.
 pub data Steady { day: Int, amount: Int, until: Int }
 
+// Whether this was known on day `from`, and holds through day `to`.
+pub fn Steady.lasts(self, from: Int, to: Int) -> Bool { @day == from and to < @until }
+
 pub spec fn Steady.is_of(self, debts: [Debt]) -> Bool {
   @amount == debts.sum(debt => debt.due_on(@day))
     and (every debt in debts { debt.deadline + debt.repay_days >= @day })
@@ -87,6 +90,9 @@ pub spec fn Steady.is_of(self, debts: [Debt]) -> Bool {
 pub proof fn stays_steady(known: Steady, debts: [Debt], day: Int) {
   require known.is_of(debts) and known.day <= day < known.until
   claim Steady { ..known, day }.is_of(debts)
+  claim every later in known.day..known.until {
+    debts.sum(debt => debt.due_on(later)) == known.amount
+  }
 }
 
 // The first day after this one on which the instalment of any of these unsettled debts may change.
