@@ -7,13 +7,12 @@ const example_events: Str = embed "../../example/events.csv"
 const example_report: Str = embed "../../example/report.txt"
 const header = "date,event,who,units,deadline\n"
 
+fn with_files(files: [(Str, [u8])], scene: fn()) {
+  scenarios.run(main, autostart: false, files: files, scene)
+}
+
 fn with_example(scene: fn()) {
-  scenarios.run(
-    main,
-    autostart: false,
-    files: [("studio", example_studio), ("log", example_events)],
-    scene,
-  )
+  with_files([("studio", example_studio), ("log", example_events)], scene)
 }
 
 fn refusal(exit_code: u8, message: Str) -> CommandResult {
@@ -110,9 +109,10 @@ const two_shows = `{"policy": {"nightly_capacity": 400}, "shows": [`
   + `{"name": "brine", "share": 1, "departments": [{"name": "comp", "share": 1, "people": [`
   + `{"name": "cy", "share": 1}]}]}]}`
 
+fn with_two_shows(scene: fn()) { with_files([("studio", two_shows)], scene) }
+
 // Each event starts with its day of January 2027, and `on` is a month and a day.
 fn run_two_shows(events: [Text], on: Str? = none) -> CommandResult {
-  write_file("studio", two_shows)
   log = header + events.map(event => "2027-01-{event}\n").join("")
   run_command("studio -" + (on.map(day => " --on 2027-{day}") else ""), input: log)
 }
@@ -125,7 +125,7 @@ fn rows_of(found: CommandResult) -> List<Text> {
 fn rows_on(on: Str, events: [Text]) -> List<Text> { rows_of(run_two_shows(events, on)) }
 
 test "a cut comes in gradually, and leaves earlier days alone" with scenarios {
-  with_example(() => {
+  with_two_shows(() => {
     log: List<Text> = [
       "01,job,aurora/fx/ann,1000,", "02,share,brine,3,", "02,job,aurora/fx/ann,50,",
     ]
@@ -141,7 +141,7 @@ test "a cut comes in gradually, and leaves earlier days alone" with scenarios {
 }
 
 test "a raise counts at once, unless it's undone the same day" with scenarios {
-  with_example(() => {
+  with_two_shows(() => {
     log: List<Text> = ["01,job,aurora/fx/ann,1400,", "02,share,aurora/fx/ann,3,"]
     expect rows_on("01-02", log)[2..4] == ["ann normal 1,260 0 1,500 0", "bo normal 0 0 950 0"]
     expect rows_on("01-02", log + ["02,share,aurora/fx/ann,1,"])[2..4]
@@ -150,7 +150,7 @@ test "a raise counts at once, unless it's undone the same day" with scenarios {
 }
 
 test "a forecast follows a falling allowance" with scenarios {
-  with_example(() => {
+  with_two_shows(() => {
     log: List<Text> = ["01,job,aurora/fx/ann,1500,", "02,capacity,,100,"]
     expect rows_on("01-01", log)[2] == "ann throttled 1,500 0 1,000 0 2027-01-05"
     expect rows_on("01-02", log)[2] == "ann throttled 1,350 0 925 0 2027-01-12"
@@ -160,7 +160,7 @@ test "a forecast follows a falling allowance" with scenarios {
 }
 
 test "a newcomer is listed last, and may render on the day they join" with scenarios {
-  with_example(() => {
+  with_two_shows(() => {
     expect rows_on("01-01", ["01,job,aurora/fx/dee,1200,", "01,join,aurora/fx/dee,2,"])[1..5] == [
       "fx normal 1,200 0 2,000 0",
       "ann normal 0 0 950 0",
@@ -171,7 +171,7 @@ test "a newcomer is listed last, and may render on the day they join" with scena
 }
 
 test "a boost covers what's above a falling allowance" with scenarios {
-  with_example(() => {
+  with_two_shows(() => {
     log: List<Text> = [
       "01,boost,aurora,5000,2027-01-05", "03,share,brine,3,", "04,job,aurora/fx/ann,1000,",
     ]
@@ -180,7 +180,7 @@ test "a boost covers what's above a falling allowance" with scenarios {
 }
 
 test "a leaver's late job and debt still count in their team" with scenarios {
-  with_example(() => {
+  with_two_shows(() => {
     log: List<Text> = [
       "01,boost,aurora/fx,5000,2027-01-03",
       "01,job,aurora/fx/ann,1700,",
@@ -194,7 +194,7 @@ test "a leaver's late job and debt still count in their team" with scenarios {
 }
 
 test "a show returns with its totals, and with the members who join again" with scenarios {
-  with_example(() => {
+  with_two_shows(() => {
     log: List<Text> = [
       "01,job,aurora/fx/ann,1500,",
       "02,leave,aurora,,",
@@ -269,7 +269,7 @@ test "each kind of bad change is explained, with its line" with scenarios {
     ),
   )
 
-  with_example(() => {
+  with_two_shows(() => {
     expect run_two_shows([first, second], on: "01-02") == refusal(1, "-: line 3: {message}")
   })
 }
@@ -282,7 +282,7 @@ fn tiers_on(on: Str, events: [Text]) -> List<Text> {
 }
 
 test "an extended boost covers later jobs, and is repaid after its new deadline" with scenarios {
-  with_example(() => {
+  with_two_shows(() => {
     log: List<Text> = [fx_boost, "02,extend,aurora/fx,,2027-01-06", "05,job,aurora/fx/ann,1700,"]
     expect rows_on("01-05", log)[2] == "ann boosted 1,000 0 1,000 700"
     expect rows_on("01-07", log)[2] == "ann repaying 910 0 1,000 600"
@@ -290,7 +290,7 @@ test "an extended boost covers later jobs, and is repaid after its new deadline"
 }
 
 test "a boost can be extended twice, and on its last day" with scenarios {
-  with_example(() => {
+  with_two_shows(() => {
     log: List<Text> = [
       fx_boost,
       "03,extend,aurora/fx,,2027-01-04",
@@ -302,7 +302,7 @@ test "a boost can be extended twice, and on its last day" with scenarios {
 }
 
 test "only the holder's own boost is extended" with scenarios {
-  with_example(() => {
+  with_two_shows(() => {
     log: List<Text> = [
       "01,boost,aurora,5000,2027-01-03",
       "01,boost,aurora/fx,300,2027-01-03",
@@ -317,7 +317,7 @@ test "only the holder's own boost is extended" with scenarios {
 }
 
 test "one extension moves each of the holder's earlier boosts" with scenarios {
-  with_example(() => {
+  with_two_shows(() => {
     log: List<Text> = [
       "01,boost,aurora/fx,70,2027-01-03",
       "01,boost,aurora/fx,140,2027-01-04",
@@ -333,7 +333,7 @@ test "one extension moves each of the holder's earlier boosts" with scenarios {
 
 test "an extension comes before the day's jobs, and keeps the order of granting" with scenarios {
   (deadline, others) = each(("2027-01-08", "normal"), ("2027-01-06", "boosted"))
-  with_example(() => {
+  with_two_shows(() => {
     log: List<Text> = [
       "01,boost,aurora/fx/ann,500,2027-01-03",
       "01,boost,aurora/fx,500,2027-01-06",
@@ -363,13 +363,13 @@ test "each kind of bad extension is explained, with its line" with scenarios {
     ("02,extend,,,2027-01-06", "an extension needs a who"),
   )
 
-  with_example(() => {
+  with_two_shows(() => {
     expect run_two_shows([fx_boost, event], on: "01-04") == refusal(1, "-: line 3: {message}")
   })
 }
 
 test "an extension moves only the day's boosts that are listed before it" with scenarios {
-  with_example(() => {
+  with_two_shows(() => {
     extension: Text = "01,extend,aurora/fx,,2027-01-06"
     expect tiers_on("01-06", [fx_boost, extension])[1] == "fx boosted"
     expect run_two_shows([extension, fx_boost], on: "01-06").exit_code == 1
@@ -377,7 +377,7 @@ test "an extension moves only the day's boosts that are listed before it" with s
 }
 
 test "an extension puts off what's already owed, and leaves earlier days alone" with scenarios {
-  with_example(() => {
+  with_two_shows(() => {
     log: List<Text> = [fx_boost, "01,job,aurora/fx/ann,1700,", "03,extend,aurora/fx,,2027-01-06"]
     expect rows_on("01-02", log) == rows_on("01-02", log[..2])
     expect rows_on("01-06", log)[2] == "ann boosted 590 0 1,000 700"
@@ -392,7 +392,7 @@ const cy_leaves: Text = "31,leave,brine/comp/cy,,"
 fn warning(from: Str) -> Text { "render-usage: changes from {from} on aren't counted\n" }
 
 test "a planned change doesn't hide today's throttles" with scenarios {
-  with_example(() => {
+  with_two_shows(() => {
     today = run_two_shows([big_job, cy_leaves])
     expect today.stdout.starts_with("Standings on 2027-01-01\n")
     expect rows_of(today)[2] == "ann throttled 5,000 0 1,000 0 2027-01-17"
@@ -407,7 +407,7 @@ test "a planned change doesn't hide today's throttles" with scenarios {
 }
 
 test "a bad planned change is refused, unless --on gives an earlier day" with scenarios {
-  with_example(() => {
+  with_two_shows(() => {
     log: List<Text> = [big_job, "31,leave,brine/comp/zed,,"]
     expect run_two_shows(log) == refusal(1, `-: line 3: "brine/comp/zed" isn't in the studio`)
     expect run_two_shows(log, on: "01-01").stderr == warning("2027-01-31")
@@ -424,7 +424,7 @@ test "the warning gives the earliest change that isn't counted" with scenarios {
     ("01-05", "ann throttled 3,280 0 920 0 2027-01-30", "2027-01-31"),
   )
 
-  with_example(() => {
+  with_two_shows(() => {
     found = run_two_shows([big_job, cy_leaves, "05,share,aurora/fx/bo,9,"], on)
     expect rows_of(found)[2] == row
     expect found.exit_code == 0 and found.stderr == warning(from)
@@ -432,7 +432,7 @@ test "the warning gives the earliest change that isn't counted" with scenarios {
 }
 
 test "a change on the report's day counts" with scenarios {
-  with_example(() => {
+  with_two_shows(() => {
     found =
       run_two_shows([big_job, "02,boost,aurora/fx/ann,500,2027-01-03", "02,join,aurora/fx/dee,2,"])
     expect found.stdout.starts_with("Standings on 2027-01-02\n") and found.stderr == ""
@@ -442,7 +442,7 @@ test "a change on the report's day counts" with scenarios {
 }
 
 test "a log of changes alone is reported as of the latest" with scenarios {
-  with_example(() => {
+  with_two_shows(() => {
     found = run_two_shows(["02,share,aurora/fx/ann,3,", "05,leave,aurora/fx/bo,,"])
     expect found.stdout.starts_with("Standings on 2027-01-05\n") and found.stderr == ""
   })
@@ -456,7 +456,7 @@ test "an extension gets nobody throttled sooner" with scenarios {
     "02,extend,aurora/fx/ann,,2027-01-04",
   ]
   for day in 2..=12 { log.push("{day.zero_pad(2)},job,aurora/fx/ann,100,") }
-  with_example(() => {
+  with_two_shows(() => {
     expect rows_on("01-05", log)[2] == "ann repaying 1,000 0 1,000 7"
     expect rows_on("01-07", log)[2] == "ann repaying 1,000 0 1,000 7"
     expect rows_on("01-08", log)[2] == "ann throttled 1,001 0 1,000 6 2027-01-09"
@@ -488,14 +488,14 @@ test "loans are joined only if they were granted and extended together" with sce
 
   var log: List<Text> = ["01,boost,aurora/fx/ann,3,2027-01-03", "01,job,aurora/fx/ann,1007,"]
   for event in events.words() { log.push(event) }
-  with_example(() => {
+  with_two_shows(() => {
     expect rows_on("01-05", log)[2].ends_with(" {owed[0]}")
     expect rows_on("01-08", log)[2].ends_with(" {owed[1]}")
   })
 }
 
 test "what one boost lends before and after an extension is repaid as one" with scenarios {
-  with_example(() => {
+  with_two_shows(() => {
     log: List<Text> = [
       "01,boost,aurora/fx/ann,7,2027-01-03",
       "01,job,aurora/fx/ann,1003,",
@@ -511,25 +511,24 @@ const padded = "can't begin or end with a space or a tab"
 
 test "a stray space doesn't make a second person" with scenarios {
   who = each("aurora/fx/ann ", "aurora/ paint", "cirrus\t")
-  with_example(() => {
+  with_two_shows(() => {
     expect run_two_shows(["01,join,{who},1,"]) == refusal(1, "-: line 2: a name {padded}")
 
     write_file("studio", two_shows.replace(`"bo"`, `"bo "`))
-    expect run_command("studio log")
+    expect run_command("studio -", input: header)
       == refusal(1, `studio: "shows[0].departments[0].people[1].name": ` + padded)
   })
 }
 
 test "a name may have a space inside it" with scenarios {
-  with_example(() => {
+  with_two_shows(() => {
     expect rows_on("01-01", ["01,join,aurora/fx/mary jo,1,"])[4] == "mary jo normal 0 0 660 0"
   })
 }
 
 test "two extra columns may have one name, but a column that's read can't be repeated"
     with scenarios {
-  with_example(() => {
-    write_file("studio", two_shows)
+  with_two_shows(() => {
     job = "2027-01-01,job,aurora/fx/ann,5"
     found = run_command("studio -", input: "date,event,who,units,note,note\n{job},a,b\n")
     expect found.stderr == "" and rows_of(found)[2] == "ann normal 5 0 1,000 0"
@@ -670,18 +669,13 @@ fn expect_model_report(plan: Plan, entries: [Entry], on: ReportDay?) {
     "",
     "who tier usage credit allowance owed recovers",
   ]
-  scenarios.run(
-    main,
-    autostart: false,
-    files: [("studio", json.encode(plan)), ("log", logged.text)],
-    () => {
-      found = run_command("studio log{option}")
-      expect found.exit_code == 0
-      expect found.stderr == (planned.map(from => warning(date(first_day + from))) else "")
-      expect found.stdout.lines().map(line => unpadded(line))
-        == heading + model.everyone.map(who => expected_line(model, who))
-    },
-  )
+  with_files([("studio", json.encode(plan)), ("log", logged.text)], () => {
+    found = run_command("studio log{option}")
+    expect found.exit_code == 0
+    expect found.stderr == (planned.map(from => warning(date(first_day + from))) else "")
+    expect found.stdout.lines().map(line => unpadded(line))
+      == heading + model.everyone.map(who => expected_line(model, who))
+  })
 }
 
 test "the report agrees with the model, for any studio and a log in any order" (
@@ -708,7 +702,7 @@ test "once a log has a job, a change for a later day never alters the report" (
   var model = copy evenings[last_report_day]
   for _ in 0..wait { model.next_day() }
   note = Entry { ..job, deed: :change(change) }.play(edit model) else return
-  scenarios.run(main, autostart: false, files: [("studio", json.encode(plan))], () => {
+  with_files([("studio", json.encode(plan))], () => {
     noted = run_command("studio -", input: log + note)
     expect noted.exit_code == 0 and noted.stdout == run_command("studio -", input: log).stdout
   })
