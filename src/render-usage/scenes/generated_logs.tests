@@ -4,7 +4,8 @@ import time
 import server/scenarios { run_command }
 import /src/model { Amount, Change, Days, Model, Pick, Shape, Who }
 import /src/studio { Plan }
-import ../main { header, warning, with_files }
+import ../main { with_files }
+import ./fixtures { header, warning }
 
 // An entry of a generated log. Its day counts from `first_day`.
 type Deed = job | killed | lent | boost(Days) | extend(Days) | change(Change)
