@@ -45,3 +45,24 @@ test "a boost covers what's above a falling allowance" with scenarios {
     expect rows_on("01-04", log)[2] == "ann boosted 905 0 905 95"
   })
 }
+
+test "a raise for one day lifts allowances for weeks" with scenarios {
+  with_two_shows(() => {
+    log: List<Text> = ["01,job,aurora/fx/ann,5000,", "02,capacity,,4000,", "03,capacity,,400,"]
+    expect rows_on("01-03", log)[2] == "ann normal 4,050 0 9,100 0"
+    expect rows_on("01-31", log)[2] == "ann normal 208 0 1,419 0"
+  })
+}
+
+test "a team can be throttled when none of its members is" with scenarios {
+  with_two_shows(() => {
+    log: List<Text> = [
+      "01,share,aurora/fx/ann,9,", "01,job,aurora/fx/ann,1800,", "01,job,aurora/fx/bo,900,",
+    ]
+    expect rows_on("01-01", log)[1..4] == [
+      "fx throttled 2,700 0 2,000 0 2027-01-04",
+      "ann normal 1,800 0 1,800 0",
+      "bo normal 900 0 920 0",
+    ]
+  })
+}

@@ -102,6 +102,20 @@ test "each kind of bad change is explained, with its line" with scenarios {
   })
 }
 
+test "of several mistakes on one line, the same one is always given" with scenarios {
+  (event, message) = each(
+    ("01,extend,,5,", "an extension needs a who"),
+    ("01,extend,aurora,5,", "an extension has no units"),
+    ("01,boost,aurora,,", "every event but a leave or an extension needs units"),
+    ("01,leave,,5,2027-01-02", "only a boost or an extension has a deadline"),
+    ("01,leave,,5,", "a share, a join or a leave needs a who"),
+  )
+
+  with_two_shows(() => {
+    expect run_two_shows([event]) == refusal(1, "-: line 2: {message}")
+  })
+}
+
 const padded = "can't begin or end with a space or a tab"
 
 test "a stray space doesn't make a second person" with scenarios {

@@ -58,3 +58,27 @@ test "a show returns with its totals, and with the members who join again" with 
     ]
   })
 }
+
+test "a job on the day of leaving can throttle the team" with scenarios {
+  with_two_shows(() => {
+    log: List<Text> = [
+      "01,job,aurora/fx/ann,1000,",
+      "01,job,aurora/fx/bo,1000,",
+      "02,job,aurora/fx/ann,100,",
+      "02,leave,aurora/fx/ann,,",
+      "02,job,aurora/fx/bo,200,",
+    ]
+    expect rows_on("01-02", log)[1] == "fx throttled 2,100 0 2,000 0 2027-01-03"
+    expect rows_on("01-02", log)[3] == "bo normal 1,100 0 2,000 0"
+  })
+}
+
+test "someone who moves leaves their usage with the old team" with scenarios {
+  with_two_shows(() => {
+    log: List<Text> = [
+      "01,job,aurora/fx/ann,5000,", "02,leave,aurora/fx/ann,,", "02,join,brine/comp/ann,1,",
+    ]
+    expect rows_on("01-02", log)[1] == "fx throttled 4,500 0 2,000 0 2027-01-10"
+    expect rows_on("01-02", log)[6..] == ["cy normal 0 0 1,900 0", "ann normal 0 0 1,000 0"]
+  })
+}

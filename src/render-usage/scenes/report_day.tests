@@ -81,3 +81,15 @@ test "a log of changes alone is reported as of the latest" with scenarios {
     expect found.stdout.starts_with("Standings on 2027-01-05\n") and found.stderr == ""
   })
 }
+
+test "a job with a mistyped year becomes the report's day, with no warning" with scenarios {
+  with_two_shows(() => {
+    log = header + "2027-01-{big_job}\n2072-01-02,job,aurora/fx/bo,5,\n"
+    latest = run_command("studio -", input: log)
+    expect latest.stdout.starts_with("Standings on 2072-01-02\n") and latest.stderr == ""
+    expect rows_of(latest)[2] == "ann normal 0 0 1,000 0"
+
+    meant = run_command("studio - --on 2027-01-01", input: log)
+    expect rows_of(meant)[2] == "ann throttled 5,000 0 1,000 0 2027-01-17" and meant.stderr == ""
+  })
+}
