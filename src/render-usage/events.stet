@@ -15,42 +15,55 @@ pub type Action =
   | lent(Units)
   | job(Units, Outcome)
 
-pub type BadEvent =
-  | header_missing
-  | deadline_missing(line: Size)
-  | deadline_unexpected(line: Size)
-  | who_missing(line: Size)
-  | who_unexpected(line: Size)
-  | units_missing(line: Size)
-  | units_unexpected(line: Size)
-  | new_deadline_missing(line: Size)
-  | holder_missing(line: Size)
-  | units_in_extension(line: Size)
-  | share_too_large(line: Size)
-  | capacity_too_large(line: Size)
-  | refused(line: Size, refusal: Refusal)
+// What's wrong with a log as a whole.
+pub type BadLog = header_missing
 
-BadEvent is Shown {
+BadLog is Shown {
   fn text(self) -> LogLine {
     match self {
       :header_missing => "the first line has to name the columns date, event, who and units"
-      :deadline_missing(line) => "line {line}: a boost needs a deadline"
-      :deadline_unexpected(line) => "line {line}: only a boost or an extension has a deadline"
-      :who_missing(line) => "line {line}: a share, a join or a leave needs a who"
-      :who_unexpected(line) => "line {line}: a capacity has no who"
-      :units_missing(line) => "line {line}: every event but a leave or an extension needs units"
-      :units_unexpected(line) => "line {line}: a leave has no units"
-      :new_deadline_missing(line) => "line {line}: an extension needs a deadline"
-      :holder_missing(line) => "line {line}: an extension needs a who"
-      :units_in_extension(line) => "line {line}: an extension has no units"
-      :share_too_large(line) => "line {line}: a share can be at most {Share.max_value()}"
-      :capacity_too_large(line) => "line {line}: a capacity can be at most {max_capacity}"
-      :refused(line, refusal) => "line {line}: {refusal}"
     }
   }
 }
 
-type Kind = job | killed | lent | boost | extend | share | join | leave | capacity
+pub data BadEvent { line: Size, mistake: Mistake }
+
+BadEvent is Shown {
+  fn text(self) -> LogLine { "line {@line}: {@mistake}" }
+}
+
+// A case has the event's kind if the wording depends on that.
+pub type Mistake =
+  | who_missing(Kind)
+  | who_unexpected
+  | units_missing
+  | units_unexpected(Kind)
+  | deadline_missing(Kind)
+  | deadline_unexpected
+  | share_too_large
+  | capacity_too_large
+  | refused(Refusal)
+
+Mistake is Shown {
+  fn text(self) -> LogLine {
+    match self {
+      :who_missing(:extend) => "an extension needs a who"
+      :who_missing(_) => "a share, a join or a leave needs a who"
+      :who_unexpected => "a capacity has no who"
+      :units_missing => "every event but a leave or an extension needs units"
+      :units_unexpected(:extend) => "an extension has no units"
+      :units_unexpected(_) => "a leave has no units"
+      :deadline_missing(:extend) => "an extension needs a deadline"
+      :deadline_missing(_) => "a boost needs a deadline"
+      :deadline_unexpected => "only a boost or an extension has a deadline"
+      :share_too_large => "a share can be at most {Share.max_value()}"
+      :capacity_too_large => "a capacity can be at most {max_capacity}"
+      :refused(refusal) => "{refusal}"
+    }
+  }
+}
+
+pub type Kind = job | killed | lent | boost | extend | share | join | leave | capacity
 data Row { date: time.Date, event: Kind, who: Text, units: Units?, deadline: time.Date? }
 Row is csv.Csv
 
@@ -58,13 +71,13 @@ pub fn parse(text: Str) -> List<Event> {
   renamed = with_other_columns_numbered(text)
   var reader = csv.named_reader(renamed else text, ','), events = List<Event>()
   if not ["date", "event", "who", "units"].all(name => reader.names.has(name)) {
-    fail BadEvent.header_missing
+    fail BadLog.header_missing
   }
 
   while reader.next() {
     row = reader.decode<Row>(csv.RecordOptions { allow_missing: ["deadline"] })
     line = reader.line
-    action = action_of(row, line)
+    action = action_of(row) catch mistake { fail BadEvent { line, mistake } }
     events.push(Event { line, day: row.date.day_number(), who: row.who, action })
   }
 
@@ -126,41 +139,34 @@ fn with_other_columns_numbered(text: Str) -> Text? {
   csv.with_changes(text, csv.Writer.for_programs(','), changes)
 }
 
-fn action_of(row: Row, line: Size) -> Action {
-  if row.event is not :boost | :extend and row.deadline is not none {
-    fail BadEvent.deadline_unexpected(line)
+// Of several mistakes in one row, the first that's checked here is the one that the user is told.
+fn action_of(row: Row) -> Action {
+  kind = row.event
+  if kind is not :boost | :extend and row.deadline is not none { fail Mistake.deadline_unexpected }
+  if kind is :share | :join | :leave | :extend and row.who.is_empty() {
+    fail Mistake.who_missing(kind)
   }
 
-  if row.event is :share | :join | :leave and row.who.is_empty() { fail BadEvent.who_missing(line) }
-  if row.event == :capacity and not row.who.is_empty() { fail BadEvent.who_unexpected(line) }
-  if row.event == :leave and row.units is not none { fail BadEvent.units_unexpected(line) }
-  match row.event {
-    :job => :job(units_of(row, line), :finished)
-    :killed => :job(units_of(row, line), :killed_by_owner)
-    :lent => :lent(units_of(row, line))
-    :boost => :boost(
-      units_of(row, line),
-      (row.deadline else fail BadEvent.deadline_missing(line)).day_number(),
-    )
-    :extend => extension_of(row, line)
-    :share => :share(share_of(row, line))
-    :join => :join(share_of(row, line))
+  if kind == :capacity and not row.who.is_empty() { fail Mistake.who_unexpected }
+  if kind is :leave | :extend and row.units is not none { fail Mistake.units_unexpected(kind) }
+  match kind {
+    :job => :job(units_of(row), :finished)
+    :killed => :job(units_of(row), :killed_by_owner)
+    :lent => :lent(units_of(row))
+    :boost => :boost(units_of(row), deadline_of(row))
+    :extend => :extend(deadline_of(row))
+    :share => :share(share_of(row))
+    :join => :join(share_of(row))
     :leave => :leave
-    :capacity =>
-      :capacity(Capacity.of(units_of(row, line)) else fail BadEvent.capacity_too_large(line))
+    :capacity => :capacity(Capacity.of(units_of(row)) else fail Mistake.capacity_too_large)
   }
 }
 
-fn extension_of(row: Row, line: Size) -> Action {
-  if row.who.is_empty() { fail BadEvent.holder_missing(line) }
-  if row.units is not none { fail BadEvent.units_in_extension(line) }
-  :extend((row.deadline else fail BadEvent.new_deadline_missing(line)).day_number())
-}
+fn units_of(row: Row) -> Units { row.units else fail Mistake.units_missing }
+fn share_of(row: Row) -> Share { Share.of(units_of(row)) else fail Mistake.share_too_large }
 
-fn units_of(row: Row, line: Size) -> Units { row.units else fail BadEvent.units_missing(line) }
-
-fn share_of(row: Row, line: Size) -> Share {
-  Share.of(units_of(row, line)) else fail BadEvent.share_too_large(line)
+fn deadline_of(row: Row) -> Day {
+  (row.deadline else fail Mistake.deadline_missing(row.event)).day_number()
 }
 
 fn Action.is_change(self) -> Bool { self is :share(_) | :join(_) | :leave | :capacity(_) }
@@ -180,7 +186,7 @@ fn Action.turn(self) -> Turn {
 
 fn apply(edit played: Ledger, event: Event) {
   event.action.make(edit played, event.who) catch refusal {
-    fail BadEvent.refused(event.line, refusal)
+    fail BadEvent { line: event.line, mistake: :refused(refusal) }
   }
 }
 

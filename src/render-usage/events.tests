@@ -42,13 +42,21 @@ test "a log without boosts needs no deadline column" {
 }
 
 test "a bad event is refused, with its line" {
-  expect play(["1970-01-01,boost,aurora,1,"], 0) fails :deadline_missing(2)
-  expect play(["1970-01-01,job,{ann},1,1970-01-02"], 0) fails :deadline_unexpected(2)
+  expect play(["1970-01-01,boost,aurora,1,"], 0) fails BadEvent {
+    line: 2,
+    mistake: :deadline_missing(:boost),
+  }
+
+  expect play(["1970-01-01,job,{ann},1,1970-01-02"], 0) fails BadEvent {
+    line: 2,
+    mistake: :deadline_unexpected,
+  }
+
   expect play(["1970-01-01,job,{ann},-1,"], 0) fails csv.RecordError { line: 2, .. }
-  expect play(["1970-01-02,job,{ann},1,", "1970-01-01,job,dee,1,"], 1) fails :refused(
-    3,
-    :unknown("dee"),
-  )
+  expect play(["1970-01-02,job,{ann},1,", "1970-01-01,job,dee,1,"], 1) fails BadEvent {
+    line: 3,
+    mistake: :refused(:unknown("dee")),
+  }
 }
 
 test "a log with no header isn't mistaken for an empty one" {
