@@ -86,7 +86,7 @@ pub fn parse(text: Str) -> List<Event> {
 
 // The day of the latest event that isn't a change, since a change may only be planned. If there's
 // nothing else, it's that of the latest change.
-pub fn latest_day(events: [Event]) -> Day? {
+pub fn default_report_day(events: [Event]) -> Day? {
   events.filter_map(event => if event.action.is_change() { none } else { some(event.day) }).max()
     else events.map(event => event.day).max()
 }
@@ -109,7 +109,7 @@ pub fn check_changes(played: Ledger, changes: [Event]) {
 // The ledger at the end of this day. Later events are left out.
 pub fn replay(take studio: Studio, take events: List<Event>, through: Day) -> Ledger {
   events.retain(event => event.day <= through)
-  events.sort_by_int(event => event.day * turns_per_day + event.action.turn())
+  events.sort_by_int(event => event.day * Turn.all.size + Int(event.action.turn()))
   var played = Ledger.new(studio, events.first()?.day else through)
   for event in events {
     played.advance(event.day - played.today)
@@ -169,20 +169,19 @@ fn deadline_of(row: Row) -> Day {
   (row.deadline else fail Mistake.deadline_missing(row.event)).day_number()
 }
 
-fn Action.is_change(self) -> Bool { self is :share(_) | :join(_) | :leave | :capacity(_) }
+// The order in which a day's events are applied. Its changes hold for all of that day, and its
+// boosts, extensions and lending count toward its jobs, wherever the log lists them.
+type Turn = changes | boosts_and_lending | jobs
 
-const turns_per_day = 3
-type Turn = Int where 0 <= it < turns_per_day
-
-// A day's changes hold for all of that day, and its boosts, extensions and lending count toward its
-// jobs, wherever the log lists them.
 fn Action.turn(self) -> Turn {
   match self {
-    :share(_) | :join(_) | :leave | :capacity(_) => 0
-    :boost(_, _) | :extend(_) | :lent(_) => 1
-    :job(_, _) => 2
+    :share(_) | :join(_) | :leave | :capacity(_) => :changes
+    :boost(_, _) | :extend(_) | :lent(_) => :boosts_and_lending
+    :job(_, _) => :jobs
   }
 }
+
+fn Action.is_change(self) -> Bool { @turn() == :changes }
 
 fn apply(edit played: Ledger, event: Event) {
   event.action.make(edit played, event.who) catch refusal {

@@ -36,7 +36,7 @@ fn run(options: Options) -> Output {
   text = log.utf8() else fail BadFile { name, problem: "it isn't UTF-8" }
   history = events.parse(text) catch e { fail BadFile { name, problem: "{e}" } }
   day = options.on?.day_number()
-    else events.latest_day(history)
+    else events.default_report_day(history)
     else fail BadFile { name, problem: "it has no events, so --on has to give the day" }
 
   planned = events.changes_after(history, day)
