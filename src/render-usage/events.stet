@@ -16,12 +16,14 @@ pub type Action =
   | job(Units, Outcome)
 
 // What's wrong with a log as a whole.
-pub type BadLog = header_missing
+pub type BadLog = not_utf8 | header_missing | no_events
 
 BadLog is Shown {
   fn text(self) -> LogLine {
     match self {
+      :not_utf8 => "it isn't UTF-8"
       :header_missing => "the first line has to name the columns date, event, who and units"
+      :no_events => "it has no events, so --on has to give the day"
     }
   }
 }

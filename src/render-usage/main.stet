@@ -8,7 +8,7 @@ import json
 import render_usage { Day, Plan, Studio }
 import system
 import time
-import ./events
+import ./events { BadLog }
 import ./report
 
 // Reports the service tier of each show, department and person.
@@ -32,27 +32,27 @@ fn run(options: Options) -> Output {
     fail BadFile { name: options.studio.text(), problem: "{e}" }
   }
 
-  name = options.events.text()
-  text = log.utf8() else fail BadFile { name, problem: "it isn't UTF-8" }
-  history = events.parse(text) catch e { fail BadFile { name, problem: "{e}" } }
-  day = options.on?.day_number()
-    else events.default_report_day(history)
-    else fail BadFile { name, problem: "it has no events, so --on has to give the day" }
+  report_on(agreed, log, options.on?.day_number()) catch e {
+    fail BadFile { name: options.events.text(), problem: "{e}" }
+  }
+}
 
+// Whatever this fails with is a mistake in the log.
+fn report_on(take agreed: Studio, log: [u8], on: Day?) -> Output {
+  history = events.parse(log.utf8() else fail BadLog.not_utf8)
+  day = on else events.default_report_day(history) else fail BadLog.no_events
   planned = events.changes_after(history, day)
-  ledger = events.replay(agreed, history, through: day) catch e {
-    fail BadFile { name, problem: "{e}" }
-  }
-
-  if options.on is none {
-    events.check_changes(ledger, planned) catch e { fail BadFile { name, problem: "{e}" } }
-  }
-
+  ledger = events.replay(agreed, history, through: day)
+  if on is none { events.check_changes(ledger, planned) }
   Output { report: report.text(ledger), first_uncounted: planned.first()?.day }
 }
 
+// Writes one line on standard error.
+fn tell(message: Str) { Log.line("render-usage: {system.unquoted_line(message)}") }
+
 fn complain(exit_code: u8, message: Str) -> u8 {
-  io.report(exit_code, "render-usage: {system.unquoted_line(message)}")
+  tell(message)
+  exit_code
 }
 
 fn main() -> u8 {
@@ -65,6 +65,9 @@ fn main() -> u8 {
   }
 
   io.write_stdout(output.report) catch e { return complain(3, "output was lost: {e}") }
-  day = output.first_uncounted else return 0
-  complain(0, "changes from {time.Date.from_day_number(day)} on aren't counted")
+  if output.first_uncounted is some(day) {
+    tell("changes from {time.Date.from_day_number(day)} on aren't counted")
+  }
+
+  0
 }
