@@ -2,7 +2,9 @@
 part proofs/account
 
 import ./course { Course }
-import ./debt { Debt, Loan, lent_until, loans_from, loans_until, owed_between, owed_for, owed_on }
+import ./debt {
+  Debt, Loan, instalments_on, lent_until, loans_from, loans_until, owed_between, owed_for, owed_on,
+}
 import ./instalments { Instalments, Steady, stays_steady, steady_until }
 import ./policy { Day, Policy, RepayDays, Units }
 
@@ -37,7 +39,7 @@ pub fn Account.new() -> Account {
 
 pub fn Account.totals(self, today: Int) -> Totals {
   claim result.usage == @usage and result.credit == @credit
-  claim result.usage + result.owed == @liability(today)
+  claim result.owed == owed_on(@debts, today)
 
   Totals { usage: @usage, credit: @credit, owed: @debts.sum(debt => debt.owed(today)) }
 }
@@ -219,9 +221,7 @@ pub spec fn Account.is_repaid_no_later_than(self, other: Account) -> Bool {
 }
 
 // All that this account has to answer for: its usage, and what's still to be collected.
-pub spec fn Account.liability(self, today: Int) -> Int {
-  @usage + @debts.sum(debt => debt.units - debt.due_by(today))
-}
+pub spec fn Account.liability(self, today: Int) -> Int { @usage + owed_on(@debts, today) }
 
 // A usage or a balance on `day`, if it was `total` on day `from` and nothing was recorded since.
 // Each day it fades, and then that day's instalments are added.
@@ -231,7 +231,7 @@ pub spec fn total_on(day: Int, total: Int, debts: [Debt], policy: Policy, from: 
 
   if day <= from { return total }
   kept = total_on(day - 1, total, debts, policy, from) * (100 - policy.fade_percent) / 100
-  kept + debts.sum(debt => debt.due_on(day))
+  kept + instalments_on(debts, day)
 }
 
 pub spec fn unsettled(debts: [Debt], day: Int) -> [Debt] {
@@ -247,9 +247,7 @@ pub spec fn Account.becomes(self, later: Account, policy: Policy, from: Int, to:
 }
 
 // Whether none of the debts takes anything on this day.
-pub spec fn nothing_is_due(debts: [Debt], day: Int) -> Bool {
-  debts.sum(debt => debt.due_on(day)) == 0
-}
+pub spec fn nothing_is_due(debts: [Debt], day: Int) -> Bool { instalments_on(debts, day) == 0 }
 
 // A debt can be being repaid on a day when nothing is due, since a small one's first instalments
 // are 0.

@@ -131,6 +131,9 @@ pub fn Debt.collected_by(self, day: Int) -> Units {
 
 pub fn Debt.owed(self, day: Int) -> Units { @units - @collected_by(day) }
 
+// What the debts' instalments add up to on this day.
+pub spec fn instalments_on(debts: [Debt], day: Int) -> Int { debts.sum(debt => debt.due_on(day)) }
+
 // How much is still to be collected at the end of this day.
 pub spec fn owed_on(debts: [Debt], day: Int) -> Int {
   debts.sum(debt => debt.units - debt.due_by(day))

@@ -1,6 +1,6 @@
 // What someone's debts add to their usage each day. A debt's instalment changes on at most three
 // days, so following those changes saves going through every debt on every day.
-import ./debt { Debt }
+import ./debt { Debt, instalments_on }
 
 // From this day on, the instalments are this much higher, or lower.
 data Step { day: Int, rise: Int }
@@ -19,8 +19,8 @@ spec fn rise_by(steps: [Step], day: Int) -> Int {
 
 // Whether these have reached `today`, and are the debts' from then through `last`, or to the end.
 pub spec fn Instalments.are_of(self, debts: [Debt], today: Int, last: Int?) -> Bool {
-  @amount == debts.sum(debt => debt.due_on(today)) and every day: Int {
-    if today <= day <= (last else day) { @on(day) == debts.sum(debt => debt.due_on(day)) }
+  @amount == instalments_on(debts, today) and every day: Int {
+    if today <= day <= (last else day) { @on(day) == instalments_on(debts, day) }
   }
 }
 
@@ -31,10 +31,10 @@ pub fn Instalments.of(debts: [Debt], today: Int, last: Int?) -> Instalments {
 
   var amount = 0, steps = List<Step>()
   for done, debt in debts {
-    invariant amount == debts[..done].sum(other => other.due_on(today))
+    invariant amount == instalments_on(debts[..done], today)
     invariant every day: Int {
       if today <= day <= (last else day) {
-        amount + rise_by(steps, day) == debts[..done].sum(other => other.due_on(day))
+        amount + rise_by(steps, day) == instalments_on(debts[..done], day)
       }
     }
 
@@ -82,7 +82,7 @@ pub data Steady { day: Int, amount: Int, until: Int }
 pub fn Steady.lasts(self, from: Int, to: Int) -> Bool { @day == from and to < @until }
 
 pub spec fn Steady.is_of(self, debts: [Debt]) -> Bool {
-  @amount == debts.sum(debt => debt.due_on(@day))
+  @amount == instalments_on(debts, @day)
     and (every debt in debts { debt.deadline + debt.repay_days >= @day })
     and steady_until(debts, @day) == @until
 }
@@ -90,9 +90,7 @@ pub spec fn Steady.is_of(self, debts: [Debt]) -> Bool {
 pub proof fn stays_steady(known: Steady, debts: [Debt], day: Int) {
   require known.is_of(debts) and known.day <= day < known.until
   claim Steady { ..known, day }.is_of(debts)
-  claim every later in known.day..known.until {
-    debts.sum(debt => debt.due_on(later)) == known.amount
-  }
+  claim every later in known.day..known.until { instalments_on(debts, later) == known.amount }
 }
 
 // The first day after this one on which the instalment of any of these unsettled debts may change.

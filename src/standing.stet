@@ -3,6 +3,7 @@ part proofs/calls, proofs/careful, proofs/lending, proofs/past, proofs/standing,
 
 import ./account { Account, Totals, any_is_being_repaid }
 import ./boosts { available }
+import ./debt { owed_on }
 import ./ledger { Ledger }
 import ./policy { Units }
 import ./recovery { Recovery }
@@ -59,7 +60,7 @@ pub spec fn Standing.is_of(self, ledger: Ledger, id: Int) -> Bool {
     and @allowance == ledger.due_allowance(id)
     and @totals.usage == accounts.sum(account => account.usage)
     and @totals.credit == accounts.sum(account => account.credit)
-    and @totals.owed == accounts.sum(account => account.liability(ledger.today) - account.usage)
+    and @totals.owed == accounts.sum(account => owed_on(account.debts, ledger.today))
     and @tier == due_tier(ledger, id)
     and (@recovery is not some(days)
       or days.is_exact(
@@ -127,8 +128,7 @@ fn of_party(ledger: Ledger, id: PartyId) -> Standing {
       prove members.map(member => member.totals.credit)
         == member_ids.map(member => ledger.accounts_below(member).sum(account => account.credit))
       prove members.map(member => member.totals.owed) == member_ids.map(
-        member => ledger.accounts_below(member)
-          .sum(account => account.liability(ledger.today) - account.usage)
+        member => ledger.accounts_below(member).sum(account => owed_on(account.debts, ledger.today))
       )
       Totals.sum(members.map(member => member.totals))
     }
@@ -136,14 +136,14 @@ fn of_party(ledger: Ledger, id: PartyId) -> Standing {
 
   proof team_sums(ledger, id, account => account.usage)
   proof team_sums(ledger, id, account => account.credit)
-  proof team_sums(ledger, id, account => account.liability(ledger.today) - account.usage)
+  proof team_sums(ledger, id, account => owed_on(account.debts, ledger.today))
 
   allowance = ledger.allowance(id)
   accounts = ledger.studio.seats_in(id).map(seat => ledger.accounts[seat])
   prove accounts == ledger.accounts_below(id)
   prove totals.usage == accounts.sum(account => account.usage)
   prove totals.credit == accounts.sum(account => account.credit)
-  prove totals.owed == accounts.sum(account => account.liability(ledger.today) - account.usage)
+  prove totals.owed == accounts.sum(account => owed_on(account.debts, ledger.today))
   is_repaying = accounts.any(account => account.is_repaying(ledger.today))
   tier = if party.has_left {
     Tier.left

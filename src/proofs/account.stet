@@ -48,7 +48,7 @@ pub proof fn lower_stays_lower(
 ) {
   require low <= high
   require every later: Int {
-    low_debts.sum(debt => debt.due_on(later)) <= high_debts.sum(debt => debt.due_on(later))
+    instalments_on(low_debts, later) <= instalments_on(high_debts, later)
   }
 
   claim total_on(day, low, low_debts, policy, from) <= total_on(day, high, high_debts, policy, from)
@@ -99,8 +99,7 @@ pub proof fn stretches_join(
 // Instalments only move units from debt to usage, so waiting never adds to what's answered for.
 proof fn waiting_adds_nothing(day: Int, account: Account, policy: Policy, from: Int) {
   require from <= day
-  claim total_on(day, account.usage, account.debts, policy, from)
-      + account.debts.sum(debt => debt.units - debt.due_by(day))
+  claim total_on(day, account.usage, account.debts, policy, from) + owed_on(account.debts, day)
     <= account.liability(from)
   claim total_on(day, account.usage, account.debts, policy, from)
       - total_on(day, account.usage - account.credit, account.debts, policy, from)

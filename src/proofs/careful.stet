@@ -228,7 +228,7 @@ proof fn clear_is_untroubled(found: Standing, ledger: Ledger, id: Int) {
   spec accounts = ledger.accounts_below(id)
   prove found.totals.credit >= 0 and found.totals.usage <= found.allowance
   prove every account in accounts {
-    account.liability(ledger.today) == account.usage
+    owed_on(account.debts, ledger.today) == 0
       and not any_is_being_repaid(account.debts, ledger.today)
   }
 }

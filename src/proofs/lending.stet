@@ -2,7 +2,7 @@
 part of standing
 
 import ../account { lower_stays_lower }
-import ../debt { Debt }
+import ../debt { Debt, instalments_on }
 
 // Lending raises no show's, department's or person's balance, today or on any later day that their
 // forecast covers. So it can't throttle anyone, or put off their recovery.
@@ -48,7 +48,7 @@ pub fn fading_keeps_a_lender_ahead(
 ) -> ProofOnly<Bool> {
   proved require from <= to and lender.usage - lender.credit <= other.usage - other.credit
   proved require every day: Int {
-    lender.debts.sum(debt => debt.due_on(day)) <= other.debts.sum(debt => debt.due_on(day))
+    instalments_on(lender.debts, day) <= instalments_on(other.debts, day)
   }
 
   claim result

@@ -2,8 +2,6 @@
 // calls for a proof.
 part of standing
 
-import ../debt { owed_on }
-
 // No change alters the usage, the credit or the debt of any show, department or person.
 pub fn a_change_alters_no_totals(
   start: Ledger,
@@ -19,7 +17,7 @@ pub fn a_change_alters_no_totals(
   prove next.studio.find(path) == id
   proof sum_is_kept(start, next, id, account => account.usage)
   proof sum_is_kept(start, next, id, account => account.credit)
-  proof sum_is_kept(start, next, id, account => account.liability(start.today) - account.usage)
+  proof sum_is_kept(start, next, id, account => owed_on(account.debts, start.today))
   before = of(start, path)
   after = of(next, path)
   proof_only(after.totals == before.totals)
@@ -40,7 +38,7 @@ pub fn an_extension_gives_no_units(
   next.extend_boosts(holder, deadline)
   proof same_sum(start, next, id, account => account.usage)
   proof same_sum(start, next, id, account => account.credit)
-  proof same_sum(start, next, id, account => account.liability(start.today) - account.usage)
+  proof same_sum(start, next, id, account => owed_on(account.debts, start.today))
   before = of(start, path)
   after = of(next, path)
   proof_only(
@@ -75,7 +73,7 @@ pub fn an_extension_brings_no_repayment_forward(
     prove owed_on(extended.accounts[seat].debts, day) == owed_on(at_first.accounts[seat].debts, day)
   }
 
-  proof no_smaller_sum(other, extended, id, account => account.liability(day) - account.usage)
+  proof no_smaller_sum(other, extended, id, account => owed_on(account.debts, day))
   with_it = of(extended, path)
   without = of(other, path)
   proof_only(with_it.totals.owed >= without.totals.owed)
