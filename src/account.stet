@@ -21,6 +21,13 @@ pub type Account {
 // The figures of one account, or the sums of a team's.
 pub data Totals { usage: Units, credit: Units, owed: Units }
 
+// Whether these are the sums of the accounts' figures.
+internal spec fn Totals.are_of(self, accounts: [Account], today: Int) -> Bool {
+  @usage == accounts.sum(account => account.usage)
+    and @credit == accounts.sum(account => account.credit)
+    and @owed == accounts.sum(account => owed_on(account.debts, today))
+}
+
 pub fn Totals.is_over(self, allowance: Units) -> Bool { @usage - @credit > allowance }
 
 pub fn Totals.sum(parts: [Totals]) -> Totals {

@@ -7,7 +7,7 @@ import ./debt { owed_on }
 import ./ledger { Ledger }
 import ./policy { Units }
 import ./recovery { Recovery }
-import ./studio { PartyId }
+import ./studio { Party, PartyId }
 
 // The first of these that applies.
 pub type Tier =
@@ -58,9 +58,7 @@ pub spec fn Standing.is_of(self, ledger: Ledger, id: Int) -> Bool {
   accounts = ledger.accounts_below(id)
   @path == party.path
     and @allowance == ledger.due_allowance(id)
-    and @totals.usage == accounts.sum(account => account.usage)
-    and @totals.credit == accounts.sum(account => account.credit)
-    and @totals.owed == accounts.sum(account => owed_on(account.debts, ledger.today))
+    and @totals.are_of(accounts, ledger.today)
     and @tier == due_tier(ledger, id)
     and (@recovery is not some(days)
       or days.is_exact(
@@ -103,18 +101,6 @@ pub fn of(ledger: Ledger, path: Str) -> Standing {
 fn of_party(ledger: Ledger, id: PartyId) -> Standing {
   claim result.is_wholly_of(ledger, id)
 
-  // A person's figures are their account's, and a team lists all its members and no others.
-  claim result.path == ledger.studio.parties[id].path
-  claim result.allowance == ledger.due_allowance(id)
-  claim match ledger.studio.parties[id].role {
-    :seat(seat) => result.totals == ledger.accounts[seat].totals(ledger.today)
-    :team(member_ids) => result.members.size == member_ids.size
-      and result.totals.usage == result.members.sum(member => member.totals.usage)
-      and every at, member in member_ids {
-        ledger.studio.parties.get(member)?.path == result.members[at].path
-      }
-  }
-
   party = ledger.studio.parties[id]
   var members = List<Standing>()
   totals = match party.role {
@@ -122,35 +108,16 @@ fn of_party(ledger: Ledger, id: PartyId) -> Standing {
     :team(member_ids) => {
       // allow(may-not-terminate): A studio has three levels.
       members = member_ids.map(member => of_party(ledger, member))
-      prove every at, member in members { member.is_of(ledger, member_ids[at]) }
-      prove members.map(member => member.totals.usage)
-        == member_ids.map(member => ledger.accounts_below(member).sum(account => account.usage))
-      prove members.map(member => member.totals.credit)
-        == member_ids.map(member => ledger.accounts_below(member).sum(account => account.credit))
-      prove members.map(member => member.totals.owed) == member_ids.map(
-        member => ledger.accounts_below(member).sum(account => owed_on(account.debts, ledger.today))
-      )
+      proof members_add_up(ledger, id, members)
       Totals.sum(members.map(member => member.totals))
     }
   }
 
-  proof team_sums(ledger, id, account => account.usage)
-  proof team_sums(ledger, id, account => account.credit)
-  proof team_sums(ledger, id, account => owed_on(account.debts, ledger.today))
-
   allowance = ledger.allowance(id)
   accounts = ledger.studio.seats_in(id).map(seat => ledger.accounts[seat])
   prove accounts == ledger.accounts_below(id)
-  prove totals.usage == accounts.sum(account => account.usage)
-  prove totals.credit == accounts.sum(account => account.credit)
-  prove totals.owed == accounts.sum(account => owed_on(account.debts, ledger.today))
-  is_repaying = accounts.any(account => account.is_repaying(ledger.today))
-  tier = if party.has_left {
-    Tier.left
-  } else {
-    tier_of(totals, allowance, ledger.boosts.covers(party.path), is_repaying)
-  }
-
+  prove totals.are_of(accounts, ledger.today)
+  tier = tier_of(ledger, party, accounts, totals, allowance)
   prove tier == due_tier(ledger, id)
   outlook = if tier == :throttled {
     some(
@@ -169,9 +136,16 @@ fn of_party(ledger: Ledger, id: PartyId) -> Standing {
   Standing { path: party.path, tier, totals, allowance, recovery: outlook, members }
 }
 
-fn tier_of(totals: Totals, allowance: Units, is_boosted: Bool, is_repaying: Bool) -> Tier {
-  if is_boosted { return :boosted }
+fn tier_of(
+  ledger: Ledger,
+  party: Party,
+  accounts: [Account],
+  totals: Totals,
+  allowance: Units,
+) -> Tier {
+  if party.has_left { return :left }
+  if ledger.boosts.covers(party.path) { return :boosted }
   if totals.is_over(allowance) { return :throttled }
-  if is_repaying { return :repaying }
+  if accounts.any(account => account.is_repaying(ledger.today)) { return :repaying }
   if totals.credit > totals.usage { :in_credit } else { :normal }
 }
