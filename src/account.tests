@@ -1,4 +1,4 @@
-const tenth = Policy { nightly_capacity: 0, fade_percent: 10 }
+import ./fixtures { tenth }
 
 test "usage fades day by day, in whole units" {
   var account = Account.new()

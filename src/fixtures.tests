@@ -7,6 +7,9 @@ pub const ann = "aurora/lighting/ann"
 pub const bo = "aurora/lighting/bo"
 pub const lighting = "aurora/lighting"
 
+// For an account by itself, which loses a tenth each day.
+pub const tenth = Policy { nightly_capacity: 0, fade_percent: 10 }
+
 // Ann's seat in lighting gets 100 a night, and so has an allowance of 1,000.
 pub fn small_plan() -> Plan {
   lighters = Department {

@@ -1,7 +1,6 @@
 import ./debt { Loan }
+import ./fixtures { tenth }
 import ./policy { Units }
-
-const tenth = Policy { nightly_capacity: 0, fade_percent: 10 }
 
 fn account_with(usage: Units, credit: Units = 0) -> Account {
   var account = Account.new()

@@ -258,13 +258,13 @@ test "with several shared boosts, a lender may repay on other days" {
   expect lender.totals == Totals { usage: 1282, credit: 21, owed: 0 } and lender.tier == :throttled
 }
 
-// Only Ann renders, since colleagues who share her boosts change which of them she draws on (see
-// NOTES.md). `extra_lending` is what one Ann does and the other doesn't.
 type Amount = Int where 0 <= it <= 60
 type Days = Int where 0 <= it <= 4
 type Repay = Int where 1 <= it <= 9
 type Level = Int where 0 <= it <= 2
 
+// A step of a generated history. Only Ann renders, since colleagues who share her boosts change
+// which of them she draws on (see NOTES.md). `extra_lending` is lending that a test may leave out.
 type Deed =
   | job(Amount)
   | lending(Amount)
@@ -280,11 +280,10 @@ type Deeds = List<Deed> where it.size <= 24
 
 const ann_and_her_teams: List<Text> = [ann, lighting, "aurora"]
 
-fn Deed.play(self, edit ledger: Ledger, is_generous: Bool) {
+fn Deed.play(self, edit ledger: Ledger) {
   match self {
     :job(units) => ledger.record_job(ann, units, :finished)
-    :lending(units) => ledger.record_lending(ann, units)
-    :extra_lending(units) => if is_generous { ledger.record_lending(ann, units) }
+    :lending(units) | :extra_lending(units) => ledger.record_lending(ann, units)
     :boost(level, units, days) => if of(ledger, ann_and_her_teams[level]).tier != :left {
       ledger.grant_boost(ann_and_her_teams[level], units, ledger.today + days)
     }
@@ -324,8 +323,8 @@ test "lending more never leaves an artist or her teams worse off" (
   // Every history starts with some credit and a boost, and runs until all is repaid.
   opening: List<Deed> = [:extra_lending(lent), :boost(0, 60, 1)]
   for deed in opening + deeds + List.filled(14, Deed.night) {
-    deed.play(edit generous, is_generous: true)
-    deed.play(edit other, is_generous: false)
+    deed.play(edit generous)
+    if deed is not :extra_lending(_) { deed.play(edit other) }
     for path in ann_and_her_teams { expect_no_worse(of(generous, path), of(other, path)) }
   }
 }
@@ -343,15 +342,15 @@ test "if nobody renders after an extension, they owe at least as much on every d
 
   // Every history starts with three boosts that Ann uses up, and runs until all is repaid.
   for (level, units, days) in boosts {
-    for deed in [Deed.boost(level, units, days), :job(units)] { deed.play(edit other, false) }
+    for deed in [Deed.boost(level, units, days), :job(units)] { deed.play(edit other) }
   }
 
-  for deed in earlier { deed.play(edit other, is_generous: false) }
+  for deed in earlier { deed.play(edit other) }
   var extended = copy other
-  Deed.extend(extension.0, extension.1).play(edit extended, is_generous: false)
+  Deed.extend(extension.0, extension.1).play(edit extended)
   for deed in later.filter(deed => deed is not :job(_)) + List.filled(14, Deed.night) {
-    deed.play(edit extended, is_generous: false)
-    deed.play(edit other, is_generous: false)
+    deed.play(edit extended)
+    deed.play(edit other)
     expect of(extended, ann).totals.owed >= of(other, ann).totals.owed
   }
 }

@@ -8,8 +8,8 @@ import ../main { with_files }
 import ./fixtures { header, warning }
 
 // An entry of a generated log. Its day counts from `first_day`.
-type Deed = job | killed | lent | boost(Days) | extend(Days) | change(Change)
-data Entry { day: Days, deed: Deed, pick: Pick, units: Amount }
+type Happening = job | killed | lent | boost(Days) | extend(Days) | change(Change)
+data Entry { day: Days, happening: Happening, pick: Pick, units: Amount }
 type Entries = List<Entry> where it.size <= 24
 type ReportDay = Int where 0 <= it <= last_report_day
 
@@ -19,7 +19,7 @@ const first_day = 21_239  // 2028-02-25, so that a log runs over a leap day.
 fn date(day: Int) -> Text { "{time.Date.from_day_number(day)}" }
 
 // A day's changes come first, then its boosts, extensions and lending, and then its jobs.
-fn Deed.turn(self) -> Int {
+fn Happening.turn(self) -> Int {
   match self {
     :change(_) => 0
     :boost(_) | :extend(_) | :lent => 1
@@ -30,7 +30,7 @@ fn Deed.turn(self) -> Int {
 // Tells the model, and returns the log's line. That's none if the entry would be refused, or is a
 // person's and the studio has no people.
 fn Entry.play(self, edit model: Model) -> Text? {
-  (event, who, units, deadline) = match @deed {
+  (event, who, units, deadline) = match @happening {
     :change(change) => {
       who = model.subject(change)
       if not model.change(change) { return none }
@@ -75,7 +75,9 @@ fn play_all(plan: Plan, entries: [Entry]) -> (List<Model>, List<Text?>) {
   for day in 0..=last_report_day {
     for turn in 0..3 {
       for at, entry in entries {
-        if entry.day == day and entry.deed.turn() == turn { lines[at] = entry.play(edit model) }
+        if entry.day == day and entry.happening.turn() == turn {
+          lines[at] = entry.play(edit model)
+        }
       }
     }
 
@@ -112,7 +114,7 @@ fn log_of(entries: [Entry], lines: [Text?]) -> Logged {
   var logged = Logged {}
   for at, entry in entries {
     logged.text.add(lines[at] else continue)
-    edit days = if entry.deed is :change(_) { logged.change_days } else { logged.other_days }
+    edit days = if entry.happening is :change(_) { logged.change_days } else { logged.other_days }
     days.push(entry.day)
   }
 
@@ -158,13 +160,13 @@ test "once a log has a job, a change for a later day never alters the report" (
   wait: Days,
 ) with scenarios {
   plan = shape.filled().plan()
-  history = [Entry { ..job, deed: :job }] + entries
+  history = [Entry { ..job, happening: :job }] + entries
   (evenings, lines) = play_all(plan, history)
   log = log_of(history, lines).text
 
   var model = copy evenings[last_report_day]
   for _ in 0..wait { model.next_day() }
-  note = Entry { ..job, deed: :change(change) }.play(edit model) else return
+  note = Entry { ..job, happening: :change(change) }.play(edit model) else return
   with_files([("studio", json.encode(plan))], () => {
     noted = run_command("studio -", input: log + note)
     expect noted.exit_code == 0 and noted.stdout == run_command("studio -", input: log).stdout
