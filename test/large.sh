@@ -2,23 +2,13 @@
 # Runs the built program on a large studio: 5,000 seats, and a million events over ten months.
 set -eu
 
+here=$(cd "$(dirname "$0")" && pwd)
 scratch=$(mktemp -d)
 trap 'rm -rf "$scratch"' EXIT
 cd "$scratch"
 
-awk 'BEGIN {
-  printf "{\"policy\":{\"nightly_capacity\":2000000,\"fade_percent\":5},\"shows\":["
-  for (s = 0; s < 10; s++) {
-    printf "%s{\"name\":\"s%d\",\"share\":%d,\"departments\":[", s ? "," : "", s, s + 1
-    for (d = 0; d < 10; d++) {
-      printf "%s{\"name\":\"d%d\",\"share\":1,\"people\":[", d ? "," : "", d
-      for (p = 0; p < 50; p++) printf "%s{\"name\":\"p%d\",\"share\":1}", p ? "," : "", p
-      printf "]}"
-    }
-    printf "]}"
-  }
-  print "]}"
-}' > studio.json
+awk -v policy='{"nightly_capacity":2000000,"fade_percent":5}' -v share_step=1 \
+  -f "$here/large-studio.awk" > studio.json
 
 awk 'BEGIN {
   srand(1)

@@ -2,23 +2,13 @@
 # Many loans and a long repayment mustn't make a report slow. This takes about 20 seconds.
 set -eu
 
+here=$(cd "$(dirname "$0")" && pwd)
 scratch=$(mktemp -d)
 trap 'rm -rf "$scratch"' EXIT
 cd "$scratch"
 
-awk 'BEGIN {
-  printf "{\"policy\":{\"nightly_capacity\":500000,\"fade_percent\":1,\"repay_days\":3650},\"shows\":["
-  for (s = 0; s < 10; s++) {
-    printf "%s{\"name\":\"s%d\",\"share\":1,\"departments\":[", s ? "," : "", s
-    for (d = 0; d < 10; d++) {
-      printf "%s{\"name\":\"d%d\",\"share\":1,\"people\":[", d ? "," : "", d
-      for (p = 0; p < 50; p++) printf "%s{\"name\":\"p%d\",\"share\":1}", p ? "," : "", p
-      printf "]}"
-    }
-    printf "]}"
-  }
-  print "]}"
-}' > studio.json
+awk -v policy='{"nightly_capacity":500000,"fade_percent":1,"repay_days":3650}' -v share_step=0 \
+  -f "$here/large-studio.awk" > studio.json
 
 # The limit is in seconds of processor time, since other scripts run beside this one.
 report_within() { (ulimit -t "$1"; shift; exec "$PROGRAM" studio.json "$@"); }
