@@ -3,23 +3,6 @@ part of account
 
 import ./lists { filter_twice }
 
-// With no instalments, usage never rises.
-pub proof fn usage_falls(
-  late: Int,
-  early: Int,
-  usage: Int,
-  debts: [Debt],
-  policy: Policy,
-  from: Int,
-) {
-  require usage >= 0 and from <= early <= late
-  require every day in early + 1..late + 1 { not any_is_being_repaid(debts, day) }
-  claim total_on(late, usage, debts, policy, from) <= total_on(early, usage, debts, policy, from)
-  decreases late - early
-
-  if early < late { usage_falls(late - 1, early, usage, debts, policy, from) }
-}
-
 pub proof fn zero_stays_zero(
   late: Int,
   early: Int,
