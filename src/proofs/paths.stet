@@ -1,17 +1,6 @@
 // Comparing paths as text gives the same answer as looking at the tree.
 part of studio
 
-// A show, a department or a person is within itself and its own teams, and within nothing else,
-// however alike the names are.
-pub proof fn paths_nest_like_the_tree(show: Name, department: Name, person: Name, outer: [u8]) {
-  spec department_path = show.bytes + ['/'] + department.bytes
-  spec person_path = department_path + ['/'] + person.bytes
-  claim lies_in(show, outer) == (outer == show.bytes)
-  claim lies_in(department_path, outer) == (outer == department_path or outer == show.bytes)
-  claim lies_in(person_path, outer)
-    == (outer == person_path or outer == department_path or outer == show.bytes)
-}
-
 // Whether a party is `outer` itself, or is in it, going by the tree.
 pub spec fn Studio.is_in(self, id: Int, outer: Int) -> Bool {
   claim if result { outer <= id }
@@ -21,11 +10,23 @@ pub spec fn Studio.is_in(self, id: Int, outer: Int) -> Bool {
   id == outer or party.team is some(team) and team < id and @is_in(team, outer)
 }
 
-// The same goes for any studio, whoever has joined it.
+// In any studio, whoever has joined it, a show, a department or a person is within itself and its
+// own teams, and within no other party, however alike the names are.
 pub proof fn paths_nest_after_any_change(studio: Studio, id: PartyId, outer: PartyId) {
   require id < studio.parties.size and outer < studio.parties.size
   claim lies_in(studio.parties[id].path, studio.parties[outer].path) == studio.is_in(id, outer)
   decreases id
 
   if studio.parties[id].team is some(team) { paths_nest_after_any_change(studio, team, outer) }
+}
+
+// Nor is it within any text that isn't a party's path.
+pub proof fn only_parties_have_paths_within(studio: Studio, id: PartyId, outer: [u8]) {
+  require id < studio.parties.size and lies_in(studio.parties[id].path, outer)
+  claim studio.has_party(outer)
+  decreases id
+
+  if studio.parties[id].path.bytes != outer and studio.parties[id].team is some(team) {
+    only_parties_have_paths_within(studio, team, outer)
+  }
 }
