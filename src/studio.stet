@@ -56,6 +56,9 @@ pub type Studio {
     }
   }
 
+  // There are as many seats as people. So each is somebody's, and no account is outside the tree.
+  claim @seat_count == @parties.count(party => party.role is :seat(_))
+
   // A team comes before its members, so no team is inside itself. Their paths say who it is.
   claim every id, party in @parties {
     (party.team is not some(team) or team < id) and is_team_of(@parties, party.team, party.path)

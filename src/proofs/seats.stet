@@ -17,84 +17,6 @@ proof fn seats_join(studio: Studio, members: [PartyId], team: Int) {
   if members.size > 0 { seats_join(studio, members[..members.size - 1], team) }
 }
 
-// A show's total is over the seats of the people that the plan gives it, each of them once. Between
-// them, the shows have every seat.
-pub proof fn everyone_is_counted_once(studio: Studio, plan: Plan) {
-  require studio.follows(plan)
-  claim every at, id in studio.shows {
-    studio.seats_below(id)
-      == range_list(headcount(plan.shows[..at]), headcount(plan.shows[..at + 1]))
-  }
-
-  claim studio.shows.flat_map(id => studio.seats_below(id)) == range_list(0, studio.seat_count)
-
-  prove every at, id in studio.shows {
-    studio.seats_below(id)
-      == range_list(headcount(plan.shows[..at]), headcount(plan.shows[..at + 1]))
-  } by {
-    show_seats(studio, plan, at)
-  }
-
-  runs_join(
-    studio,
-    studio.shows,
-    range_list(0, plan.shows.size + 1).map(n => headcount(plan.shows[..n])),
-  )
-}
-
-// The same, for a department.
-pub proof fn department_seats(
-  studio: Studio,
-  id: Int,
-  path: [u8],
-  department: Department,
-  first_seat: Int,
-) {
-  require is_department(studio.parties, id, path, department, first_seat)
-  claim studio.seats_below(id) == range_list(first_seat, first_seat + department.people.size)
-
-  team_seats(studio, id)
-}
-
-proof fn show_seats(studio: Studio, plan: Plan, at: Int) {
-  require studio.follows(plan) and 0 <= at < plan.shows.size
-  claim studio.seats_below(studio.shows[at])
-    == range_list(headcount(plan.shows[..at]), headcount(plan.shows[..at + 1]))
-
-  spec id = studio.shows[at]
-  spec show = plan.shows[at]
-  spec first_seat = headcount(plan.shows[..at])
-  team_seats(studio, id)
-  if studio.parties[id].role is :team(members) {
-    spec starts =
-      range_list(0, members.size + 1).map(n => first_seat + people_in(show.departments[..n]))
-    prove every n, member in members {
-      studio.seats_below(member) == range_list(starts[n], starts[n + 1])
-    } by {
-      department_seats(studio, member, studio.parties[member].path, show.departments[n], starts[n])
-    }
-
-    runs_join(studio, members, starts)
-  }
-}
-
-// If each member's seats start where the last one's end, together they are one run of seats.
-proof fn runs_join(studio: Studio, members: [PartyId], starts: [Int]) {
-  require starts.size == members.size + 1
-  require every at, member in members {
-    starts[at] <= starts[at + 1]
-      and studio.seats_below(member) == range_list(starts[at], starts[at + 1])
-  }
-
-  claim starts[0] <= starts[members.size]
-  claim members.flat_map(member => studio.seats_below(member))
-    == range_list(starts[0], starts[members.size])
-
-  if members.size > 0 {
-    runs_join(studio, members[..members.size - 1], starts[..members.size])
-  }
-}
-
 // Whoever has joined or left, a person is counted once in their own department and show, and
 // nowhere else.
 pub proof fn counted_once_after_any_change(
