@@ -59,6 +59,36 @@ pub proof fn a_newcomer_has_room(before: Ledger, after: Ledger, id: PartyId) {
   old_seats_stay(before.studio, after.studio, id)
 }
 
+// A person who ends a day free of debt, with usage within their allowance, is so again after a day
+// on which they render at most their nightly share. For that one day, this says two things that
+// `nightly_shares_are_safe` doesn't. It needs no `all_have_room`, so they may have gone over their
+// share until now. And their usage itself fits, where credit or a boost could also avert a
+// throttle.
+pub fn usage_alone_stays_within_the_allowance(
+  start: Ledger,
+  path: Str,
+  id: PartyId,
+  seat: SeatId,
+  allowance: Units,
+  units: Units,
+) -> ProofOnly<Bool> {
+  require start.studio.find(path) == id and id < start.studio.parties.size
+  require start.studio.parties[id].role == :seat(seat) and seat < start.accounts.size
+  require units <= start.allowances.nightly_shares[id]
+  require allowance == start.allowance(id)
+  require start.accounts[seat].usage <= allowance and start.accounts[seat].debts.is_empty()
+  claim if succeeds { result }
+
+  var next = copy start
+  next.advance(1)
+  prove next.allowances.yesterday[id] == allowance
+  prove next.accounts[seat].usage <= allowance * (100 - start.studio.policy.fade_percent) / 100
+  next.record_job(path, units, :finished)
+  proof_only(
+    next.accounts[seat].usage <= next.due_allowance(id) and next.accounts[seat].debts.is_empty()
+  )
+}
+
 // What this person's finished jobs add up to, since the day last changed.
 pub spec fn rendered_today(calls: [Call], path: Str) -> Int {
   claim result >= 0

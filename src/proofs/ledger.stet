@@ -110,30 +110,3 @@ internal proof fn allowance_follows(before: Ledger, after: Ledger, id: PartyId) 
 
   a_day_behind(after.today - 1, before.allowances.yesterday[id], share, policy, before.today)
 }
-
-// Someone within their allowance and free of debt stays so through a day on which they render at
-// most their nightly share, whatever boosts are open. Everyone starts out that way.
-pub fn a_nightly_share_is_safe(
-  start: Ledger,
-  path: Str,
-  id: PartyId,
-  seat: SeatId,
-  allowance: Units,
-  units: Units,
-) -> ProofOnly<Bool> {
-  require start.studio.find(path) == id and id < start.studio.parties.size
-  require start.studio.parties[id].role == :seat(seat) and seat < start.accounts.size
-  require units <= start.allowances.nightly_shares[id]
-  require allowance == start.allowance(id)
-  require start.accounts[seat].usage <= allowance and start.accounts[seat].debts.is_empty()
-  claim if succeeds { result }
-
-  var next = copy start
-  next.advance(1)
-  prove next.allowances.yesterday[id] == allowance
-  prove next.accounts[seat].usage <= allowance * (100 - start.studio.policy.fade_percent) / 100
-  next.record_job(path, units, :finished)
-  proof_only(
-    next.accounts[seat].usage <= next.due_allowance(id) and next.accounts[seat].debts.is_empty()
-  )
-}
