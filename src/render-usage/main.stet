@@ -38,8 +38,9 @@ fn run(options: Options) -> Output {
 }
 
 // Whatever this fails with is a mistake in the log.
-fn report_on(take agreed: Studio, log: [u8], on: Day?) -> Output {
+fn report_on(take agreed: Studio, take log: List<u8>, on: Day?) -> Output {
   history = events.parse(log.utf8() else fail BadLog.not_utf8)
+  _ = take log  // It can be large, so it's freed before the events are sorted and played.
   day = on else events.default_report_day(history) else fail BadLog.no_events
   planned = events.changes_after(history, day)
   ledger = events.replay(agreed, history, through: day)
