@@ -1,17 +1,24 @@
 # Fading Render Usage
 
-A library, with a small command, for a studio whose artists render on each other's idle
-workstations. It folds jobs into totals that fade day by day, rewards lending, and collects deadline
-boosts back. It reports everyone's service tier, and the day a throttled team would recover if it
-stopped rendering. Shares, people and the capacity can change on any date, without rejudging the
-past.
+This program keeps overnight rendering fair in a film studio whose artists render on each other's
+idle workstations. You give it the shows, departments and people with their agreed shares, and a log
+of what they rendered and lent. It tells you who is in credit, who should be throttled, and on which
+day they would recover if they stopped rendering.
 
-## The command
+Old usage fades day by day, and lending a workstation earns credit. A team with a deadline can be
+given a *boost*, which lets it borrow now and repay afterward. Shares, people and the capacity can
+change on any date, without rejudging the past.
+
+It's a library, with a small command that drives it. It only reports, and throttles no jobs itself.
+
+## Getting a report
+
+From this folder, build the command and run it on the example's studio and log:
 
     stet build src/render-usage/main.stet -o tmp/render-usage
     tmp/render-usage example/studio.json example/events.csv
 
-prints
+The second line prints this report:
 
     Standings on 2027-01-08
 
@@ -28,17 +35,50 @@ prints
         dee     boosted       960       0      5,000      0
         eli     in credit       0   2,240      5,000      0
 
-It reports the day of the latest event that isn't a change (see below), or of the latest change if
-there's nothing else. `--on 2027-01-15` gives another day. It exits with 1 for a mistake in a file,
-2 for a wrong option or an unreadable file, and 3 if output was lost.
+Each row is a show, a department or a person, and a team's usage, credit and debt are the sums of
+its members'. Amounts are in whole units of your choice, such as core-minutes.
 
-[The studio](example/studio.json) says how things start: a policy, and a tree of shows, departments
-and people with their shares. [The events](example/events.csv) may be in any order of date, and `-`
-reads them from standard input.
+| Column | What it means |
+|-|-|
+| who | Departments are indented under their show, and people under their department. |
+| tier | This is the service that they should get today, from the table below. |
+| usage | This is what they have rendered, less what has faded and what they still owe. |
+| credit | This is their reward for lending workstations. It fades too. |
+| allowance | Their usage, less their credit, can be this high before they're throttled. |
+| owed | They borrowed this under a boost, and it's still to be added to their usage. |
+| recovers | If they're throttled and render nothing more, the throttle ends on this day. |
 
-A name can't be empty, hold a `/`, or begin or end with a space or a tab, and siblings can't have
-the same one. Names are otherwise compared exactly, so other look-alikes aren't caught, such as
-`Ann` beside `ann`, a doubled or no-break space, or an accent that's encoded in another way.
+Each show, department and person has the first tier that applies to it:
+
+| Tier | When it applies |
+|-|-|
+| left | It has left, and hasn't joined again. |
+| boosted | It, or a team it's in, has a boost with units left. |
+| throttled | Its usage, less its credit, is above its allowance. |
+| repaying | A boost is being collected back from it, or from one of its members. |
+| in credit | Its credit is above its usage. |
+| normal | None of the others applies. |
+
+So ann is throttled in lighting, because her 15,200 is above her allowance of 5,000. If she stops
+rendering there, she recovers on the 13th. Her work in fx is counted separately.
+
+The recovery day allows for repayments that are still to come, and for an allowance that's falling.
+If a later repayment would throttle someone again, the column adds the day that they recover
+`for good`.
+
+The report is of the day of the log's latest job, lending, boost or extension. To choose another
+day, give `--on`:
+
+    tmp/render-usage example/studio.json example/events.csv --on 2027-01-15
+
+## Writing the two files
+
+[The studio's file](example/studio.json) says how things start. It has a policy, and a tree of
+shows, departments and people with their shares.
+
+[The log](example/events.csv) says what has happened since. It's a CSV file with the columns `date`,
+`event`, `who`, `units` and `deadline`, and its lines may be in any order of date. Give `-` as its
+name to read it from standard input. These are the kinds of event:
 
 | `event` | `who` | `units` |
 |-|-|-|
@@ -52,25 +92,53 @@ the same one. Names are otherwise compared exactly, so other look-alikes aren't 
 | `leave` | the same | Empty |
 | `capacity` | empty | The new nightly capacity |
 
-The last four are *changes*, and count from their date on. A day's changes are applied first, then
-its boosts, extensions and lending, and then its jobs, each in the log's order. So a boost or an
-extension on the day that its holder leaves is refused. This moves ann from lighting to comp:
+The last four are *changes*, and count from their date on. Added to the example's log, these lines
+move ann from lighting to comp:
 
     2027-01-09,leave,aurora/lighting/ann,,
     2027-01-09,join,brine/comp/ann,1,
 
-A change after the report's day doesn't count in it, even toward recovery days. The command then
-gives the earliest such date on standard error, and still exits with 0:
+This one extends fx's boost from the 6th to the 10th:
 
-    render-usage: changes from 2027-01-31 on aren't counted
+    2027-01-06,extend,aurora/fx,,2027-01-10
 
-This gives fx until the 6th:
+## Advice
 
-    2027-01-02,extend,aurora/fx,,2027-01-06
+- **Use a boost for a short rush.** Raising a share or the capacity for one day lifts allowances for
+  weeks, because they come back down only gradually.
+- **Date a `leave` the day after the last job.** A leaver's share is 0 for the whole day that they
+  leave, so a job on that day can throttle their team. Their usage and debt stay with the old team,
+  even if they join another.
+- **Choose a small unit,** since small amounts round away. By default, lending 10 units at once
+  earns a credit of 5, but lending 1 unit ten times earns nothing.
+- **Check the years.** No event or call shortens a deadline, so a mistyped one puts off repayment
+  for years. A job with a mistyped year can become the report's day, when everything else has faded,
+  and only the report's heading shows it.
 
-## How it counts
+## The fine print
 
-All amounts are whole units, such as core-minutes, and every division rounds down.
+### How the command reads its files
+
+A name can't be empty, hold a `/`, or begin or end with a space or a tab, and siblings can't have
+the same one. Names are otherwise compared exactly, so other look-alikes aren't caught, such as
+`Ann` beside `ann`, a doubled or no-break space, or an accent that's encoded in another way.
+
+A day's changes are applied first, then its boosts, extensions and lending, and then its jobs, each
+in the log's order. So a boost or an extension on the day that its holder leaves is refused.
+
+A change may only be planned, so it sets the report's day only if the log has nothing but changes.
+Then the report is of the latest one. A change after the report's day doesn't count in it, even
+toward recovery days. The command then gives the earliest such date on standard error, and still
+exits with 0. For ann's move above, it says:
+
+    render-usage: changes from 2027-01-09 on aren't counted
+
+The command exits with 1 for a mistake in a file, with 2 for a wrong option or an unreadable file,
+and with 3 if output was lost.
+
+### How it counts
+
+Every division rounds down.
 
 - **Shares** divide `nightly_capacity` among the shows, then their departments, then their people.
   Someone in two departments has a separate share and total in each. After a change, they're divided
@@ -97,20 +165,6 @@ All amounts are whole units, such as core-minutes, and every division rounds dow
 - **A person's loans are joined,** and repaid as one, only if their boosts were granted with one
   deadline, and every extension that moved one also moved the others. Other loans are repaid apart,
   each in its own instalments, even when their deadlines have become the same.
-
-Each show, department and person has the first tier that applies to it:
-
-| Tier | When |
-|-|-|
-| left | It has left, and hasn't joined again |
-| boosted | It, or a team it's in, has a boost with units left |
-| throttled | Its usage, less its credit, is above its allowance |
-| repaying | A boost is being collected back from it, or from one of its members |
-| in credit | Its credit is above its usage |
-| normal | Otherwise |
-
-If a throttled team would recover and then go over again, as a later repayment can make it do, the
-report adds the day it recovers `for good`.
 
 ## The library
 
@@ -144,7 +198,13 @@ test "a team is told when it would recover" {
 
 ## What's proved, and what's tested
 
-Proved of the library, for every call that returns:
+A proved rule holds for every possible input, and `stet prove --thorough` checks those. A tested one
+has been tried on examples and generated inputs, and `stet test --thorough --scripts` runs those.
+The library's main rules are proved, and the command is only tested.
+
+### What's proved
+
+These rules are proved of the library, for every call that returns.
 
 - **The tree.** A new studio has exactly its plan's shows, departments and people, with their
   shares. Whatever has changed since, each has its slice of the capacity. Everyone has an account of
@@ -153,16 +213,16 @@ Proved of the library, for every call that returns:
 - **Standings.** Every show, department and person has one. Its usage, credit and debt are the sums
   of its own people's, and its allowance and tier are the ones described above. It lists its members
   in the plan's order, and then in the order that they first joined.
-- **What's accepted.** Each of these calls is accepted exactly when the following holds. A refused
-  call gives a true reason, and changes nothing.
-  - A job or lending: it names a person who is or was in the studio, and the studio's lifetime usage
-    or credit stays within 2^63 − 1.
-  - A boost: its holder is present, and its deadline hasn't passed.
-  - An extension: its holder is present, and has a boost of their own, even a used-up one, whose
-    deadline is earlier and hasn't passed.
-  - A share or a leave: it names someone who's present.
-  - A join: the name isn't empty, has no space or tab at either end, and isn't already present in
-    that team. Unless it's a show, it joins a show or a department that's present.
+- **What's accepted.** Each of these calls is accepted exactly when it meets its conditions. A
+  refused call gives a true reason, and changes nothing.
+  - A job or lending has to name a person who is or was in the studio, and keep the studio's
+    lifetime usage or credit within 2^63 − 1.
+  - A boost needs a holder who's present, and a deadline that hasn't passed.
+  - An extension needs a holder who's present and has a boost of their own, even a used-up one,
+    whose deadline is earlier and hasn't passed.
+  - A share or a leave has to name someone who's present.
+  - A join needs a name that isn't empty, has no space or tab at either end, and isn't already
+    present in that team. Unless it's a show, it has to join a show or a department that's present.
 - **Changes.** A change does what's described above and no more. It alters nobody's usage, credit or
   debt, no boost, and nobody's allowance of yesterday.
 - **Jobs.** A finished job adds exactly its units to its submitter's usage and debt together, and
@@ -194,22 +254,24 @@ Proved of the library, for every call that returns:
   - none of their people finishes a job or lends, even one who has left;
   - no new boost covers them, and no boost that any of their people is under is extended;
   - the studio changes no further.
-- **No panics** in recording a job or lending, or in granting a boost.
+- **Panics.** Recording a job or lending never panics, and nor does granting a boost.
 
-Only tested, of the library:
+### What's only tested
+
+These rules of the library are only tested:
 
 - A plan is refused only if two siblings have one name.
 - A refusal quotes the right name.
-- Which loans are joined, and which are repaid apart.
+- Loans are joined, or repaid apart, as described above.
 - An extension still brings no repayment forward if lending, boosts, changes or other extensions
   follow it.
 - Once a loan has been put off, it makes nobody count as repaying on its old days.
 - A lender stays no worse off through their own later jobs. The test has nobody else rendering, and
   it can be false if colleagues share their boosts (see NOTES.md).
 
-The command is only tested: reading the files, choosing the day, putting the log in order and
-printing the report. So is the rule that a change or an extension leaves the reports of earlier days
-as they were, and that a planned change leaves today's alone.
+All that the command adds is only tested: reading the files, choosing the day, putting the log in
+order and printing the report. So are the rules that a change or an extension leaves the reports of
+earlier days as they were, and that a planned change leaves today's alone.
 
 Besides examples, the library and the whole command are each compared with a plain model
 (src/model.tests), on generated trees with uneven shares, and on generated histories and unsorted
@@ -217,9 +279,9 @@ logs with changes and extensions among them. Those start with up to 27 people, a
 random events. test/large.sh runs a million events: alone, with 5,000 changes, and with 1,000
 extensions. test/many-loans.sh times reports with up to a million loans and ten years to repay.
 
-Checked at run time: indexes and overflow, in building or changing a studio, extending boosts,
+Indexes and overflow are checked at run time in building or changing a studio, extending boosts,
 advancing days and working out standings. Building a studio and advancing are proved to come to an
-end. That changes, extensions and standings do is only tested.
+end. For changes, extensions and standings, that is only tested.
 
 ## How long it takes
 
