@@ -17,7 +17,8 @@ None.
 6. If my team stops rendering, and nothing more changes, it recovers on the very day that it was
    told.
 7. A boost lends only to those under its holder who haven't left, and no more than was granted. An
-   extension gives it more time and never more units, though who gets a shared boost's may change.
+   extension gives it more time and never more units, though it may change who gets a shared boost's
+   units.
 8. Neither a change nor an extension rewrites the past. Earlier days' reports stay the same, and
    making one alters nobody's usage, credit or debt. Once a log has a job, noting a valid change for
    a later day than all its events never alters the report that I get without `--on`.
@@ -40,7 +41,8 @@ These are the ones that neither SPEC.md nor README.md gives.
 - A share may be 0, and isn't the same as having left. A nightly share is rounded down before its
   allowance is worked out, so less than one unit a night gives no allowance.
 - Each show, department and person is judged by its own totals and allowance, so a team can be
-  throttled when none of its members is. While allowances fall, theirs can add up to more than its.
+  throttled when none of its members is. While allowances fall, the members' can add up to more than
+  the team's.
 - A day's events count in full on that day, and first fade on the next.
 - Lending isn't checked against jobs, and an event that is listed twice counts twice.
 - A boost doesn't lower usage that's already there, so a throttle comes back once it's used up.
