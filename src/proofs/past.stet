@@ -70,6 +70,8 @@ pub fn an_extension_brings_no_repayment_forward(
     owed_on(account.debts, day) <= owed_on(extended.accounts[seat].debts, day)
   } by {
     prove owed_on(account.debts, day) == owed_on(start.accounts[seat].debts, day)
+
+    // In either ledger, advancing drops only debts of which nothing is still owed.
     prove owed_on(extended.accounts[seat].debts, day) == owed_on(at_first.accounts[seat].debts, day)
   }
 
